@@ -1,0 +1,72 @@
+import ./samples { Limits, Stretches, data_of, noise, parts_of, small }
+
+fn boundaries(sizes: Sizes, parts: [List<u8>]) -> List<Int> {
+  var cutter = Cutter(sizes), found = List<Int>(), offset = 0
+  for part in parts {
+    var at = 0
+    while cutter.next_boundary(part[at..]) is some(taken) {
+      at += taken
+      found.push(offset + at)
+    }
+
+    offset += part.size
+  }
+
+  found
+}
+
+// The plain version skips nothing and never resets its hash, which is of the last 64 bytes alone.
+fn plain_boundaries(sizes: Sizes, data: [u8]) -> List<Int> {
+  threshold = u64.max_value() / u64(sizes.average - sizes.min + 1)
+  var found = List<Int>(), size = 0, hash: u64 = 0
+  for at, byte in data {
+    hash = hash *% 2 +% gear[byte]
+    size += 1
+    if size == sizes.max or (size >= sizes.min and hash <= threshold) {
+      found.push(at + 1)
+      size = 0
+    }
+  }
+
+  found
+}
+
+test "any parts give the plain version's boundaries" (
+  limits: Limits,
+  stretches: Stretches,
+  part_sizes: List<u8>,
+) {
+  data = data_of(stretches)
+  expect boundaries(limits.sizes(), parts_of(data, part_sizes))
+    == plain_boundaries(limits.sizes(), data)
+}
+
+test "feeding a byte at a time changes nothing" {
+  data = noise(1, 5000)
+  expect boundaries(small, data.map(byte => List.filled(1, byte))) == plain_boundaries(small, data)
+}
+
+test "the table starts with SplitMix64's published numbers" {
+  expect gear[0] == 0xe220_a839_7b1d_cdaf and gear[1] == 0x6e78_9e6a_a1b9_65f4
+}
+
+test "chunks of random data are close to the average size" {
+  count = boundaries(Sizes.around(1024), [noise(2, 1_000_000)]).size
+  expect 950 <= 1_000_000 / count <= 1100
+}
+
+test "an insertion or a deletion moves only the boundaries near it" {
+  sizes = Sizes.around(256)
+  data = noise(3, 20_000)
+  at = each(0, 777, 5000, 12_345)
+  (removed, added) = each((0, 1), (0, 1000), (1, 0), (1000, 0))
+  edited = concat([data[..at], noise(4, added), data[at + removed..]])
+
+  before = boundaries(sizes, [data])
+  after = boundaries(sizes, [edited])
+  expect before.filter(end => end <= at) == after.filter(end => end <= at)
+
+  settled = at + removed + 2 * sizes.max
+  expect before.filter(end => end > settled)
+    == after.map(end => end + removed - added).filter(end => end > settled)
+}
