@@ -1,23 +1,30 @@
 // A file's list of chunks, and how to make one from its bytes.
 
-import sha256 { Sha256 }
+import sha256 { Sha256, sha256_of }
 
-import ./cutting { Cutter, Sizes }
+import ./cutting { Cutter, Sizes, scan }
 
 pub type Digest = [u8; 32]
 
 // `size` bytes of a file, starting at the offset `at`, and their SHA-256 digest.
-pub data Chunk { at: Size, size: Size, digest: Digest }
+pub data Chunk { at: Size, size: Size, digest: Digest } where at + size <= 1 << 56
 
-pub fn Chunk.end(self) -> Int { @at + @size }
+pub fn Chunk.end(self) -> Size { @at + @size }
 
 // A file's chunks in order, and the limits that they were cut with.
 pub type Manifest { pub readonly sizes: Sizes, pub readonly chunks: List<Chunk> }
+  claim are_adjacent(@chunks)
+  claim every chunk in @chunks { 0 < chunk.size <= @sizes.max }
+
+  // Only the last chunk may be undersized.
+  claim every index in 0..@chunks.size - 1 { @chunks[index].size >= @sizes.min }
 
 pub Manifest is Equal
 
 // Cuts data that's all in memory. Use a Chunker for data that arrives in parts.
 pub fn Manifest.of(data: [u8], sizes: Sizes = Sizes {}) -> Manifest {
+  claim result.sizes == sizes and result.describes(data)
+
   var chunker = Chunker(sizes)
   chunker.push(data)
   chunker.finish()
@@ -36,31 +43,91 @@ pub type Chunker {
   checksum: Sha256,                  // This covers the unfinished chunk.
   pub readonly chunks: List<Chunk>,  // These are finished, and later data won't change them.
 }
+  claim are_adjacent(@chunks) and end_of(@chunks) + @cutter.size == @fed().size
+  claim every chunk in @chunks { @cutter.sizes.min <= chunk.size <= @cutter.sizes.max }
+  claim @chunks.map(chunk => chunk.at + chunk.size) == scan(@cutter.sizes, @fed()).ends
+  claim have_digests_of(@chunks, @fed()) and @checksum.has_input(@fed()[end_of(@chunks)..])
 
 pub fn Chunker.new(sizes: Sizes = Sizes {}) -> Chunker {
+  claim result.sizes() == sizes and result.fed().size == 0
+
   Chunker { cutter: Cutter(sizes), checksum: Sha256(), chunks: [] }
 }
 
 pub fn Chunker.push(edit self, data: [u8]) {
+  claim @sizes() == (old self).sizes() and @fed() == (old self).fed() + data
+
   var at = 0
-  loop {
-    carried = @cutter.size
-    taken = @cutter.next_boundary(data[at..]) else break
-    @checksum.add(data[at..at + taken])
-    @chunks.push(Chunk { at: end_of(@chunks), size: carried + taken, digest: @checksum.digest() })
+  while at < data.size {
+    invariant @sizes() == (old self).sizes() and @fed() == (old self).fed() + data[..at]
+    decreases data.size - at
+
+    at += @push_to_boundary(data[at..])
+  }
+}
+
+// Reads up to the next boundary, or to the end of the data, and returns how many bytes that took.
+fn Chunker.push_to_boundary(edit self, data: [u8]) -> Size {
+  require data.size > 0
+  claim 0 < result <= data.size
+  claim @sizes() == (old self).sizes() and @fed() == (old self).fed() + data[..result]
+
+  at = end_of(@chunks)
+  carried = @cutter.size
+  boundary = @cutter.next_boundary(data)
+  taken = boundary else data.size
+  @checksum.add(data[..taken])
+  proof @checksum.add_appends_input(old @checksum, (old self).fed()[at..], data[..taken])
+  prove (old self).fed()[at..] + data[..taken] == @cutter.fed[at..]
+  if boundary is not none {
+    proof @checksum.digest_matches_spec(@cutter.fed[at..])
+    @chunks.push(Chunk { at, size: carried + taken, digest: @checksum.digest() })
     @checksum = Sha256()
-    at += taken
   }
 
-  @checksum.add(data[at..])
+  taken
 }
 
 // Ends the last chunk, however small it is. Empty data has no chunks.
 pub fn Chunker.finish(take self) -> Manifest {
+  claim result.sizes == (old self).sizes() and result.describes((old self).fed())
+
+  at = end_of(@chunks)
+  proof @checksum.digest_matches_spec(@fed()[at..])
   var chunks = take @chunks
   if @cutter.size > 0 {
-    chunks.push(Chunk { at: end_of(chunks), size: @cutter.size, digest: @checksum.digest() })
+    chunks.push(Chunk { at, size: @cutter.size, digest: @checksum.digest() })
   }
 
   Manifest { sizes: @cutter.sizes, chunks }
+}
+
+// The claims above are written in terms of these definitions.
+
+// All that has been pushed, joined together.
+pub spec fn Chunker.fed(self) -> [u8] { @cutter.fed }
+
+pub spec fn Chunker.sizes(self) -> Sizes { @cutter.sizes }
+
+// Whether the chunks end where the rule says for this data, and have its checksums.
+pub spec fn Manifest.describes(self, data: [u8]) -> Bool {
+  found = scan(@sizes, data)
+  ends = if found.size > 0 { found.ends + [data.size] } else { found.ends }
+  end_of(@chunks) == data.size
+    and @chunks.map(chunk => chunk.at + chunk.size) == ends
+    and have_digests_of(@chunks, data)
+}
+
+// Whether the first chunk starts at 0, and each other one starts where the one before it ends.
+spec fn are_adjacent(chunks: [Chunk]) -> Bool {
+  every index, chunk in chunks {
+    chunk.at == if index == 0 { 0 } else { chunks[index - 1].at + chunks[index - 1].size }
+  }
+}
+
+spec fn have_digests_of(chunks: [Chunk], data: [u8]) -> Bool {
+  every chunk in chunks {
+    chunk.at + chunk.size <= data.size
+      and chunk.digest[..] == sha256_of(data[chunk.at..chunk.at + chunk.size])
+  }
 }
