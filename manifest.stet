@@ -1,5 +1,6 @@
 // A file's list of chunks, and how to make one from its bytes.
 
+import bytes { Bytes }
 import sha256 { Sha256, sha256_of }
 
 import ./cutting { Cutter, Sizes, scan }
@@ -20,6 +21,7 @@ pub type Manifest { pub readonly sizes: Sizes, pub readonly chunks: List<Chunk> 
   claim every index in 0..@chunks.size - 1 { @chunks[index].size >= @sizes.min }
 
 pub Manifest is Equal
+pub Manifest is Bytes
 
 // Cuts data that's all in memory. Use a Chunker for data that arrives in parts.
 pub fn Manifest.of(data: [u8], sizes: Sizes = Sizes {}) -> Manifest {
@@ -29,6 +31,17 @@ pub fn Manifest.of(data: [u8], sizes: Sizes = Sizes {}) -> Manifest {
   chunker.push(data)
   chunker.finish()
 }
+
+// Returns the bytes to publish beside the file.
+pub fn Manifest.encode(self) -> List<u8> {
+  claim Manifest.decode(result) == self
+
+  bytes.encode(self)
+}
+
+// Returns none unless the bytes are a whole manifest whose chunks are adjacent and within its
+// limits.
+pub fn Manifest.decode(encoded: [u8]) -> Manifest? { bytes.try_decode<Manifest>(encoded) }
 
 // The size of the whole file.
 pub fn Manifest.size(self) -> Size { end_of(@chunks) }

@@ -50,3 +50,37 @@ fn digests_of_numbers(count: Size) -> List<u8> {
   for n in 0..count { data.extend(sha256.sha256("{n}")) }
   data
 }
+
+test "a manifest reads back as it was written" (limits: Limits, stretches: Stretches) {
+  manifest = Manifest.of(data_of(stretches), limits.sizes())
+  expect Manifest.decode(manifest.encode()) == manifest
+}
+
+test "a manifest that's cut short or has bytes after it is refused" {
+  encoded = Manifest.of(noise(1, 1000), small).encode()
+  for size in 0..encoded.size { expect Manifest.decode(encoded[..size]) is none }
+  expect Manifest.decode(concat([encoded, "\n"])) is none
+}
+
+// These are encoded like a Manifest and its parts, but can break their rules.
+data Forged is Bytes { sizes: ForgedSizes, chunks: List<ForgedChunk> }
+data ForgedSizes { min: Int, average: Int, max: Int }
+data ForgedChunk { at: Int, size: Int, digest: Digest = [0; 32] }
+
+fn is_accepted(ranges: [(Int, Int)], min: Int = 100, max: Int = 300) -> Bool {
+  chunks = ranges.map(((at, size)) => ForgedChunk { at, size })
+  forged = Forged { sizes: ForgedSizes { min, average: 200, max }, chunks }
+  Manifest.decode(bytes.encode(forged)) is not none
+}
+
+test "a manifest that breaks the rules is refused" {
+  expect is_accepted([(0, 100), (100, 300), (400, 1)])
+
+  expect not is_accepted([(1, 100)])              // It doesn't start at 0.
+  expect not is_accepted([(0, 100), (101, 100)])  // There's a gap.
+  expect not is_accepted([(0, 100), (99, 100)])   // There's an overlap.
+  expect not is_accepted([(0, 99), (99, 100)])    // An undersized chunk isn't last.
+  expect not is_accepted([(0, each(-1, 0, 301))])
+  expect not is_accepted([], min: each(63, 201))
+  expect not is_accepted([(0, 1 << 56), (1 << 56, 1)], max: 1 << 56)
+}
