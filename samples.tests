@@ -3,6 +3,7 @@
 import random
 
 import ./cutting { Sizes }
+import ./manifest { Manifest }
 
 // These are small, so that a few kilobytes make many chunks and often reach the maximum.
 pub const small = Sizes { min: 80, average: 160, max: 300 }
@@ -42,4 +43,24 @@ pub fn parts_of(data: [u8], sizes: [u8]) -> List<List<u8>> {
 
   parts.push(data[at..])
   parts
+}
+
+// Spells a file in which each letter is one chunk of 100 bytes, if it's cut by `manifest_of`.
+pub fn file_of(letters: Str) -> List<u8> { letters.bytes.flat_map(letter => noise(letter, 100)) }
+
+pub fn manifest_of(letters: Str) -> Manifest {
+  Manifest.of(file_of(letters), Sizes { min: 100, average: 100, max: 100 })
+}
+
+// With only a few blocks, generated files share chunks and repeat them.
+pub type Block = a | b | c | d | e | f | g | h
+pub type Blocks = List<Block> where it.size <= 8
+pub type Files = List<Blocks> where it.size <= 3
+
+// Makes a file whose chunks differ in size, if it's cut with the `small` limits.
+pub fn join_blocks(blocks: [Block]) -> List<u8> {
+  blocks.flat_map(block => {
+    data = noise(Int(block), small.max)
+    copy data[..Manifest.of(data, small).chunks[0].size]
+  })
 }

@@ -1,0 +1,56 @@
+// Knows where each chunk of the target can come from.
+
+import ./manifest { Digest, Manifest }
+
+// Where some bytes of the target come from.
+pub type Source =
+  | held(file: Size, at: Size)  // `file` is a position in the list of held manifests.
+  | server                      // They're at the same offset there as in the target.
+  | repeat(at: Size)            // The target has the same bytes at this earlier offset.
+
+data Place { file: Size, at: Size }
+
+// Chunks that are alike share one Content, so that it only has to be read once.
+type Content {
+  chunks: List<Size>,        // These are positions in the target's manifest, in order.
+  copies: List<Place> = [],  // The last is tried first.
+}
+
+pub type Inventory {
+  pub readonly target: Manifest,
+  contents: List<Content>,
+  content_of: List<Size>,  // For each chunk of the target, this has a position in `contents`.
+}
+
+pub fn Inventory.new(take target: Manifest, held: [Manifest]) -> Inventory {
+  var contents = List<Content>(), content_of = List<Size>()
+
+  // The size is part of the key, since a faulty manifest could give one digest two sizes.
+  var ids = Map<(Size, Digest), Size>()
+  for index, chunk in target.chunks {
+    id = ids.get_or_insert((chunk.size, chunk.digest), contents.size)
+    if id == contents.size { contents.push(Content { chunks: [] }) }
+    contents[id].chunks.push(index)
+    content_of.push(id)
+  }
+
+  for file, manifest in reverse held {
+    for chunk in reverse manifest.chunks {
+      if ids.get((chunk.size, chunk.digest)) is some(id) {
+        contents[id].copies.push(Place { file, at: chunk.at })
+      }
+    }
+  }
+
+  Inventory { target, contents, content_of }
+}
+
+// The cheapest source for one chunk, taken by itself.
+pub fn Inventory.source(self, index: Size) -> Source {
+  require index < @target.chunks.size
+
+  content = @contents[@content_of[index]]
+  first = content.chunks[0]
+  if first != index { return :repeat(@target.chunks[first].at) }
+  if content.copies.last() is some(place) { :held(place.file, place.at) } else { :server }
+}

@@ -1,0 +1,69 @@
+// Decides what to reuse and what to fetch.
+
+import ./inventory { Inventory, Source }
+
+// Fills `size` bytes of the target, starting at the offset `at`.
+pub data Step { at: Size, size: Size, source: Source }
+
+// The steps are in the target's order, and each one from the server is one range request.
+pub type Plan { pub readonly steps: List<Step> }
+
+pub Plan is Equal
+
+pub fn Plan.requests(self) -> List<Step> { @steps.filter(step => step.source is :server) }
+
+// The number of bytes to download.
+pub fn Plan.fetched_size(self) -> Int { @requests().sum(step => step.size) }
+
+pub fn plan_for(inventory: Inventory) -> Plan {
+  chunks = inventory.target.chunks
+  steps = runs(inventory, 0, chunks.size).map(run => {
+    at = chunks[run.first].at
+    Step { at, size: chunks[run.end - 1].end() - at, source: run.source }
+  })
+
+  Plan { steps }
+}
+
+// A step, in terms of the chunks `first..end` of the target.
+pub data Run { first: Size, end: Size, source: Source } where first < end
+
+// Plans the chunks `first..end`.
+pub fn runs(inventory: Inventory, first: Size, end: Size) -> List<Run> {
+  require first <= end <= inventory.target.chunks.size
+
+  var found = List<Run>(), next = first
+  while next < end {
+    run = Run {
+      first: next,
+      end: unbroken_end(inventory, next, end),
+      source: inventory.source(next),
+    }
+
+    found.push(run)
+    next = run.end
+  }
+
+  found
+}
+
+// Finds the end of the chunks that lie side by side in the same source as the first.
+fn unbroken_end(inventory: Inventory, first: Size, limit: Size) -> Size {
+  require first < limit <= inventory.target.chunks.size
+
+  for next in first + 1..limit {
+    distance = inventory.target.chunks[next - 1].size
+    if not follows(inventory.source(next - 1), inventory.source(next), distance) { return next }
+  }
+
+  limit
+}
+
+fn follows(earlier: Source, later: Source, distance: Size) -> Bool {
+  match earlier {
+    :held(file, at) =>
+      later is :held(later_file, later_at) and later_file == file and later_at == at + distance
+    :repeat(at) => later is :repeat(later_at) and later_at == at + distance
+    :server => later is :server
+  }
+}
