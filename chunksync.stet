@@ -18,8 +18,11 @@ pub type Plan = planning.Plan
 pub type Source = inventory.Source
 pub type Step = planning.Step
 
+pub const default_request_cost: Size = planning.default_request_cost
+
 // Plans how to make the target from the held files and the server. Where several files have a
-// chunk, it uses the first.
-pub fn plan(target: Manifest, held: [Manifest]) -> Plan {
-  planning.plan_for(inventory.Inventory(target, held))
+// chunk, it uses the first. Missing chunks that are fewer than `request_cost` bytes apart share a
+// request.
+pub fn plan(target: Manifest, held: [Manifest], request_cost: Size = default_request_cost) -> Plan {
+  planning.plan_for(inventory.Inventory(target, held), request_cost)
 }

@@ -2,6 +2,10 @@
 
 import ./inventory { Inventory, Source }
 
+// The time that one more request takes, as the bytes that could be downloaded in that time. This
+// is about right for a round trip of 20 ms at 25 megabits a second.
+pub const default_request_cost: Size = 65_536
+
 // Fills `size` bytes of the target, starting at the offset `at`.
 pub data Step { at: Size, size: Size, source: Source }
 
@@ -15,9 +19,9 @@ pub fn Plan.requests(self) -> List<Step> { @steps.filter(step => step.source is 
 // The number of bytes to download.
 pub fn Plan.fetched_size(self) -> Int { @requests().sum(step => step.size) }
 
-pub fn plan_for(inventory: Inventory) -> Plan {
+pub fn plan_for(inventory: Inventory, request_cost: Size) -> Plan {
   chunks = inventory.target.chunks
-  steps = runs(inventory, 0, chunks.size).map(run => {
+  steps = runs(inventory, 0, chunks.size, request_cost).map(run => {
     at = chunks[run.first].at
     Step { at, size: chunks[run.end - 1].end() - at, source: run.source }
   })
@@ -29,22 +33,39 @@ pub fn plan_for(inventory: Inventory) -> Plan {
 pub data Run { first: Size, end: Size, source: Source } where first < end
 
 // Plans the chunks `first..end`.
-pub fn runs(inventory: Inventory, first: Size, end: Size) -> List<Run> {
+pub fn runs(inventory: Inventory, first: Size, end: Size, request_cost: Size) -> List<Run> {
   require first <= end <= inventory.target.chunks.size
 
   var found = List<Run>(), next = first
   while next < end {
-    run = Run {
-      first: next,
-      end: unbroken_end(inventory, next, end),
-      source: inventory.source(next),
+    source = inventory.source(next)
+    run_end = if source is :server {
+      request_end(inventory, next, end, request_cost)
+    } else {
+      unbroken_end(inventory, next, end)
     }
 
-    found.push(run)
-    next = run.end
+    found.push(Run { first: next, end: run_end, source })
+    next = run_end
   }
 
   found
+}
+
+// Finds the end of a request that starts at a missing chunk. It goes on to the next missing chunk
+// whenever the gap costs less than a new request. No gap affects another, so that's the best
+// choice.
+fn request_end(inventory: Inventory, first: Size, limit: Size, request_cost: Size) -> Size {
+  require first < limit <= inventory.target.chunks.size
+
+  var end = first + 1
+  for next in first + 1..limit {
+    gap = inventory.target.chunks[next].at - inventory.target.chunks[end - 1].end()
+    if gap > 0 and gap >= request_cost { break }
+    if inventory.source(next) is :server { end = next + 1 }
+  }
+
+  end
 }
 
 // Finds the end of the chunks that lie side by side in the same source as the first.
@@ -64,6 +85,6 @@ fn follows(earlier: Source, later: Source, distance: Size) -> Bool {
     :held(file, at) =>
       later is :held(later_file, later_at) and later_file == file and later_at == at + distance
     :repeat(at) => later is :repeat(later_at) and later_at == at + distance
-    :server => later is :server
+    :server => false  // `request_end` joins these.
   }
 }

@@ -1,8 +1,8 @@
 import ./chunksync { Manifest, plan }
-import ./samples { Blocks, Files, join_blocks, manifest_of, small }
+import ./samples { Blocks, Cost, Files, join_blocks, manifest_of, small }
 
 test "it reuses chunks from several files, and fetches the rest" {
-  expect plan(manifest_of("abXYcde"), [manifest_of("zab"), manifest_of("decab")]).steps == [
+  expect plan(manifest_of("abXYcde"), [manifest_of("zab"), manifest_of("decab")], 0).steps == [
     Step { at: 0, size: 200, source: :held(0, 100) },
     Step { at: 200, size: 200, source: :server },
     Step { at: 400, size: 100, source: :held(1, 200) },
@@ -11,7 +11,7 @@ test "it reuses chunks from several files, and fetches the rest" {
 }
 
 test "a chunk that the target repeats is fetched once" {
-  expect plan(manifest_of("XYXYX"), []).steps == [
+  expect plan(manifest_of("XYXYX"), [], 0).steps == [
     Step { at: 0, size: 200, source: :server },
     Step { at: 200, size: 200, source: :repeat(0) },
     Step { at: 400, size: 100, source: :repeat(0) },
@@ -22,12 +22,13 @@ test "an empty target needs no steps" {
   expect plan(manifest_of(""), [manifest_of("a")]).steps.is_empty()
 }
 
-test "following the plan makes the target" (wanted: Blocks, files: Files) {
+test "following the plan makes the target" (wanted: Blocks, files: Files, request_cost: Cost) {
   target = join_blocks(wanted)
   held = files.map(blocks => join_blocks(blocks))
+  manifests = held.map(data => Manifest.of(data, small))
 
   var made = List<u8>()
-  for step in plan(Manifest.of(target, small), held.map(data => Manifest.of(data, small))).steps {
+  for step in plan(Manifest.of(target, small), manifests, request_cost).steps {
     expect step.at == made.size and step.size > 0
     made.append(match step.source {
       :held(file, at) => copy held[file][at..at + step.size]
@@ -39,9 +40,57 @@ test "following the plan makes the target" (wanted: Blocks, files: Files) {
   expect made == target
 }
 
-test "it fetches each missing chunk once, and nothing else" (wanted: Blocks, files: Files) {
+test "with free requests, it fetches just the missing chunks" (wanted: Blocks, files: Files) {
   missing = Set.of(wanted.filter(block => not files.any(blocks => blocks.has(block))))
   held = files.map(blocks => Manifest.of(join_blocks(blocks), small))
-  expect plan(Manifest.of(join_blocks(wanted), small), held).fetched_size()
+  expect plan(Manifest.of(join_blocks(wanted), small), held, 0).fetched_size()
     == join_blocks(missing.keys()).size
+}
+
+fn requests(letters: Str, request_cost: Size) -> List<(Size, Size)> {
+  plan(manifest_of(letters), [manifest_of("abcdef")], request_cost)
+    .requests()
+    .map(step => (step.at, step.size))
+}
+
+test "a gap is bridged only if that costs less than another request" {
+  expect requests("XabY", 200) == [(0, 100), (300, 100)]
+  expect requests("XabY", 201) == [(0, 400)]
+  expect requests("XaYbcZdW", 101) == [(0, 300), (500, 300)]
+  expect requests("XXY", 101) == [(0, 300)]
+}
+
+test "a request starts and ends at a missing chunk, however much requests cost" {
+  expect requests("aXbcYd", 1 << 56) == [(100, 400)]
+  expect requests("abc", 1 << 56).is_empty()
+}
+
+// Tries every set of chunks that has the first of each missing block.
+fn least_cost(wanted: Blocks, files: Files, request_cost: Int) -> Int {
+  sizes = wanted.map(block => join_blocks([block]).size)
+  var least = Int.max_value()
+  for choice in 0..(1 << wanted.size) {
+    var cost = 0, is_enough = true, in_request = false
+    for index, block in wanted {
+      is_fetched = ((choice >> index) & 1) == 1
+      is_needed = not wanted[..index].has(block) and not files.any(blocks => blocks.has(block))
+      if is_needed and not is_fetched { is_enough = false }
+      if is_fetched {
+        cost += sizes[index] + if in_request { 0 } else { request_cost }
+      }
+
+      in_request = is_fetched
+    }
+
+    if is_enough { least = min(least, cost) }
+  }
+
+  least
+}
+
+test "no other choice of requests costs less" (wanted: Blocks, files: Files, request_cost: Cost) {
+  held = files.map(blocks => Manifest.of(join_blocks(blocks), small))
+  chosen = plan(Manifest.of(join_blocks(wanted), small), held, request_cost)
+  expect chosen.fetched_size() + request_cost * chosen.requests().size
+    == least_cost(wanted, files, request_cost)
 }

@@ -57,6 +57,9 @@ pub type Block = a | b | c | d | e | f | g | h
 pub type Blocks = List<Block> where it.size <= 8
 pub type Files = List<Blocks> where it.size <= 3
 
+// The cost of a request, from nothing to several blocks.
+pub type Cost = Int where 0 <= it <= 1000
+
 // Makes a file whose chunks differ in size, if it's cut with the `small` limits.
 pub fn join_blocks(blocks: [Block]) -> List<u8> {
   blocks.flat_map(block => {
