@@ -3,6 +3,7 @@
 
 pub module
 
+import ./assembly
 import ./cutting
 import ./inventory
 import ./manifest
@@ -17,6 +18,14 @@ pub type Manifest = manifest.Manifest
 pub type Plan = planning.Plan
 pub type Source = inventory.Source
 pub type Step = planning.Step
+
+pub type Assembly = assembly.Assembly
+pub type Options = assembly.Options
+pub type Origin = assembly.Origin
+pub type Piece = inventory.Piece
+pub type Read = assembly.Read
+pub type TooManyBytes = assembly.TooManyBytes
+pub type Unavailable = assembly.Unavailable
 
 pub const default_request_cost: Size = planning.default_request_cost
 

@@ -1,12 +1,18 @@
-// Knows where each chunk of the target can come from.
+// Knows where each chunk of the target can come from, and which have been assembled.
+
+import sha256
 
 import ./manifest { Digest, Manifest }
 
 // Where some bytes of the target come from.
 pub type Source =
   | held(file: Size, at: Size)  // `file` is a position in the list of held manifests.
-  | server                      // They're at the same offset there as in the target.
-  | repeat(at: Size)            // The target has the same bytes at this earlier offset.
+  | server  // They're at the same offset there as in the target.
+  | repeat(at: Size)  // The target has the same bytes at this earlier offset.
+  | assembled  // They've already been handed over. Only the plan of an Assembly has this.
+
+// A chunk that has passed its checksum. Write its bytes at each of the offsets in the new file.
+pub type Piece { pub readonly bytes: List<u8>, pub readonly offsets: List<Size> }
 
 data Place { file: Size, at: Size }
 
@@ -14,6 +20,7 @@ data Place { file: Size, at: Size }
 type Content {
   chunks: List<Size>,        // These are positions in the target's manifest, in order.
   copies: List<Place> = [],  // The last is tried first.
+  is_assembled: Bool = false,
 }
 
 pub type Inventory {
@@ -50,7 +57,28 @@ pub fn Inventory.source(self, index: Size) -> Source {
   require index < @target.chunks.size
 
   content = @contents[@content_of[index]]
+  if content.is_assembled { return :assembled }
   first = content.chunks[0]
   if first != index { return :repeat(@target.chunks[first].at) }
   if content.copies.last() is some(place) { :held(place.file, place.at) } else { :server }
+}
+
+pub fn Inventory.is_assembled(self, index: Size) -> Bool {
+  require index < @target.chunks.size
+
+  @contents[@content_of[index]].is_assembled
+}
+
+// Returns the bytes as a piece, if the chunk is still needed and they pass its checksum.
+pub fn Inventory.accept(edit self, index: Size, take bytes: List<u8>) -> Piece? {
+  require index < @target.chunks.size
+
+  chunk = @target.chunks[index]
+  if @is_assembled(index) or bytes.size != chunk.size or sha256.sha256(bytes) != chunk.digest {
+    return none
+  }
+
+  id = @content_of[index]
+  @contents[id].is_assembled = true
+  Piece { bytes, offsets: @contents[id].chunks.map(alike => @target.chunks[alike].at) }
 }

@@ -1,6 +1,7 @@
 // Decides what to reuse and what to fetch.
 
 import ./inventory { Inventory, Source }
+import ./manifest { Manifest }
 
 // The time that one more request takes, as the bytes that could be downloaded in that time. This
 // is about right for a round trip of 20 ms at 25 megabits a second.
@@ -20,17 +21,19 @@ pub fn Plan.requests(self) -> List<Step> { @steps.filter(step => step.source is 
 pub fn Plan.fetched_size(self) -> Int { @requests().sum(step => step.size) }
 
 pub fn plan_for(inventory: Inventory, request_cost: Size) -> Plan {
-  chunks = inventory.target.chunks
-  steps = runs(inventory, 0, chunks.size, request_cost).map(run => {
-    at = chunks[run.first].at
-    Step { at, size: chunks[run.end - 1].end() - at, source: run.source }
-  })
-
-  Plan { steps }
+  all = runs(inventory, 0, inventory.target.chunks.size, request_cost)
+  Plan { steps: all.map(run => run.step(inventory.target)) }
 }
 
 // A step, in terms of the chunks `first..end` of the target.
 pub data Run { first: Size, end: Size, source: Source } where first < end
+
+pub fn Run.step(self, target: Manifest) -> Step {
+  require @end <= target.chunks.size
+
+  at = target.chunks[@first].at
+  Step { at, size: target.chunks[@end - 1].end() - at, source: @source }
+}
 
 // Plans the chunks `first..end`.
 pub fn runs(inventory: Inventory, first: Size, end: Size, request_cost: Size) -> List<Run> {
@@ -85,6 +88,7 @@ fn follows(earlier: Source, later: Source, distance: Size) -> Bool {
     :held(file, at) =>
       later is :held(later_file, later_at) and later_file == file and later_at == at + distance
     :repeat(at) => later is :repeat(later_at) and later_at == at + distance
+    :assembled => later is :assembled
     :server => false  // `request_end` joins these.
   }
 }

@@ -34,6 +34,7 @@ test "following the plan makes the target" (wanted: Blocks, files: Files, reques
       :held(file, at) => copy held[file][at..at + step.size]
       :server => copy target[step.at..step.at + step.size]
       :repeat(at) => copy made[at..at + step.size]
+      :assembled => panic("nothing has been assembled")
     })
   }
 
