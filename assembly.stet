@@ -1,4 +1,5 @@
-// Carries out a plan, and checks each piece. The caller does all of the reading and writing.
+// Carries out a plan, checks each piece, and plans again around the bad ones. The caller does all
+// of the reading and writing.
 
 import ./inventory { Inventory, Piece }
 import ./manifest { Manifest }
@@ -6,6 +7,7 @@ import ./planning { Plan, Run, default_request_cost, plan_for, runs }
 
 pub data Options {
   request_cost: Size = default_request_cost,  // A gap of fewer bytes than this is bridged.
+  max_attempts: Size where it > 0 = 3,        // The server gets this many tries at each chunk.
 }
 
 // One of the held files, by its position in the list of their manifests, or the server's file.
@@ -17,11 +19,14 @@ pub data Read { origin: Origin, at: Size, size: Size } where size > 0
 // The value for an HTTP Range header, in which the last offset is inclusive.
 pub fn Read.range_header(self) -> Text { "bytes={@at}-{@at + @size - 1}" }
 
-// No good copy of this chunk of the target could be had.
+// No held file has a good copy of this chunk of the target, and the server has had all its
+// attempts.
 pub data Unavailable { at: Size, size: Size }
 
 Unavailable is Shown {
-  fn text(self) -> Text { "no good copy of the {@size} bytes at offset {@at}" }
+  fn text(self) -> Text {
+    "the server sent no good copy of the {@size} bytes at offset {@at} within max_attempts"
+  }
 }
 
 // More bytes were pushed than the read asked for, as happens if a server ignores the range.
@@ -51,19 +56,19 @@ pub fn Assembly.new(target: Manifest, held: [Manifest], options: Options = Optio
 // The plan as it stands, given what has been assembled.
 pub fn Assembly.plan(self) -> Plan { plan_for(@inventory, @options.request_cost) }
 
-// Ends the current read, and returns the next one, or none if the target is complete.
+// Ends the current read, and returns the next one, or none if the target is complete. If a read
+// can't be finished, just call this: whatever didn't come counts as bad, and is sought again.
 pub fn Assembly.next(edit self) -> Read? fails Unavailable {
-  if @reading is some(reading) {
-    for index in reading.run.first..reading.run.end {
-      chunk = @inventory.target.chunks[index]
-      if not @inventory.is_assembled(index) { fail Unavailable { at: chunk.at, size: chunk.size } }
-    }
-  }
-
-  @reading = none
+  if @reading.take() is some(reading) { @end_read(reading) }
   if @scheduled.is_empty() { @schedule_rest() }
 
-  run = try @scheduled.pop()
+  run = try @scheduled.last()
+  if run.source is :server and @inventory.failed_fetches(run.first) >= @options.max_attempts {
+    chunk = @inventory.target.chunks[run.first]
+    fail Unavailable { at: chunk.at, size: chunk.size }
+  }
+
+  _ = @scheduled.pop()
   step = run.step(@inventory.target)
   @reading = Reading { run, index: run.first, partial: [], remaining: step.size }
   if run.source is :held(file, at) {
@@ -74,7 +79,7 @@ pub fn Assembly.next(edit self) -> Read? fails Unavailable {
 }
 
 // Takes the next bytes of the current read, in parts of any size, and returns the pieces that they
-// complete.
+// complete. A piece that fails its checksum is left out, and `next` asks for it again.
 pub fn Assembly.push(edit self, bytes: [u8]) -> List<Piece> fails TooManyBytes {
   expected = @reading?.remaining else 0
   if bytes.size > expected { fail TooManyBytes { pushed: bytes.size, expected } }
@@ -90,14 +95,40 @@ pub fn Assembly.push(edit self, bytes: [u8]) -> List<Piece> fails TooManyBytes {
     if reading.partial.size < size { break }
 
     whole = replace(edit reading.partial, [])
-    if @inventory.accept(reading.index, whole) is some(piece) { pieces.push(piece) }
+    if @inventory.accept(reading.index, whole) is some(piece) {
+      pieces.push(piece)
+    } else {
+      @inventory.reject(reading.index, reading.run.source)
+    }
+
     reading.index += 1
   }
 
   pieces
 }
 
-// Schedules the plan's reads of held files, or its requests once there are none of those left.
+// Plans again for just the chunks that the read covered, so that many bad pieces don't each cost a
+// pass over the whole target.
+fn Assembly.end_read(edit self, reading: Reading) {
+  run = reading.run
+  was_request = run.source is :server
+  for index in reading.index..run.end {
+    @inventory.reject(index, run.source)
+
+    // A file that ends early has lost the rest too, but a dropped connection says nothing of it.
+    if was_request { break }
+  }
+
+  // What a held file has lost waits for `schedule_rest`, so it can share a request with others.
+  for retry in reverse runs(@inventory, run.first, run.end, @options.request_cost) {
+    if retry.source is :held(_, _) or (retry.source is :server and was_request) {
+      @scheduled.push(retry)
+    }
+  }
+}
+
+// Schedules the plan's reads of held files, or its requests once there are none of those left. The
+// files go first, so that the requests are chosen knowing which of their pieces are bad.
 fn Assembly.schedule_rest(edit self) {
   all = runs(@inventory, 0, @inventory.target.chunks.size, @options.request_cost)
   @scheduled = all.filter(run => run.source is :held(_, _))

@@ -1,17 +1,34 @@
 import ./samples { Blocks, Cost, Files, file_of, join_blocks, manifest_of, parts_of, small }
 
+type Fault = intact | flip(at: u16) | cut_short(size: u16) | garbage
+
+fn Fault.apply(self, edit bytes: List<u8>) {
+  match self {
+    :intact => {}
+    :flip(at) => if not bytes.is_empty() { bytes[Int(at) % bytes.size] ^= 1 }
+    :cut_short(size) => bytes.truncate(size)
+    :garbage => bytes.fill(0)
+  }
+}
+
 // Stands in for the client's disk and the server.
 type World {
   target: List<u8>,
   held: List<List<u8>>,
+  server_faults: List<Fault> = [],  // Each spoils one request, in order.
   reads: List<Read> = [],
   times_written: Map<Size, Int> = Map(),
 }
 
 fn World.answer(edit self, read: Read) -> List<u8> {
   @reads.push(read)
-  file = if read.origin is :held(number) { @held[number][..] } else { @target[..] }
-  copy file[read.at..read.at + read.size]
+  if read.origin is :held(file) {
+    return copy @held[file].first_items(read.at + read.size)[min(read.at, @held[file].size)..]
+  }
+
+  var bytes = copy @target[read.at..read.at + read.size]
+  if not @server_faults.is_empty() { @server_faults.remove(0).apply(edit bytes) }
+  bytes
 }
 
 // Every test that writes through this checks that no wrong byte is ever written.
@@ -78,11 +95,11 @@ test "it makes the plan's requests, and writes each byte once" (
   expect world.has_each_byte_once() and world.requests() == planned
 }
 
-test "a piece that fails its checksum isn't handed over" {
+test "a piece that fails its checksum isn't handed over, but is asked for again" {
   var (_, assembly) = from_letters("abc", [], free_requests)
   _ = assembly.next()
   expect assembly.push(file_of("aZc")).map(piece => piece.offsets) == [[0], [200]]
-  expect assembly.next() fails Unavailable { at: 100, size: 100 }
+  expect assembly.next() == Read { origin: :server, at: 100, size: 100 }
 }
 
 test "bytes that weren't asked for are refused, and change nothing" {
@@ -97,3 +114,101 @@ test "bytes that weren't asked for are refused, and change nothing" {
 }
 
 expect Read { origin: :server, at: 300, size: 100 }.range_header() == "bytes=300-399"
+
+test "a damaged piece comes from another copy, in the same file or the next" {
+  var (world, assembly) = from_letters("abc", ["abca", "b"], free_requests)
+  world.held[0] = file_of("ZZca")
+  world.run(edit assembly)
+  expect world.has_each_byte_once()
+  expect world.reads == [
+    Read { origin: :held(0), at: 0, size: 300 },
+    Read { origin: :held(0), at: 300, size: 100 },
+    Read { origin: :held(1), at: 0, size: 100 },
+  ]
+}
+
+test "a damaged piece shares a request with a missing one near it" {
+  var (world, assembly) = from_letters("Xabcd", ["abcd"], Options { request_cost: 150 })
+  world.held[0] = file_of("aZcd")
+  world.run(edit assembly)
+  expect world.has_each_byte_once() and world.requests() == [(0, 300)]
+}
+
+test "a file that has gone is asked for once" {
+  var (world, assembly) = from_letters("abcd", ["abcd"], free_requests)
+  world.held[0] = []
+  world.run(edit assembly)
+  expect world.has_each_byte_once() and world.reads.size == 2 and world.requests() == [(0, 400)]
+}
+
+test "a bridged piece that the server spoils comes from the file that holds it" {
+  var (world, assembly) = from_letters("XaY", ["a"], Options { request_cost: 101 })
+  world.server_faults = [:flip(150)]
+  world.run(edit assembly)
+  expect world.has_each_byte_once()
+  expect world.reads
+    == [Read { origin: :server, at: 0, size: 300 }, Read { origin: :held(0), at: 0, size: 100 }]
+}
+
+test "a download that keeps being dropped goes on from its last whole piece" {
+  var (world, assembly) = from_letters("ABCDEF", [], Options { max_attempts: 2 })
+  world.server_faults = List.filled(6, Fault.cut_short(150))
+  world.run(edit assembly)
+  expect world.has_each_byte_once()
+  expect world.requests() == [(0, 600), (100, 500), (200, 400), (300, 300), (400, 200), (500, 100)]
+}
+
+test "a server that never delivers a chunk is given up on, before the rest is requested" {
+  var (world, assembly) = from_letters("aXbY", ["ab"], free_requests)
+  world.server_faults = List.filled(9, each(Fault.garbage, :cut_short(0), :cut_short(99)))
+  expect world.run(edit assembly) fails Unavailable { at: 100, size: 100 }
+  expect world.requests() == [(100, 100), (100, 100), (100, 100)]
+  expect assembly.next() fails Unavailable { at: 100, size: 100 }
+}
+
+test "one bad response is one attempt, however often it repeats a chunk" {
+  var (world, assembly) = from_letters("XXXXY", [], Options { max_attempts: 2 })
+  world.server_faults = [:garbage]
+  world.run(edit assembly)
+  expect world.has_each_byte_once()
+}
+
+test "it recovers from damaged files and a server that fails for a while" (
+  wanted: Blocks,
+  files: Files,
+  file_faults: [Fault; 3],
+  server_faults: List<Fault>,
+  request_cost: Cost,
+  part_sizes: List<u8>,
+) {
+  options = Options { request_cost, max_attempts: server_faults.size + 1 }
+  var (world, assembly) = from_blocks(wanted, files, options)
+  for file in 0..files.size { file_faults[file].apply(edit world.held[file]) }
+  world.server_faults = server_faults
+  world.run(edit assembly, part_sizes)
+  expect world.has_each_byte_once()
+}
+
+test "after damage, it makes the requests that it would have planned had it known" (
+  wanted: Blocks,
+  files: Files,
+  file_faults: [Fault; 3],
+  request_cost: Cost,
+) {
+  var (world, assembly) = from_blocks(wanted, files, Options { request_cost })
+  var intact = List<Manifest>()
+  for file, blocks in files {
+    file_faults[file].apply(edit world.held[file])
+    for index, block in blocks {
+      at = join_blocks(blocks[..index]).size
+      bytes = join_blocks([block])
+      if world.held[file].slice(at, at + bytes.size) == bytes[..] {
+        intact.push(Manifest.of(bytes, small))
+      }
+    }
+  }
+
+  world.run(edit assembly)
+  informed = Assembly(Manifest.of(world.target, small), intact, Options { request_cost }).plan()
+  expect world.requests() == informed.requests().map(step => (step.at, step.size))
+}

@@ -20,6 +20,7 @@ data Place { file: Size, at: Size }
 type Content {
   chunks: List<Size>,        // These are positions in the target's manifest, in order.
   copies: List<Place> = [],  // The last is tried first.
+  failed_fetches: Size = 0,
   is_assembled: Bool = false,
 }
 
@@ -81,4 +82,21 @@ pub fn Inventory.accept(edit self, index: Size, take bytes: List<u8>) -> Piece? 
   id = @content_of[index]
   @contents[id].is_assembled = true
   Piece { bytes, offsets: @contents[id].chunks.map(alike => @target.chunks[alike].at) }
+}
+
+// Records that a source didn't deliver a chunk, so that it isn't counted on again and again.
+pub fn Inventory.reject(edit self, index: Size, source: Source) {
+  require index < @target.chunks.size
+
+  edit content = @contents[@content_of[index]]
+
+  // A request may pass over a chunk's repeats too, but it only counts as one attempt.
+  if content.is_assembled or content.chunks[0] != index { return }
+  if source is :server { content.failed_fetches += 1 } else { _ = content.copies.pop() }
+}
+
+pub fn Inventory.failed_fetches(self, index: Size) -> Size {
+  require index < @target.chunks.size
+
+  @contents[@content_of[index]].failed_fetches
 }
