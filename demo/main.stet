@@ -1,0 +1,83 @@
+// A program that uses the package. A published file stands in for the server, so each read of it is
+// where a real client would send a range request.
+
+import cli
+import io
+
+import ../chunksync { Assembly, Chunker, Manifest, Sizes }
+
+// Makes a new version of a file from old ones, and reads as little of the published one as it can.
+type Command =
+  | publish(file: cli.File)  // write FILE.chunks, which lists the file's chunks
+  | fetch(published: cli.File, out: cli.File, old_files: List<cli.File>)  // copy PUBLISHED to OUT
+
+Command is cli.Cli
+
+data InvalidManifest {}
+
+InvalidManifest is Shown {
+  fn text(self) -> Text { "the published list of chunks is invalid" }
+}
+
+const block_size = 1 << 18
+
+fn main() -> u8 {
+  command = cli.read<Command>("demo") catch e { return cli.report(e) }
+  match command {
+    :publish(file) => io.save("{file.path()}.chunks", manifest_of(file.path(), Sizes {}).encode())
+    :fetch(published, out, old_files) => {
+      fetch(published.path(), out.path(), old_files.map(file => file.path()))
+    }
+  }
+
+  0
+}
+
+fn manifest_of(path: Path, sizes: Sizes) -> Manifest {
+  var chunker = Chunker(sizes)
+  io.open(path).read_with(bytes => chunker.push(bytes))
+  chunker.finish()
+}
+
+fn fetch(published: Path, out: Path, old_files: [Path]) {
+  target = Manifest.decode(io.read("{published}.chunks")) else fail InvalidManifest {}
+
+  // The old files have to be cut with the target's limits, or few of their chunks would match.
+  held = old_files.map(path => manifest_of(path, target.sizes))
+
+  // Pieces come in any order, so the file only gets its name once it's complete.
+  draft_path: Path = "{out}.partial"
+  io.remove(draft_path)
+  draft = io.create_new(draft_path, replacing: out)
+
+  var assembly = Assembly(target, held), fetched = 0
+  while assembly.next() is some(read) {
+    path = match read.origin {
+      :held(file) => old_files[file]
+      :server => {
+        Console.print("Range: {read.range_header()}")
+        fetched += read.size
+        published
+      }
+    }
+
+    for done in 0..read.size by block_size {
+      bytes = read_block(path, read.at + done, min(block_size, read.size - done)) else break
+      for piece in assembly.push(bytes) {
+        for at in piece.offsets { draft.write_at(at, piece.bytes) }
+      }
+    }
+  }
+
+  draft.sync()
+  io.rename(draft_path, out)
+  Console.print("Fetched {fetched.with_commas()} of {target.size().with_commas()} bytes.")
+}
+
+// Returns none if the bytes can't be read. The assembly then looks for them elsewhere, or again.
+fn read_block(path: Path, at: Size, size: Size) -> List<u8>? {
+  io.open(path).read_exact(at, size) catch e {
+    Log.line("{e}")
+    none
+  }
+}

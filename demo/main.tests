@@ -1,0 +1,40 @@
+import random
+import server/scenarios { CommandResult, read_file_bytes, run_command, write_file }
+
+fn noise(seed: Int, size: Size) -> List<u8> {
+  var rng = random.new(seed)
+  rng.bytes(size)
+}
+
+test "it updates a file in place from two old ones, with one request" with scenarios {
+  scenarios.run(main, autostart: false, () => {
+    (first, second) = (noise(1, 100_000), noise(2, 100_000))
+    wanted = concat([first, "something new", second])
+    write_file("app", first)
+    write_file("other", second)
+    write_file("published", wanted)
+
+    expect run_command("publish published") == CommandResult {}
+    expect run_command("fetch published app app other")
+      == CommandResult { stdout: "Range: bytes=91569-110358\nFetched 18,790 of 200,013 bytes.\n" }
+
+    expect read_file_bytes("app") == wanted and read_file_bytes("app.partial") is none
+  })
+}
+
+test "if the published file has changed, the old one is left as it was" with scenarios {
+  scenarios.run(main, autostart: false, () => {
+    write_file("app", "version 1")
+    write_file("published", "version 2")
+    expect run_command("publish published") == CommandResult {}
+    write_file("published", "version 3")
+
+    expect run_command("fetch published app app") == CommandResult {
+      exit_code: 1,
+      stdout: "Range: bytes=0-8\n".repeat(3),
+      stderr: "error: the server sent no good copy of the 9 bytes at offset 0 within max_attempts\n",
+    }
+
+    expect read_file_bytes("app") == concat(["version 1"])
+  })
+}
