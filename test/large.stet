@@ -1,0 +1,84 @@
+// Runs the package on large inputs, and on ones that would make careless replanning quadratic.
+
+import random
+
+import ../chunksync { Assembly, Manifest, Options, Sizes }
+
+const tiny = Sizes { min: 64, average: 64, max: 64 }
+
+fn main() {
+  var rng = random.new(1)
+  edited_file(edit rng)
+  every_other_chunk_damaged(edit rng)
+  every_copy_damaged()
+}
+
+fn edited_file(edit rng: random.Rng) {
+  before = rng.bytes(256 << 20)
+  var after = List<u8>()
+  for part in before.chunks(4 << 20) {
+    after.extend(part)
+    after.extend("an insertion")
+  }
+
+  start = Clock.monotonic()
+  target = Manifest.of(after)
+  Console.print("cut 256 MiB in {Clock.monotonic() - start}")
+
+  requests = assemble("64 insertions", target, after, Manifest.of(before), before, Options {})
+  check(requests.size == 64 and requests.sum() < 64 * 3 * 16_384, "the insertions cost too much")
+}
+
+fn every_other_chunk_damaged(edit rng: random.Rng) {
+  data = rng.bytes(64 * 500_000)
+  manifest = Manifest.of(data, tiny)
+  var damaged = copy data
+  for at in 0..data.size by 128 { damaged[at] ^= 1 }
+
+  apart =
+    assemble("250,000 bad pieces", manifest, data, manifest, damaged, Options { request_cost: 0 })
+  check(apart.size == 250_000 and apart.sum() == data.size / 2, "good pieces were fetched")
+
+  bridged = assemble("the same, bridged", manifest, data, manifest, damaged, Options {})
+  check(bridged.size == 1, "small gaps weren't bridged")
+}
+
+fn every_copy_damaged() {
+  zeros = List.filled(64 * 500_000, u8(0))
+  manifest = Manifest.of(zeros, tiny)
+  ones = List.filled(zeros.size, u8(1))
+  requests = assemble("500,000 bad copies", manifest, zeros, manifest, ones, Options {})
+  check(requests == [64], "a repeated chunk was fetched more than once")
+}
+
+// Checks that the target comes out right, and returns the size of each request.
+fn assemble(
+  title: Str,
+  target: Manifest,
+  served: [u8],
+  held: Manifest,
+  held_data: [u8],
+  options: Options,
+) -> List<Size> {
+  var output = List.filled(target.size(), u8(0xff)), requests = List<Size>()
+  start = Clock.monotonic()
+  var assembly = Assembly(target, [held], options)
+  while assembly.next() is some(read) {
+    if read.origin is :server { requests.push(read.size) }
+    file = if read.origin is :server { served } else { held_data }
+    for part in file[read.at..read.at + read.size].chunks(1 << 16) {
+      for piece in assembly.push(part) {
+        for at in piece.offsets { output[at..at + piece.bytes.size].copy_from(piece.bytes) }
+      }
+    }
+  }
+
+  elapsed = Clock.monotonic() - start
+  Console.print("{title}: {requests.size} requests for {requests.sum()} bytes, in {elapsed}")
+  check(output == served, "the output is wrong")
+  requests
+}
+
+fn check(is_right: Bool, problem: Str) {
+  if not is_right { panic("{problem}") }
+}
