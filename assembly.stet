@@ -54,7 +54,11 @@ pub fn Assembly.new(target: Manifest, held: [Manifest], options: Options = Optio
 }
 
 // The plan as it stands, given what has been assembled.
-pub fn Assembly.plan(self) -> Plan { plan_for(@inventory, @options.request_cost) }
+pub fn Assembly.plan(self) -> Plan {
+  claim result.covers(@inventory.target.size())
+
+  plan_for(@inventory, @options.request_cost)
+}
 
 // Ends the current read, and returns the next one, or none if the target is complete. If a read
 // can't be finished, just call this: whatever didn't come counts as bad, and is sought again.

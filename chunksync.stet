@@ -33,5 +33,7 @@ pub const default_request_cost: Size = planning.default_request_cost
 // chunk, it uses the first. Missing chunks that are fewer than `request_cost` bytes apart share a
 // request.
 pub fn plan(target: Manifest, held: [Manifest], request_cost: Size = default_request_cost) -> Plan {
+  claim result.covers(target.size())
+
   planning.plan_for(inventory.Inventory(target, held), request_cost)
 }

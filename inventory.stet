@@ -31,6 +31,8 @@ pub type Inventory {
 }
 
 pub fn Inventory.new(take target: Manifest, held: [Manifest]) -> Inventory {
+  claim result.target == old target
+
   var contents = List<Content>(), content_of = List<Size>()
 
   // The size is part of the key, since a faulty manifest could give one digest two sizes.

@@ -21,6 +21,8 @@ pub fn Plan.requests(self) -> List<Step> { @steps.filter(step => step.source is 
 pub fn Plan.fetched_size(self) -> Int { @requests().sum(step => step.size) }
 
 pub fn plan_for(inventory: Inventory, request_cost: Size) -> Plan {
+  claim result.covers(inventory.target.size())
+
   all = runs(inventory, 0, inventory.target.chunks.size, request_cost)
   Plan { steps: all.map(run => run.step(inventory.target)) }
 }
@@ -38,9 +40,13 @@ pub fn Run.step(self, target: Manifest) -> Step {
 // Plans the chunks `first..end`.
 pub fn runs(inventory: Inventory, first: Size, end: Size, request_cost: Size) -> List<Run> {
   require first <= end <= inventory.target.chunks.size
+  claim are_adjacent(result, first, end)
 
   var found = List<Run>(), next = first
   while next < end {
+    invariant first <= next <= end and are_adjacent(found, first, next)
+    decreases end - next
+
     source = inventory.source(next)
     run_end = if source is :server {
       request_end(inventory, next, end, request_cost)
@@ -60,6 +66,7 @@ pub fn runs(inventory: Inventory, first: Size, end: Size, request_cost: Size) ->
 // choice.
 fn request_end(inventory: Inventory, first: Size, limit: Size, request_cost: Size) -> Size {
   require first < limit <= inventory.target.chunks.size
+  claim first < result <= limit
 
   var end = first + 1
   for next in first + 1..limit {
@@ -74,6 +81,7 @@ fn request_end(inventory: Inventory, first: Size, limit: Size, request_cost: Siz
 // Finds the end of the chunks that lie side by side in the same source as the first.
 fn unbroken_end(inventory: Inventory, first: Size, limit: Size) -> Size {
   require first < limit <= inventory.target.chunks.size
+  claim first < result <= limit
 
   for next in first + 1..limit {
     distance = inventory.target.chunks[next - 1].size
@@ -90,5 +98,41 @@ fn follows(earlier: Source, later: Source, distance: Size) -> Bool {
     :repeat(at) => later is :repeat(later_at) and later_at == at + distance
     :assembled => later is :assembled
     :server => false  // `request_end` joins these.
+  }
+}
+
+// The claims above are written in terms of these definitions.
+
+// Whether the steps lie end to end from 0 to `size`, and none is empty.
+pub spec fn Plan.covers(self, size: Int) -> Bool {
+  size == start_of(@steps, @steps.size)
+    and every index, step in @steps { step.size > 0 and step.at == start_of(@steps, index) }
+}
+
+spec fn start_of(steps: [Step], index: Int) -> Int {
+  require 0 <= index <= steps.size
+
+  if index == 0 { 0 } else { steps[index - 1].at + steps[index - 1].size }
+}
+
+spec fn are_adjacent(found: [Run], first: Int, end: Int) -> Bool {
+  end == (if found.last() is some(last) { last.end } else { first }) and every index, run in found {
+    first <= run.first
+      and run.end <= end
+      and run.first == if index == 0 { first } else { found[index - 1].end }
+  }
+}
+
+// Counts the steps that supply the byte at this offset.
+pub spec fn suppliers(steps: [Step], offset: Int) -> Int {
+  steps.count(step => step.at <= offset < step.at + step.size)
+}
+
+pub proof fn Plan.supplies_each_byte_once(self, size: Int, offset: Int) {
+  require @covers(size)
+  claim suppliers(@steps, offset) == if 0 <= offset < size { 1 } else { 0 }
+
+  prove every count in 0..@steps.size + 1 {
+    suppliers(@steps[..count], offset) == if 0 <= offset < start_of(@steps, count) { 1 } else { 0 }
   }
 }
