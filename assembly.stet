@@ -50,12 +50,15 @@ pub type Assembly {
 }
 
 pub fn Assembly.new(target: Manifest, held: [Manifest], options: Options = Options {}) -> Assembly {
+  claim result.target() == target
+  claim every index in 0..target.chunks.size { not result.has_supplied(index) }
+
   Assembly { inventory: Inventory(target, held), options }
 }
 
 // The plan as it stands, given what has been assembled.
 pub fn Assembly.plan(self) -> Plan {
-  claim result.covers(@inventory.target.size())
+  claim result.covers(@target().size())
 
   plan_for(@inventory, @options.request_cost)
 }
@@ -63,6 +66,11 @@ pub fn Assembly.plan(self) -> Plan {
 // Ends the current read, and returns the next one, or none if the target is complete. If a read
 // can't be finished, just call this: whatever didn't come counts as bad, and is sought again.
 pub fn Assembly.next(edit self) -> Read? fails Unavailable {
+  claim @hands_over(old self, [])
+  claim if succeeds and result is none {
+    every index in 0..@target().chunks.size { @has_supplied(index) }
+  }
+
   if @reading.take() is some(reading) { @end_read(reading) }
   if @scheduled.is_empty() { @schedule_rest() }
 
@@ -85,12 +93,16 @@ pub fn Assembly.next(edit self) -> Read? fails Unavailable {
 // Takes the next bytes of the current read, in parts of any size, and returns the pieces that they
 // complete. A piece that fails its checksum is left out, and `next` asks for it again.
 pub fn Assembly.push(edit self, bytes: [u8]) -> List<Piece> fails TooManyBytes {
+  claim if succeeds { @hands_over(old self, result) } else { identical(self, old self) }
+
   expected = @reading?.remaining else 0
   if bytes.size > expected { fail TooManyBytes { pushed: bytes.size, expected } }
   edit reading = @reading else return []
 
   var pieces = List<Piece>(), at = 0
   while at < bytes.size {
+    invariant @hands_over(old self, pieces)
+
     size = @inventory.target.chunks[reading.index].size
     part = bytes[at..].first_items(size - reading.partial.size)
     reading.partial.extend(part)
@@ -114,9 +126,13 @@ pub fn Assembly.push(edit self, bytes: [u8]) -> List<Piece> fails TooManyBytes {
 // Plans again for just the chunks that the read covered, so that many bad pieces don't each cost a
 // pass over the whole target.
 fn Assembly.end_read(edit self, reading: Reading) {
+  claim @hands_over(old self, [])
+
   run = reading.run
   was_request = run.source is :server
   for index in reading.index..run.end {
+    invariant @hands_over(old self, [])
+
     @inventory.reject(index, run.source)
 
     // A file that ends early has lost the rest too, but a dropped connection says nothing of it.
@@ -134,8 +150,27 @@ fn Assembly.end_read(edit self, reading: Reading) {
 // Schedules the plan's reads of held files, or its requests once there are none of those left. The
 // files go first, so that the requests are chosen knowing which of their pieces are bad.
 fn Assembly.schedule_rest(edit self) {
+  claim identical(@inventory, old @inventory)
+  claim if @scheduled.is_empty() { @inventory.is_complete() } by {
+    @inventory.complete_if_nothing_to_read()
+  }
+
   all = runs(@inventory, 0, @inventory.target.chunks.size, @options.request_cost)
   @scheduled = all.filter(run => run.source is :held(_, _))
   if @scheduled.is_empty() { @scheduled = all.filter(run => run.source is :server) }
   @scheduled.reverse()
+}
+
+// The claims above are written in terms of these definitions.
+
+pub spec fn Assembly.target(self) -> Manifest { @inventory.target }
+
+// Whether `push` has returned a piece for the chunk at this position in the target's manifest.
+pub spec fn Assembly.has_supplied(self, index: Size) -> Bool {
+  index < @inventory.target.chunks.size and @inventory.is_assembled(index)
+}
+
+// Whether getting here from `before` gave out just these pieces, each of them right and new.
+pub spec fn Assembly.hands_over(self, before: Assembly, pieces: [Piece]) -> Bool {
+  @inventory.hands_over(before.inventory, pieces)
 }

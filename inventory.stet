@@ -1,8 +1,8 @@
 // Knows where each chunk of the target can come from, and which have been assembled.
 
-import sha256
+import sha256 { sha256_of }
 
-import ./manifest { Digest, Manifest }
+import ./manifest { Chunk, Digest, Manifest }
 
 // Where some bytes of the target come from.
 pub type Source =
@@ -29,24 +29,36 @@ pub type Inventory {
   contents: List<Content>,
   content_of: List<Size>,  // For each chunk of the target, this has a position in `contents`.
 }
+  claim @content_of.size == @target.chunks.size
+    and are_grouped(@target.chunks, @contents, @content_of)
 
 pub fn Inventory.new(take target: Manifest, held: [Manifest]) -> Inventory {
   claim result.target == old target
+  claim every index in 0..result.target.chunks.size { not result.is_assembled(index) }
 
   var contents = List<Content>(), content_of = List<Size>()
-
-  // The size is part of the key, since a faulty manifest could give one digest two sizes.
   var ids = Map<(Size, Digest), Size>()
   for index, chunk in target.chunks {
-    id = ids.get_or_insert((chunk.size, chunk.digest), contents.size)
+    invariant content_of.size == index and are_grouped(target.chunks, contents, content_of)
+    invariant every content in contents { not content.is_assembled }
+    invariant every key, known in ids {
+      known < contents.size and key == key_of(target.chunks[contents[known].chunks[0]])
+    }
+
+    id = ids.get_or_insert(key_of(chunk), contents.size)
     if id == contents.size { contents.push(Content { chunks: [] }) }
     contents[id].chunks.push(index)
     content_of.push(id)
   }
 
+  spec grouped = contents
   for file, manifest in reverse held {
+    invariant only_sources_differ(grouped, contents)
+
     for chunk in reverse manifest.chunks {
-      if ids.get((chunk.size, chunk.digest)) is some(id) {
+      invariant only_sources_differ(grouped, contents)
+
+      if ids.get(key_of(chunk)) is some(id) {
         contents[id].copies.push(Place { file, at: chunk.at })
       }
     }
@@ -54,6 +66,9 @@ pub fn Inventory.new(take target: Manifest, held: [Manifest]) -> Inventory {
 
   Inventory { target, contents, content_of }
 }
+
+// The size is part of the key, since a faulty manifest could give one digest two sizes.
+fn key_of(chunk: Chunk) -> (Size, Digest) { (chunk.size, chunk.digest) }
 
 // The cheapest source for one chunk, taken by itself.
 pub fn Inventory.source(self, index: Size) -> Source {
@@ -75,6 +90,14 @@ pub fn Inventory.is_assembled(self, index: Size) -> Bool {
 // Returns the bytes as a piece, if the chunk is still needed and they pass its checksum.
 pub fn Inventory.accept(edit self, index: Size, take bytes: List<u8>) -> Piece? {
   require index < @target.chunks.size
+  claim if result is some(piece) {
+    @hands_over(old self, [piece])
+  } else {
+    @hands_over(old self, [])
+  }
+
+  // A good piece is never turned away.
+  claim if @target.chunks[index].is_checksum_of(old bytes) { @is_assembled(index) }
 
   chunk = @target.chunks[index]
   if @is_assembled(index) or bytes.size != chunk.size or sha256.sha256(bytes) != chunk.digest {
@@ -83,12 +106,20 @@ pub fn Inventory.accept(edit self, index: Size, take bytes: List<u8>) -> Piece? 
 
   id = @content_of[index]
   @contents[id].is_assembled = true
-  Piece { bytes, offsets: @contents[id].chunks.map(alike => @target.chunks[alike].at) }
+  offsets = @contents[id].chunks.map(alike => @target.chunks[alike].at)
+  prove every other, each_chunk in @target.chunks {
+    offsets.count_of(each_chunk.at) == Int(@content_of[other] == id)
+  } by {
+    offsets_count_alike(@target, @contents[id].chunks, offsets, other)
+  }
+
+  Piece { bytes, offsets }
 }
 
 // Records that a source didn't deliver a chunk, so that it isn't counted on again and again.
 pub fn Inventory.reject(edit self, index: Size, source: Source) {
   require index < @target.chunks.size
+  claim @hands_over(old self, [])
 
   edit content = @contents[@content_of[index]]
 
@@ -101,4 +132,87 @@ pub fn Inventory.failed_fetches(self, index: Size) -> Size {
   require index < @target.chunks.size
 
   @contents[@content_of[index]].failed_fetches
+}
+
+// The claims above are written in terms of these definitions.
+
+pub spec fn Source.needs_read(self) -> Bool { self is :held(_, _) | :server }
+
+pub spec fn Inventory.is_complete(self) -> Bool {
+  every index in 0..@target.chunks.size { @is_assembled(index) }
+}
+
+// A repeat needs no read of its own, but its first occurrence does.
+pub proof fn Inventory.complete_if_nothing_to_read(self) {
+  require every index in 0..@target.chunks.size { not @source(index).needs_read() }
+  claim @is_complete()
+
+  prove every index in 0..@target.chunks.size {
+    not @source(@contents[@content_of[index]].chunks[0]).needs_read() and @is_assembled(index)
+  }
+}
+
+// No two chunks have the same offset, so counting offsets is the same as counting chunks.
+proof fn offsets_count_alike(target: Manifest, indexes: [Size], offsets: [Size], index: Int) {
+  require 0 <= index < target.chunks.size and offsets.size == indexes.size
+  require every i, listed in indexes {
+    listed < target.chunks.size and offsets[i] == target.chunks[listed].at
+  }
+
+  claim offsets.count_of(target.chunks[index].at) == indexes.count_of(index)
+
+  prove every listed in indexes {
+    if listed != index { target.chunks[listed].at != target.chunks[index].at }
+  } by {
+    target.offsets_rise(min(listed, index), max(listed, index))
+  }
+
+  prove every count in 0..indexes.size + 1 {
+    offsets[..count].count_of(target.chunks[index].at) == indexes[..count].count_of(index)
+  }
+}
+
+// Whether getting here from `before` gave out just these pieces: each is right wherever it's to be
+// written, and they supply each newly assembled chunk once, and no other.
+pub spec fn Inventory.hands_over(self, before: Inventory, pieces: [Piece]) -> Bool {
+  @target == before.target
+    and (every piece in pieces { piece.belongs_in(@target) })
+    and every index, chunk in @target.chunks {
+      Int(before.is_assembled(index)) + times_supplied(pieces, chunk.at)
+        == Int(@is_assembled(index))
+    }
+}
+
+// Whether the target has a chunk at each of the piece's offsets, whose checksum the piece passes.
+pub spec fn Piece.belongs_in(self, target: Manifest) -> Bool {
+  every at in @offsets {
+    any chunk in target.chunks { chunk.at == at and chunk.is_checksum_of(@bytes) }
+  }
+}
+
+pub spec fn times_supplied(pieces: [Piece], at: Size) -> Int {
+  pieces.sum(piece => piece.offsets.count_of(at))
+}
+
+// Whether each chunk so far is listed by its own content and no other, among chunks that are alike.
+spec fn are_grouped(chunks: [Chunk], contents: [Content], content_of: [Size]) -> Bool {
+  content_of.size <= chunks.size
+    and (every index, id in content_of {
+      id < contents.size and contents[id].chunks.count_of(index) == 1
+    })
+    and every id, content in contents {
+      content.chunks.size > 0
+        and content.chunks[0] < content_of.size
+        and every index in content.chunks {
+          index < content_of.size
+            and content_of[index] == id
+            and key_of(chunks[index]) == key_of(chunks[content.chunks[0]])
+        }
+    }
+}
+
+spec fn only_sources_differ(before: [Content], after: [Content]) -> Bool {
+  after.size == before.size and every id, content in after {
+    content.chunks == before[id].chunks and content.is_assembled == before[id].is_assembled
+  }
 }

@@ -131,6 +131,18 @@ pub spec fn Manifest.describes(self, data: [u8]) -> Bool {
     and have_digests_of(@chunks, data)
 }
 
+pub spec fn Chunk.is_checksum_of(self, data: [u8]) -> Bool {
+  data.size == @size and sha256_of(data) == @digest[..]
+}
+
+pub proof fn Manifest.offsets_rise(self, earlier: Int, later: Int) {
+  require 0 <= earlier <= later < @chunks.size
+  claim earlier == later or @chunks[earlier].end() <= @chunks[later].at
+  decreases later
+
+  if earlier < later { @offsets_rise(earlier, later - 1) }
+}
+
 // Whether the first chunk starts at 0, and each other one starts where the one before it ends.
 spec fn are_adjacent(chunks: [Chunk]) -> Bool {
   every index, chunk in chunks {

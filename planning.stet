@@ -41,10 +41,17 @@ pub fn Run.step(self, target: Manifest) -> Step {
 pub fn runs(inventory: Inventory, first: Size, end: Size, request_cost: Size) -> List<Run> {
   require first <= end <= inventory.target.chunks.size
   claim are_adjacent(result, first, end)
+  claim every index in first..end {
+    if inventory.source(index).needs_read() { result.any(run => run.source.needs_read()) }
+  }
 
   var found = List<Run>(), next = first
   while next < end {
     invariant first <= next <= end and are_adjacent(found, first, next)
+    invariant every index in first..next {
+      if inventory.source(index).needs_read() { found.any(run => run.source.needs_read()) }
+    }
+
     decreases end - next
 
     source = inventory.source(next)
@@ -82,6 +89,9 @@ fn request_end(inventory: Inventory, first: Size, limit: Size, request_cost: Siz
 fn unbroken_end(inventory: Inventory, first: Size, limit: Size) -> Size {
   require first < limit <= inventory.target.chunks.size
   claim first < result <= limit
+  claim every index in first..result {
+    inventory.source(index).needs_read() == inventory.source(first).needs_read()
+  }
 
   for next in first + 1..limit {
     distance = inventory.target.chunks[next - 1].size

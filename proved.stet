@@ -1,7 +1,9 @@
 // Laws about several calls. This file is only here for its proofs, and users can't import it.
 
+import ./assembly { Assembly, Options }
 import ./chunksync { plan }
 import ./cutting { Sizes }
+import ./inventory { Piece, times_supplied }
 import ./manifest { Chunker, Manifest }
 import ./planning { suppliers }
 
@@ -31,4 +33,36 @@ pub proof fn each_byte_once(target: Manifest, held: [Manifest], request_cost: Si
       chosen.supplies_each_byte_once(target.size(), offset)
     }
   }
+}
+
+pub type Call = next | push(List<u8>)
+
+// Whatever bytes are pushed, in whatever order of calls, every piece passes the checksum of each
+// place where it's to be written, and none is supplied twice. If the last `next` says that the
+// target is complete, then every chunk has been supplied.
+pub fn assemble(
+  target: Manifest,
+  held: [Manifest],
+  options: Options,
+  calls: [Call],
+) -> (List<Piece>, Bool) {
+  claim every piece in result.0 { piece.belongs_in(target) }
+  claim every chunk in target.chunks { times_supplied(result.0, chunk.at) <= 1 }
+  claim if result.1 {
+    every chunk in target.chunks { times_supplied(result.0, chunk.at) == 1 }
+  }
+
+  var assembly = Assembly(target, held, options), pieces = List<Piece>()
+  spec start = assembly
+  for call in calls {
+    invariant assembly.hands_over(start, pieces)
+
+    match call {
+      :next => _ = assembly.next() catch _ { continue }
+      :push(bytes) => pieces.append(assembly.push(bytes) catch _ { continue })
+    }
+  }
+
+  read = assembly.next() catch _ { return (pieces, false) }
+  (pieces, read is none)
 }
