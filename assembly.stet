@@ -48,6 +48,8 @@ pub type Assembly {
   scheduled: List<Run> = [],  // The last is read next.
   reading: Reading? = none,
 }
+  claim every run in @scheduled { run.end <= @inventory.target.chunks.size }
+  claim if @reading is some(reading) { reading.fits(@inventory.target) }
 
 pub fn Assembly.new(target: Manifest, held: [Manifest], options: Options = Options {}) -> Assembly {
   claim result.target() == target
@@ -102,6 +104,8 @@ pub fn Assembly.push(edit self, bytes: [u8]) -> List<Piece> fails TooManyBytes {
   var pieces = List<Piece>(), at = 0
   while at < bytes.size {
     invariant @hands_over(old self, pieces)
+    invariant reading.fits(@inventory.target) and bytes.size - at <= reading.remaining
+    decreases bytes.size - at
 
     size = @inventory.target.chunks[reading.index].size
     part = bytes[at..].first_items(size - reading.partial.size)
@@ -126,6 +130,7 @@ pub fn Assembly.push(edit self, bytes: [u8]) -> List<Piece> fails TooManyBytes {
 // Plans again for just the chunks that the read covered, so that many bad pieces don't each cost a
 // pass over the whole target.
 fn Assembly.end_read(edit self, reading: Reading) {
+  proved require reading.fits(@inventory.target)
   claim @hands_over(old self, [])
 
   run = reading.run
@@ -173,4 +178,16 @@ pub spec fn Assembly.has_supplied(self, index: Size) -> Bool {
 // Whether getting here from `before` gave out just these pieces, each of them right and new.
 pub spec fn Assembly.hands_over(self, before: Assembly, pieces: [Piece]) -> Bool {
   @inventory.hands_over(before.inventory, pieces)
+}
+
+// Whether the read is inside the target, and has exactly the rest of its chunks still to come.
+spec fn Reading.fits(self, target: Manifest) -> Bool {
+  @index <= @run.end <= target.chunks.size
+    and if @index == @run.end {
+      @remaining == 0
+    } else {
+      chunk = target.chunks[@index]
+      @partial.size < chunk.size
+        and chunk.at + @partial.size + @remaining == target.chunks[@run.end - 1].end()
+    }
 }

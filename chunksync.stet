@@ -3,6 +3,9 @@
 
 pub module
 
+// Manifests and responses come from the network, so no index or sum may depend on their being good.
+must only panic explicitly
+
 import ./assembly
 import ./cutting
 import ./inventory

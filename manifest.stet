@@ -5,10 +5,13 @@ import sha256 { Sha256, sha256_of }
 
 import ./cutting { Cutter, Sizes, scan }
 
+// An offset has to fit in a Size.
+pub const max_file_size = 1 << 56
+
 pub type Digest = [u8; 32]
 
 // `size` bytes of a file, starting at the offset `at`, and their SHA-256 digest.
-pub data Chunk { at: Size, size: Size, digest: Digest } where at + size <= 1 << 56
+pub data Chunk { at: Size, size: Size, digest: Digest } where at + size <= max_file_size
 
 pub fn Chunk.end(self) -> Size { @at + @size }
 
@@ -56,7 +59,7 @@ pub type Chunker {
   checksum: Sha256,                  // This covers the unfinished chunk.
   pub readonly chunks: List<Chunk>,  // These are finished, and later data won't change them.
 }
-  claim are_adjacent(@chunks) and end_of(@chunks) + @cutter.size == @fed().size
+  claim are_adjacent(@chunks) and end_of(@chunks) + @cutter.size == @fed().size <= max_file_size
   claim every chunk in @chunks { @cutter.sizes.min <= chunk.size <= @cutter.sizes.max }
   claim @chunks.map(chunk => chunk.at + chunk.size) == scan(@cutter.sizes, @fed()).ends
   claim have_digests_of(@chunks, @fed()) and @checksum.has_input(@fed()[end_of(@chunks)..])
@@ -89,6 +92,7 @@ fn Chunker.push_to_boundary(edit self, data: [u8]) -> Size {
   carried = @cutter.size
   boundary = @cutter.next_boundary(data)
   taken = boundary else data.size
+  if at + carried + taken > max_file_size { panic("the data is larger than any file can be") }
   @checksum.add(data[..taken])
   proof @checksum.add_appends_input(old @checksum, (old self).fed()[at..], data[..taken])
   prove (old self).fed()[at..] + data[..taken] == @cutter.fed[at..]

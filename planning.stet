@@ -1,24 +1,34 @@
 // Decides what to reuse and what to fetch.
 
 import ./inventory { Inventory, Source }
-import ./manifest { Manifest }
+import ./manifest { Manifest, max_file_size }
 
 // The time that one more request takes, as the bytes that could be downloaded in that time. This
 // is about right for a round trip of 20 ms at 25 megabits a second.
 pub const default_request_cost: Size = 65_536
 
 // Fills `size` bytes of the target, starting at the offset `at`.
-pub data Step { at: Size, size: Size, source: Source }
+pub data Step { at: Size, size: Size, source: Source } where at + size <= max_file_size
 
 // The steps are in the target's order, and each one from the server is one range request.
 pub type Plan { pub readonly steps: List<Step> }
+  claim every index, step in @steps { step.at == start_of(@steps, index) }
 
 pub Plan is Equal
 
 pub fn Plan.requests(self) -> List<Step> { @steps.filter(step => step.source is :server) }
 
 // The number of bytes to download.
-pub fn Plan.fetched_size(self) -> Int { @requests().sum(step => step.size) }
+pub fn Plan.fetched_size(self) -> Size {
+  var total = 0
+  for index, step in @steps {
+    invariant 0 <= total <= start_of(@steps, index) <= max_file_size
+
+    if step.source is :server { total += step.size }
+  }
+
+  total
+}
 
 pub fn plan_for(inventory: Inventory, request_cost: Size) -> Plan {
   claim result.covers(inventory.target.size())
@@ -32,7 +42,10 @@ pub data Run { first: Size, end: Size, source: Source } where first < end
 
 pub fn Run.step(self, target: Manifest) -> Step {
   require @end <= target.chunks.size
+  claim result.at == target.chunks[@first].at and result.size > 0
+  claim result.at + result.size == target.chunks[@end - 1].end() and result.source == @source
 
+  proof target.offsets_rise(@first, @end - 1)
   at = target.chunks[@first].at
   Step { at, size: target.chunks[@end - 1].end() - at, source: @source }
 }
