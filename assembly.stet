@@ -96,6 +96,7 @@ pub fn Assembly.next(edit self) -> Read? fails Unavailable {
 // complete. A piece that fails its checksum is left out, and `next` asks for it again.
 pub fn Assembly.push(edit self, bytes: [u8]) -> List<Piece> fails TooManyBytes {
   claim if succeeds { @hands_over(old self, result) } else { identical(self, old self) }
+  claim terminates
 
   expected = @reading?.remaining else 0
   if bytes.size > expected { fail TooManyBytes { pushed: bytes.size, expected } }
