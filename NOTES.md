@@ -17,3 +17,21 @@
 6. A piece that fails its checksum never reaches my new file.
 7. A bad piece doesn't stop me while there's a good copy to be had, and when I'm told that the file
    is complete, it is.
+
+## Other rules
+- The boundaries for given data and limits never change between versions, since published manifests
+  depend on them.
+- The minimum size of a chunk is at least 64 bytes, which is the rolling hash's window.
+- Data with no boundaries of its own, such as a short pattern over and over, is cut at the maximum
+  size. An insertion there shifts the cuts until the pattern ends.
+- Empty data has no chunks, and its assembly is complete at once.
+- Where several held files have a chunk, the first in the list is tried first.
+- A missing chunk that the target repeats is fetched where it first occurs, even if a later
+  occurrence would have saved a request.
+- A gap that costs exactly as much as a request isn't bridged.
+- There's one read at a time, and the planned reads of held files come before the first request.
+- A held file that ends early loses the rest of that read. A request that ends early only counts as
+  an attempt at the chunk where it stopped, so with two attempts or more, a download that keeps
+  making progress goes on.
+- Once `next` has failed with `Unavailable`, it keeps failing. To resume, start another assembly, and
+  list the partial output among the held files.

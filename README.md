@@ -1,3 +1,97 @@
 # chunksync
-A Stet package that cuts data at boundaries chosen by its content, and plans how to assemble a new
-version from pieces already held plus a few range requests.
+A Stet package for downloading a new version of a file when you already hold most of it, from a
+server that only serves byte ranges. It cuts data into chunks where a rolling hash says, so that an
+insertion disturbs only the chunks near it. It compares lists of chunks, plans what to reuse and
+what to fetch, checks each piece by SHA-256, and plans again around bad ones. It does no input or
+output of its own, so it works with any disk and any HTTP client.
+
+## Using it
+Add it to your project with `stet add PATH/TO/THIS/FOLDER local/chunksync`.
+
+```stet
+import random
+
+import local/chunksync { Assembly, Manifest }
+
+fn main() {
+  var rng = random.new(1)
+  old_file = rng.bytes(1_000_000)
+  new_file = concat([old_file[..500_000], "an insertion", old_file[500_000..]])
+
+  // The publisher puts these bytes beside the new file.
+  published = Manifest.of(new_file).encode()
+
+  // The client cuts its old files with the same limits, or few of their chunks would match.
+  target = Manifest.decode(published) else return Log.line("the manifest is invalid")
+  var assembly = Assembly(target, [Manifest.of(old_file, target.sizes)])
+
+  var output = List.filled(target.size(), u8(0))
+  while assembly.next() is some(read) {
+    bytes = match read.origin {
+      :held(_) => old_file[read.at..read.at + read.size]
+      :server => {
+        Console.print("Range: {read.range_header()}")
+        new_file[read.at..read.at + read.size]
+      }
+    }
+
+    for piece in assembly.push(bytes) {
+      for at in piece.offsets { output[at..at + piece.bytes.size].copy_from(piece.bytes) }
+    }
+  }
+
+  Console.print("identical: {output == new_file}")
+}
+```
+
+| Call | What it does |
+|-|-|
+| `Manifest.of(data, sizes)` | Cuts data that's in memory, and lists each chunk's offset, size and digest. |
+| `Chunker(sizes)`, `push(data)`, `finish()` | The same for data that arrives in parts. It keeps none of the data. |
+| `Sizes { min, average, max }`, `Sizes.around(average)` | Limits on a chunk's size. The default is 4, 16 and 64 KiB. |
+| `manifest.encode()`, `Manifest.decode(bytes)` | Writes and reads a manifest, at about 43 bytes a chunk. |
+| `plan(target, held, request_cost)` | Returns the `steps` that make the target, with their `requests()` and `fetched_size()`. |
+| `Assembly(target, held, Options { request_cost, max_attempts })` | Starts to carry out that plan. |
+| `assembly.next()` | Ends the current read and returns the next, or none once the target is complete. |
+| `assembly.push(bytes)` | Takes the read's bytes, in parts of any size, and returns the checked pieces to write. |
+| `assembly.plan()` | Returns the plan as it stands. |
+
+- **Gaps.** `request_cost` is what one more request costs you, in bytes: about your round-trip time
+  times your bandwidth. A smaller gap between missing chunks is downloaded. The default is 64 KiB.
+- **Bad pieces.** If a read fails or ends early, just call `next`. A bad piece of a held file comes
+  from another copy, or else from the server. One from the server is requested again, and after
+  `max_attempts` tries (3 by default) `next` fails with `Unavailable`. Any pause between tries is
+  up to you. `push` fails with `TooManyBytes` if it's given more than the read asked for.
+- **Writing.** Pieces come in any order, and a repeated chunk comes once, with all of its offsets.
+  Write to a new file, and rename it when `next` returns none.
+- **Trust.** The checksums are only as good as the target's manifest, so get that over a channel
+  that you trust.
+
+## The demo
+demo/main.stet updates real files, with a local file standing in for the server. Given the files
+new.bin and old.bin:
+
+    stet build demo/main.stet -o tmp/demo
+    tmp/demo publish new.bin
+    tmp/demo fetch new.bin out.bin old.bin
+
+On one core of a server, it cut a 5 GiB file in 9 s. After 320 small insertions, it made the new
+version in 21 s and 160 MB of memory, cutting the old file included, and fetched 8 MB.
+
+## What's proved
+- The manifest is the same however the data is fed in. Its chunks cover the data, and each has the
+  SHA-256 of its bytes.
+- No chunk is empty or over the maximum, and only the last can be under the minimum. A manifest
+  that's decoded is checked for that, and one that's encoded reads back the same.
+- The plan supplies every byte of the target exactly once.
+- Whatever bytes are pushed, a piece is only handed over if it passes the checksum for each of its
+  offsets. No chunk is handed over twice, and `next` only returns none once they all have been.
+- No manifest or response can put an index out of range, or overflow an offset or a size. Feeding a
+  Chunker more than 2^56 bytes panics.
+
+## What's only tested
+- An insertion or a deletion moves only the boundaries near it, and chunks are near the average size.
+- The plan's steps point at the right bytes, and no other way of fetching the first occurrence of
+  each missing chunk costs less. That's compared with trying every way, on small files.
+- An assembly makes the plan's requests, finishes despite damaged files and a server that fails for
+  a while, and gives up on one that always does.
