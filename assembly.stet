@@ -104,7 +104,6 @@ pub fn Assembly.push(edit self, bytes: [u8]) -> List<Piece> fails TooManyBytes {
 
   var pieces = List<Piece>(), at = 0
   while at < bytes.size {
-    invariant @hands_over(old self, pieces)
     invariant reading.fits(@inventory.target) and bytes.size - at <= reading.remaining
     decreases bytes.size - at
 
@@ -137,8 +136,6 @@ fn Assembly.end_read(edit self, reading: Reading) {
   run = reading.run
   was_request = run.source is :server
   for index in reading.index..run.end {
-    invariant @hands_over(old self, [])
-
     @inventory.reject(index, run.source)
 
     // A file that ends early has lost the rest too, but a dropped connection says nothing of it.

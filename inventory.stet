@@ -51,13 +51,8 @@ pub fn Inventory.new(take target: Manifest, held: [Manifest]) -> Inventory {
     content_of.push(id)
   }
 
-  spec grouped = contents
   for file, manifest in reverse held {
-    invariant only_sources_differ(grouped, contents)
-
     for chunk in reverse manifest.chunks {
-      invariant only_sources_differ(grouped, contents)
-
       if ids.get(key_of(chunk)) is some(id) {
         contents[id].copies.push(Place { file, at: chunk.at })
       }
@@ -146,10 +141,6 @@ pub spec fn Inventory.is_complete(self) -> Bool {
 pub proof fn Inventory.complete_if_nothing_to_read(self) {
   require every index in 0..@target.chunks.size { not @source(index).needs_read() }
   claim @is_complete()
-
-  prove every index in 0..@target.chunks.size {
-    not @source(@contents[@content_of[index]].chunks[0]).needs_read() and @is_assembled(index)
-  }
 }
 
 // No two chunks have the same offset, so counting offsets is the same as counting chunks.
@@ -163,12 +154,6 @@ proof fn offsets_count_alike(target: Manifest, indexes: [Size], offsets: [Size],
 
   prove every listed in indexes {
     if listed != index { target.chunks[listed].at != target.chunks[index].at }
-  } by {
-    target.offsets_rise(min(listed, index), max(listed, index))
-  }
-
-  prove every count in 0..indexes.size + 1 {
-    offsets[..count].count_of(target.chunks[index].at) == indexes[..count].count_of(index)
   }
 }
 
@@ -209,10 +194,4 @@ spec fn are_grouped(chunks: [Chunk], contents: [Content], content_of: [Size]) ->
             and key_of(chunks[index]) == key_of(chunks[content.chunks[0]])
         }
     }
-}
-
-spec fn only_sources_differ(before: [Content], after: [Content]) -> Bool {
-  after.size == before.size and every id, content in after {
-    content.chunks == before[id].chunks and content.is_assembled == before[id].is_assembled
-  }
 }

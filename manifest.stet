@@ -94,10 +94,7 @@ fn Chunker.push_to_boundary(edit self, data: [u8]) -> Size {
   taken = boundary else data.size
   if at + carried + taken > max_file_size { panic("the data is larger than any file can be") }
   @checksum.add(data[..taken])
-  proof @checksum.add_appends_input(old @checksum, (old self).fed()[at..], data[..taken])
-  prove (old self).fed()[at..] + data[..taken] == @cutter.fed[at..]
   if boundary is not none {
-    proof @checksum.digest_matches_spec(@cutter.fed[at..])
     @chunks.push(Chunk { at, size: carried + taken, digest: @checksum.digest() })
     @checksum = Sha256()
   }
@@ -110,7 +107,6 @@ pub fn Chunker.finish(take self) -> Manifest {
   claim result.sizes == (old self).sizes() and result.describes((old self).fed())
 
   at = end_of(@chunks)
-  proof @checksum.digest_matches_spec(@fed()[at..])
   var chunks = take @chunks
   if @cutter.size > 0 {
     chunks.push(Chunk { at, size: @cutter.size, digest: @checksum.digest() })

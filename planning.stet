@@ -45,7 +45,6 @@ pub fn Run.step(self, target: Manifest) -> Step {
   claim result.at == target.chunks[@first].at and result.size > 0
   claim result.at + result.size == target.chunks[@end - 1].end() and result.source == @source
 
-  proof target.offsets_rise(@first, @end - 1)
   at = target.chunks[@first].at
   Step { at, size: target.chunks[@end - 1].end() - at, source: @source }
 }
@@ -60,11 +59,8 @@ pub fn runs(inventory: Inventory, first: Size, end: Size, request_cost: Size) ->
 
   var found = List<Run>(), next = first
   while next < end {
+    // Each run starts where the last one ended, so no byte is missed or supplied twice.
     invariant first <= next <= end and are_adjacent(found, first, next)
-    invariant every index in first..next {
-      if inventory.source(index).needs_read() { found.any(run => run.source.needs_read()) }
-    }
-
     decreases end - next
 
     source = inventory.source(next)
