@@ -25,6 +25,7 @@ pub data Sizes { min: Size = 4096, average: Size = 16_384, max: Size = 65_536 }
 // Returns limits of a quarter of the average and four times the average.
 pub fn Sizes.around(average: Size) -> Sizes {
   require 4 * window <= average <= 1 << 54
+  claim result.min == average / 4 and result.average == average and result.max == 4 * average
 
   Sizes { min: average / 4, average, max: average * 4 }
 }

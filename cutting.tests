@@ -1,3 +1,5 @@
+import codec
+import sha256
 import ./samples { Limits, Stretches, data_of, noise, parts_of, small }
 
 fn boundaries(sizes: Sizes, parts: [List<u8>]) -> List<Int> {
@@ -49,6 +51,15 @@ test "feeding a byte at a time changes nothing" {
 test "the table starts with SplitMix64's published numbers" {
   expect gear[0] == 0xe220_a839_7b1d_cdaf and gear[1] == 0x6e78_9e6a_a1b9_65f4
 }
+
+// This digest came from a separate implementation.
+test "no number in the table ever changes" {
+  expect codec.hex(sha256.sha256(gear.flat_map(number => copy number.be_bytes()[..])))
+    == "1fcad79552dcfac7ae74feea349962fe22665d2c0aa4f5238846721fc7bf4459"
+}
+
+expect Sizes {} == Sizes { min: 4096, average: 16_384, max: 65_536 }
+expect Sizes.around(1023) == Sizes { min: 255, average: 1023, max: 4092 }
 
 test "chunks of random data are close to the average size" {
   count = boundaries(Sizes.around(1024), [noise(2, 1_000_000)]).size

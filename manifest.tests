@@ -1,3 +1,4 @@
+import codec
 import ./samples { Limits, Stretches, data_of, noise, parts_of, small }
 
 test "the manifest is the same however the data is fed in" (
@@ -43,6 +44,32 @@ test "the default boundaries never change" {
   data = digests_of_numbers(3200)
   expect Manifest.of(data).chunks.map(chunk => chunk.size)
     == [6585, 18829, 37427, 17708, 12234, 6792, 2825]
+
+  expect Manifest.of(List.filled(150_000, u8(0))).chunks.map(chunk => chunk.size)
+    == [65_536, 65_536, 18_928]
+}
+
+// So did these.
+test "the boundaries around a chosen average never change" {
+  expect Manifest.of(digests_of_numbers(250), Sizes.around(1024)).chunks.map(chunk => chunk.size)
+    == [597, 385, 978, 435, 818, 827, 1616, 706, 546, 418, 583, 91]
+}
+
+// The first version of the package wrote these bytes, with limits of 100, 110 and 120.
+const published = [
+  "82ad43c8a1a403ad42f9acfcfa005820e41990b34883bf36112d66fcd6a04b59d4f6f528b24bd457ce6c2589",
+  "78936fbd186b186b5820f58613656f64107948e2733e5bfec43d5ea222bb794ecab1b7edbba401319146186b",
+  "18d6582057c39ebdaace8e9da1cdf91f1b78d833752696d593e2d34053cf44cde6d2c6881866193c01582041",
+  "a4a46fe0ac2e01433032ad03922c040faad3313dccf8ef3c14be18872cdcdb0483bb34d88c76a51878186418",
+  "6e",
+].join("")
+
+test "a manifest that has been published still reads, and still matches its data" {
+  encoded = codec.from_hex(published) else panic("that isn't hex")
+  manifest = Manifest.decode(encoded) else panic("it was refused")
+  expect (manifest.sizes.min, manifest.sizes.average, manifest.sizes.max) == (100, 110, 120)
+  expect manifest.chunks.map(chunk => chunk.size) == [107, 107, 102, 4]
+  expect Manifest.of(digests_of_numbers(10), manifest.sizes).encode() == encoded
 }
 
 fn digests_of_numbers(count: Size) -> List<u8> {

@@ -1,5 +1,5 @@
-import ./chunksync { Manifest, plan }
-import ./samples { Blocks, Cost, Files, join_blocks, manifest_of, small }
+import ./chunksync { Assembly, Manifest, Sizes, plan }
+import ./samples { Blocks, Cost, Files, join_blocks, manifest_of, noise, small }
 
 test "it reuses chunks from several files, and fetches the rest" {
   expect plan(manifest_of("abXYcde"), [manifest_of("zab"), manifest_of("decab")], 0).steps == [
@@ -59,6 +59,17 @@ test "a gap is bridged only if that costs less than another request" {
   expect requests("XabY", 201) == [(0, 400)]
   expect requests("XaYbcZdW", 101) == [(0, 300), (500, 300)]
   expect requests("XXY", 101) == [(0, 300)]
+}
+
+test "by default, a gap is bridged only if it's under 64 KiB" {
+  gap = each(65_535, 65_536)
+  sizes = Sizes { min: gap, average: gap, max: gap }
+  data = noise(1, 3 * gap)
+  (target, held) = (Manifest.of(data, sizes), Manifest.of(data[gap..2 * gap], sizes))
+
+  chosen = plan(target, [held])
+  expect chosen.requests().size == if gap < 65_536 { 1 } else { 2 }
+  expect Assembly(target, [held]).plan() == chosen
 }
 
 test "a request starts and ends at a missing chunk, however much requests cost" {
