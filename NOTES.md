@@ -7,11 +7,15 @@
   to be published beside the file. It's trusted as given, so signing it is up to the caller.
 - **What if the server's own bytes keep failing their checksum?** There's nowhere else to get them,
   so the assembly fails after a number of attempts that the caller chooses.
+- **May a caller choose limits that defeat rule 3?** With a minimum near the average, chunks are
+  all about one size, and an insertion shifts every cut after it. Such limits are refused unless
+  they say `may_drift: true`. They aren't ruled out altogether, since manifests may have been
+  published with them. The line is drawn at a minimum of half the average.
 
 ## Rules that must always hold
 1. I get the same chunks however I feed my data in.
 2. No chunk is too large, and only the last can be too small.
-3. An insertion changes only the chunks near it.
+3. An insertion changes only the chunks near it, unless I've asked for limits that `may_drift`.
 4. The plan supplies every byte of the new file exactly once.
 5. I don't download what I already hold, unless another request would cost me more.
 6. A piece that fails its checksum never reaches my new file.

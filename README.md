@@ -56,6 +56,11 @@ fn main() {
 | `assembly.push(bytes)` | Takes the read's bytes, in parts of any size, and returns the checked pieces to write. |
 | `assembly.plan()` | Returns the plan as it stands. |
 
+- **Limits.** Keep `min` at half of `average` or less. Above that, one insertion can shift every
+  later boundary, and cost you the rest of the file. So limits such as `Sizes { average: 4096 }`,
+  whose minimum is still 4096, are refused: use `Sizes.around(4096)`. If you do want them, as for
+  the fixed blocks of a disk image, add `may_drift: true`. A manifest that was published with such
+  limits still reads, and its `sizes.may_drift` is true.
 - **Gaps.** `request_cost` is what one more request costs you, in bytes: about your round-trip time
   times your bandwidth. A smaller gap between missing chunks is downloaded. The default is 64 KiB.
 - **Bad pieces.** If a read fails or ends early, just call `next`. A bad piece of a held file comes

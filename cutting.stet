@@ -19,8 +19,28 @@ fn gear_table() -> [u64; 256] {
 
 // Limits on the size of a chunk, in bytes. The minimum has to cover the hash's window of 64 bytes.
 // Chunks of random data come out a little under the average, since the maximum cuts some short.
-pub data Sizes { min: Size = 4096, average: Size = 16_384, max: Size = 65_536 }
+//
+// A minimum over half the average leaves the content too little say in where chunks end, so that an
+// insertion can shift every boundary after it. Such limits have to say `may_drift: true`.
+pub data Sizes {
+  min: Size = 4096,
+  average: Size = 16_384,
+  max: Size = 65_536,
+  may_drift: Bool = false,
+} where window <= min <= average <= max and may_drift == (2 * min > average)
+
+// A manifest holds just the numbers, and one that has been published stays valid if they may drift.
+pub data PublishedSizes { min: Size = 4096, average: Size = 16_384, max: Size = 65_536 }
   where window <= min <= average <= max
+
+pub Sizes is StandIn {
+  fn stand_in(self) -> PublishedSizes { PublishedSizes { min: @min, average: @average, max: @max } }
+
+  fn from_stand_in(take published: PublishedSizes) -> Sizes? {
+    PublishedSizes { min, average, max } = published
+    Sizes { min, average, max, may_drift: 2 * min > average }
+  }
+}
 
 // Returns limits of a quarter of the average and four times the average.
 pub fn Sizes.around(average: Size) -> Sizes {

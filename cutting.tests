@@ -81,3 +81,30 @@ test "an insertion or a deletion moves only the boundaries near it" {
   expect before.filter(end => end > settled)
     == after.map(end => end + removed - added).filter(end => end > settled)
 }
+
+// Draws limits that don't say `may_drift`, and often have as little room as is allowed.
+data SteadyLimits { min: u8, spare: u8, to_max: u8 }
+
+fn SteadyLimits.sizes(self) -> Sizes {
+  min = 64 + Int(@min)
+  average = 2 * min + @spare
+  Sizes { min, average, max: average + @to_max }
+}
+
+// How soon is a matter of chance. With the least room, it takes 3 chunks in the mean, and 40 about
+// once in a hundred million edits.
+test "with any limits that don't say may_drift, the boundaries fall back into step" (
+  limits: SteadyLimits,
+  seed: u16,
+  at: u8,
+  removed: u8,
+  added: u8,
+) {
+  sizes = limits.sizes()
+  data = noise(seed, 50 * sizes.average)
+  edited = concat([data[..at], noise(-1, added), data[Int(at) + removed..]])
+
+  settled = Int(at) + removed + 40 * sizes.average
+  expect boundaries(sizes, [data]).filter(end => end > settled)
+    == boundaries(sizes, [edited]).map(end => end + removed - added).filter(end => end > settled)
+}

@@ -63,7 +63,7 @@ test "a gap is bridged only if that costs less than another request" {
 
 test "by default, a gap is bridged only if it's under 64 KiB" {
   gap = each(65_535, 65_536)
-  sizes = Sizes { min: gap, average: gap, max: gap }
+  sizes = Sizes { min: gap, average: gap, max: gap, may_drift: true }
   data = noise(1, 3 * gap)
   (target, held) = (Manifest.of(data, sizes), Manifest.of(data[gap..2 * gap], sizes))
 

@@ -24,6 +24,11 @@ pub fn feed_in_parts(data: [u8], part_sizes: [Size], sizes: Sizes) -> Manifest {
   chunker.finish()
 }
 
+// The limits with which an insertion can shift every later boundary can't be chosen by accident.
+pub proof fn drift_is_declared(sizes: Sizes) {
+  claim sizes.may_drift or 2 * sizes.min <= sizes.average
+}
+
 // The plan supplies every byte of the target exactly once, and none outside it.
 pub proof fn each_byte_once(target: Manifest, held: [Manifest], request_cost: Size, offset: Int) {
   claim if plan(target, held, request_cost) returns chosen {

@@ -18,7 +18,8 @@ pub data Limits { min: u8, to_average: u8, to_max: u8 }
 
 pub fn Limits.sizes(self) -> Sizes {
   min = 64 + Int(@min)
-  Sizes { min, average: min + @to_average, max: min + @to_average + @to_max }
+  average = min + @to_average
+  Sizes { min, average, max: average + @to_max, may_drift: 2 * min > average }
 }
 
 // Real files have long runs of one byte, and repeat themselves.
@@ -49,7 +50,7 @@ pub fn parts_of(data: [u8], sizes: [u8]) -> List<List<u8>> {
 pub fn file_of(letters: Str) -> List<u8> { letters.bytes.flat_map(letter => noise(letter, 100)) }
 
 pub fn manifest_of(letters: Str) -> Manifest {
-  Manifest.of(file_of(letters), Sizes { min: 100, average: 100, max: 100 })
+  Manifest.of(file_of(letters), Sizes { min: 100, average: 100, max: 100, may_drift: true })
 }
 
 // With only a few blocks, generated files share chunks and repeat them.

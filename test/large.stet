@@ -4,12 +4,13 @@ import random
 
 import ../chunksync { Assembly, Manifest, Options, Sizes }
 
-const tiny = Sizes { min: 64, average: 64, max: 64 }
+const tiny = Sizes { min: 64, average: 64, max: 64, may_drift: true }
 
 fn main() {
   var rng = random.new(1)
   edited_file(edit rng)
   every_other_chunk_damaged(edit rng)
+  insertions_with_other_limits(edit rng)
   every_copy_damaged()
 }
 
@@ -27,6 +28,23 @@ fn edited_file(edit rng: random.Rng) {
 
   requests = assemble("64 insertions", target, after, Manifest.of(before), before, Options {})
   check(requests.size == 64 and requests.sum() < 64 * 3 * 16_384, "the insertions cost too much")
+}
+
+// The first two have the least room that's allowed without `may_drift`.
+fn insertions_with_other_limits(edit rng: random.Rng) {
+  before = rng.bytes(32 << 20)
+  after = before.chunks(1 << 18).map(part => concat([part[..1000], "!", part[1000..]])).join([])
+  for sizes in [
+    Sizes { min: 2048, average: 4096, max: 4096 },
+    Sizes { min: 64, average: 128, max: 128 },
+    Sizes { min: 64, average: 4096, max: 4096 },
+    Sizes { average: 8192 },
+    Sizes.around(4096),
+  ] {
+    (target, held) = (Manifest.of(after, sizes), Manifest.of(before, sizes))
+    requests = assemble("{sizes}", target, after, held, before, Options { request_cost: 0 })
+    check(requests.sum() < 128 * 4 * sizes.average, "an insertion cost four chunks or more")
+  }
 }
 
 fn every_other_chunk_damaged(edit rng: random.Rng) {
