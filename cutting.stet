@@ -135,6 +135,8 @@ pub spec data Scan { ends: List<Int>, size: Int, hash: u64 }
 
 // The rule for boundaries, a byte at a time. It sees the data as a whole, and not as parts.
 pub spec fn scan(sizes: Sizes, data: [u8]) -> Scan {
+  claim result.size >= 0 and every end in result.ends { 0 < end <= data.size - result.size }
+
   byte = data.last() else return Scan { ends: [], size: 0, hash: 0 }
   before = scan(sizes, data[..data.size - 1])
   size = before.size + 1
@@ -143,6 +145,30 @@ pub spec fn scan(sizes: Sizes, data: [u8]) -> Scan {
     Scan { ends: before.ends + [data.size], size: 0, hash: 0 }
   } else {
     Scan { ends: before.ends, size, hash }
+  }
+}
+
+// Later data adds no boundary to the data before it, and takes none away.
+pub proof fn scan_keeps_earlier(sizes: Sizes, head: [u8], tail: [u8], offset: Int) {
+  require offset <= head.size
+  claim scan(sizes, head + tail).ends.has(offset) == scan(sizes, head).ends.has(offset)
+  decreases tail.size
+
+  if tail.size > 0 {
+    scan_keeps_earlier(sizes, head, tail[..tail.size - 1], offset)
+  }
+}
+
+// What follows a boundary is cut as if it stood alone.
+pub proof fn scan_starts_afresh(sizes: Sizes, head: [u8], tail: [u8], offset: Int) {
+  require scan(sizes, head).ends.has(head.size) and offset > 0
+  claim scan(sizes, head + tail).ends.has(head.size + offset) == scan(sizes, tail).ends.has(offset)
+  claim scan(sizes, head + tail).size == scan(sizes, tail).size
+  claim scan(sizes, head + tail).hash == scan(sizes, tail).hash
+  decreases tail.size
+
+  if tail.size > 0 {
+    scan_starts_afresh(sizes, head, tail[..tail.size - 1], offset)
   }
 }
 

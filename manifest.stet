@@ -131,6 +131,11 @@ pub spec fn Manifest.describes(self, data: [u8]) -> Bool {
     and have_digests_of(@chunks, data)
 }
 
+// Whether one chunk ends at this offset, and another starts there.
+pub spec fn Manifest.is_cut_at(self, offset: Int) -> Bool {
+  offset < end_of(@chunks) and @chunks.map(chunk => chunk.at + chunk.size).has(offset)
+}
+
 pub spec fn Chunk.is_checksum_of(self, data: [u8]) -> Bool {
   data.size == @size and sha256_of(data) == @digest[..]
 }

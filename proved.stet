@@ -2,7 +2,7 @@
 
 import ./assembly { Assembly, Options }
 import ./chunksync { plan }
-import ./cutting { Sizes }
+import ./cutting { Sizes, scan_keeps_earlier, scan_starts_afresh }
 import ./inventory { Piece, times_supplied }
 import ./manifest { Chunker, Manifest }
 import ./planning { suppliers }
@@ -22,6 +22,36 @@ pub fn feed_in_parts(data: [u8], part_sizes: [Size], sizes: Sizes) -> Manifest {
 
   chunker.push(data[at..])
   chunker.finish()
+}
+
+// Two files that start alike are cut alike until they differ, so an edit moves no earlier boundary.
+pub proof fn earlier_cuts_stay(one: [u8], other: [u8], sizes: Sizes, offset: Size) {
+  require offset < min(one.size, other.size) and one[..offset] == other[..offset]
+  claim Manifest.of(one, sizes).is_cut_at(offset)
+      == Manifest.of(other, sizes).is_cut_at(offset) by {
+    scan_keeps_earlier(sizes, one[..offset], one[offset..], offset)
+    scan_keeps_earlier(sizes, other[..offset], other[offset..], offset)
+  }
+}
+
+// Once two files are both cut where they have the same bytes left, all their later cuts match.
+pub proof fn later_cuts_stay(one: [u8], other: [u8], sizes: Sizes, left: Size, later: Size) {
+  require later < left <= min(one.size, other.size)
+  require one[one.size - left..] == other[other.size - left..]
+
+  spec (at, other_at) = (one.size - left, other.size - left)
+
+  claim if Manifest.of(one, sizes).is_cut_at(at) and Manifest.of(other, sizes).is_cut_at(other_at) {
+    Manifest.of(one, sizes).is_cut_at(at + later)
+      == Manifest.of(other, sizes).is_cut_at(other_at + later)
+  } by {
+    scan_keeps_earlier(sizes, one[..at], one[at..], at)
+    scan_keeps_earlier(sizes, other[..other_at], other[other_at..], other_at)
+    if later > 0 {
+      scan_starts_afresh(sizes, one[..at], one[at..], later)
+      scan_starts_afresh(sizes, other[..other_at], other[other_at..], later)
+    }
+  }
 }
 
 // The limits with which an insertion can shift every later boundary can't be chosen by accident.
