@@ -37,6 +37,7 @@ pub const default_request_cost: Size = planning.default_request_cost
 // request.
 pub fn plan(target: Manifest, held: [Manifest], request_cost: Size = default_request_cost) -> Plan {
   claim result.covers(target.size())
+  claim every step in result.steps { step.has_right_source(target, held) }
 
   planning.plan_for(inventory.Inventory(target, held), request_cost)
 }

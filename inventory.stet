@@ -26,21 +26,23 @@ type Content {
 
 pub type Inventory {
   pub readonly target: Manifest,
+  pub readonly held: ProofOnly<List<Manifest>>,
   contents: List<Content>,
   content_of: List<Size>,  // For each chunk of the target, this has a position in `contents`.
 }
   claim @content_of.size == @target.chunks.size
     and are_grouped(@target.chunks, @contents, @content_of)
+    and have_real_copies(@target.chunks, @contents, @held)
 
 pub fn Inventory.new(take target: Manifest, held: [Manifest]) -> Inventory {
-  claim result.target == old target
+  claim result.target == old target and result.held == held
   claim every index in 0..result.target.chunks.size { not result.is_assembled(index) }
 
   var contents = List<Content>(), content_of = List<Size>()
   var ids = Map<(Size, Digest), Size>()
   for index, chunk in target.chunks {
     invariant content_of.size == index and are_grouped(target.chunks, contents, content_of)
-    invariant every content in contents { not content.is_assembled }
+    invariant every content in contents { not content.is_assembled and content.copies.size == 0 }
     invariant every key, known in ids {
       known < contents.size and key == key_of(target.chunks[contents[known].chunks[0]])
     }
@@ -52,14 +54,18 @@ pub fn Inventory.new(take target: Manifest, held: [Manifest]) -> Inventory {
   }
 
   for file, manifest in reverse held {
+    invariant have_real_copies(target.chunks, contents, held)
+
     for chunk in reverse manifest.chunks {
+      invariant have_real_copies(target.chunks, contents, held)
+
       if ids.get(key_of(chunk)) is some(id) {
         contents[id].copies.push(Place { file, at: chunk.at })
       }
     }
   }
 
-  Inventory { target, contents, content_of }
+  Inventory { target, held: proof_only(held), contents, content_of }
 }
 
 // The size is part of the key, since a faulty manifest could give one digest two sizes.
@@ -68,6 +74,7 @@ fn key_of(chunk: Chunk) -> (Size, Digest) { (chunk.size, chunk.digest) }
 // The cheapest source for one chunk, taken by itself.
 pub fn Inventory.source(self, index: Size) -> Source {
   require index < @target.chunks.size
+  claim result.has_chunk(@target.chunks[index], 0, @target, @held) or @is_assembled(index)
 
   content = @contents[@content_of[index]]
   if content.is_assembled { return :assembled }
@@ -133,6 +140,38 @@ pub fn Inventory.failed_fetches(self, index: Size) -> Size {
 
 pub spec fn Source.needs_read(self) -> Bool { self is :held(_, _) | :server }
 
+// Whether this is the same source as `start`, but this many bytes further on.
+pub spec fn Source.is_further(self, start: Source, distance: Int) -> Bool {
+  match start {
+    :held(file, at) =>
+      self is :held(own_file, own_at) and own_file == file and own_at == at + distance
+    :repeat(at) => self is :repeat(own_at) and own_at == at + distance
+    :server => self is :server
+    :assembled => self is :assembled
+  }
+}
+
+// Whether the manifests show a copy of the target's chunk at this distance into the source.
+pub spec fn Source.has_chunk(
+  self,
+  chunk: Chunk,
+  distance: Int,
+  target: Manifest,
+  held: [Manifest],
+) -> Bool {
+  match self {
+    :held(file, at) => file < held.size and held[file].has_copy(at + distance, chunk)
+    :repeat(at) => at + distance < chunk.at and target.has_copy(at + distance, chunk)
+    :server => true
+    :assembled => false
+  }
+}
+
+// Whether nothing has been read yet.
+pub spec fn Inventory.is_fresh(self) -> Bool {
+  every index in 0..@target.chunks.size { not @is_assembled(index) }
+}
+
 pub spec fn Inventory.is_complete(self) -> Bool {
   every index in 0..@target.chunks.size { @is_assembled(index) }
 }
@@ -189,9 +228,21 @@ spec fn are_grouped(chunks: [Chunk], contents: [Content], content_of: [Size]) ->
       content.chunks.size > 0
         and content.chunks[0] < content_of.size
         and every index in content.chunks {
-          index < content_of.size
+          content.chunks[0] <= index < content_of.size
             and content_of[index] == id
             and key_of(chunks[index]) == key_of(chunks[content.chunks[0]])
         }
     }
+}
+
+// Whether each content's copies are places where a held file has a chunk like it.
+spec fn have_real_copies(chunks: [Chunk], contents: [Content], held: [Manifest]) -> Bool {
+  every content in contents {
+    every place in content.copies {
+      place.file < held.size
+        and content.chunks.size > 0
+        and content.chunks[0] < chunks.size
+        and held[place.file].has_copy(place.at, chunks[content.chunks[0]])
+    }
+  }
 }

@@ -136,6 +136,16 @@ pub spec fn Manifest.is_cut_at(self, offset: Int) -> Bool {
   offset < end_of(@chunks) and @chunks.map(chunk => chunk.at + chunk.size).has(offset)
 }
 
+// Whether the two have the same checksum, wherever they are.
+pub spec fn Chunk.is_like(self, other: Chunk) -> Bool {
+  @size == other.size and @digest == other.digest
+}
+
+// Whether the chunk that starts at this offset is like the given one.
+pub spec fn Manifest.has_copy(self, at: Int, chunk: Chunk) -> Bool {
+  any listed in @chunks { listed.at == at and listed.is_like(chunk) }
+}
+
 pub spec fn Chunk.is_checksum_of(self, data: [u8]) -> Bool {
   data.size == @size and sha256_of(data) == @digest[..]
 }

@@ -1,7 +1,9 @@
 // Decides what to reuse and what to fetch.
 
+part proofs/planning
+
 import ./inventory { Inventory, Source }
-import ./manifest { Manifest, max_file_size }
+import ./manifest { Chunk, Manifest, max_file_size }
 
 // The time that one more request takes, as the bytes that could be downloaded in that time. This
 // is about right for a round trip of 20 ms at 25 megabits a second.
@@ -32,9 +34,20 @@ pub fn Plan.fetched_size(self) -> Size {
 
 pub fn plan_for(inventory: Inventory, request_cost: Size) -> Plan {
   claim result.covers(inventory.target.size())
+  claim if inventory.is_fresh() {
+    every step in result.steps { step.has_right_source(inventory.target, inventory.held) }
+  }
 
   all = runs(inventory, 0, inventory.target.chunks.size, request_cost)
-  Plan { steps: all.map(run => run.step(inventory.target)) }
+  target = inventory.target
+  steps = all.map(run => run.step(target))
+  prove every index, step in steps {
+    if inventory.is_fresh() { step.has_right_source(target, inventory.held) }
+  } by {
+    run_has_right_source(inventory, all[index], step)
+  }
+
+  Plan { steps }
 }
 
 // A step, in terms of the chunks `first..end` of the target.
@@ -53,6 +66,7 @@ pub fn Run.step(self, target: Manifest) -> Step {
 pub fn runs(inventory: Inventory, first: Size, end: Size, request_cost: Size) -> List<Run> {
   require first <= end <= inventory.target.chunks.size
   claim are_adjacent(result, first, end)
+  claim every run in result { run.is_right(inventory) }
   claim every index in first..end {
     if inventory.source(index).needs_read() { result.any(run => run.source.needs_read()) }
   }
@@ -61,6 +75,7 @@ pub fn runs(inventory: Inventory, first: Size, end: Size, request_cost: Size) ->
   while next < end {
     // Each run starts where the last one ended, so no byte is missed or supplied twice.
     invariant first <= next <= end and are_adjacent(found, first, next)
+    invariant every run in found { run.is_right(inventory) }
     decreases end - next
 
     source = inventory.source(next)
@@ -98,11 +113,11 @@ fn request_end(inventory: Inventory, first: Size, limit: Size, request_cost: Siz
 fn unbroken_end(inventory: Inventory, first: Size, limit: Size) -> Size {
   require first < limit <= inventory.target.chunks.size
   claim first < result <= limit
-  claim every index in first..result {
-    inventory.source(index).needs_read() == inventory.source(first).needs_read()
-  }
+  claim is_unbroken(inventory, first, result)
 
   for next in first + 1..limit {
+    invariant is_unbroken(inventory, first, next)
+
     distance = inventory.target.chunks[next - 1].size
     if not follows(inventory.source(next - 1), inventory.source(next), distance) { return next }
   }
@@ -126,6 +141,34 @@ fn follows(earlier: Source, later: Source, distance: Size) -> Bool {
 pub spec fn Plan.covers(self, size: Int) -> Bool {
   size == start_of(@steps, @steps.size)
     and every index, step in @steps { step.size > 0 and step.at == start_of(@steps, index) }
+}
+
+// Whether the step is made of whole chunks of the target, and its source has each of them.
+pub spec fn Step.has_right_source(self, target: Manifest, held: [Manifest]) -> Bool {
+  every chunk in target.chunks {
+    if chunk.at < @at + @size and @at < chunk.end() {
+      @contains(chunk) and @source.has_chunk(chunk, chunk.at - @at, target, held)
+    }
+  }
+}
+
+pub spec fn Step.contains(self, chunk: Chunk) -> Bool {
+  @at <= chunk.at and chunk.end() <= @at + @size
+}
+
+// Whether the run is one that the inventory calls for.
+pub spec fn Run.is_right(self, inventory: Inventory) -> Bool {
+  @end <= inventory.target.chunks.size
+    and @source == inventory.source(@first)
+    and (@source is :server or is_unbroken(inventory, @first, @end))
+}
+
+// Whether the sources of these chunks lie end to end, as the chunks do.
+spec fn is_unbroken(inventory: Inventory, first: Size, end: Size) -> Bool {
+  chunks = inventory.target.chunks
+  end <= chunks.size and every index in first..end {
+    inventory.source(index).is_further(inventory.source(first), chunks[index].at - chunks[first].at)
+  }
 }
 
 spec fn start_of(steps: [Step], index: Int) -> Int {

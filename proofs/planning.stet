@@ -1,0 +1,48 @@
+// Lemmas that carry facts about runs of chunks over to steps, which are in bytes.
+
+part of planning
+
+// Whether the step is the run's, in bytes.
+spec fn Step.spans(self, run: Run, target: Manifest) -> Bool {
+  run.end <= target.chunks.size
+    and @at == target.chunks[run.first].at
+    and @at + @size == target.chunks[run.end - 1].end()
+    and @source == run.source
+}
+
+proof fn chunk_is_in_or_out(target: Manifest, run: Run, step: Step, index: Int) {
+  require step.spans(run, target) and 0 <= index < target.chunks.size
+
+  spec chunk = target.chunks[index]
+  claim if run.first <= index < run.end {
+    step.contains(chunk)
+  } else {
+    chunk.end() <= step.at or step.at + step.size <= chunk.at
+  }
+
+  if index < run.first {
+    target.offsets_rise(index, run.first)
+  } else {
+    target.offsets_rise(run.first, index)
+  }
+
+  if index < run.end {
+    target.offsets_rise(index, run.end - 1)
+  } else {
+    target.offsets_rise(run.end - 1, index)
+  }
+}
+
+proof fn run_has_right_source(inventory: Inventory, run: Run, step: Step) {
+  require inventory.is_fresh() and run.is_right(inventory) and step.spans(run, inventory.target)
+  claim step.has_right_source(inventory.target, inventory.held)
+
+  prove every index, chunk in inventory.target.chunks {
+    if chunk.at < step.at + step.size and step.at < chunk.end() {
+      step.contains(chunk)
+        and step.source.has_chunk(chunk, chunk.at - step.at, inventory.target, inventory.held)
+    }
+  } by {
+    chunk_is_in_or_out(inventory.target, run, step, index)
+  }
+}
