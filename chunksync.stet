@@ -39,5 +39,12 @@ pub fn plan(target: Manifest, held: [Manifest], request_cost: Size = default_req
   claim result.covers(target.size())
   claim every step in result.steps { step.has_right_source(target, held) }
 
+  // Between them, these leave no choice of requests.
+  claim every step in result.steps {
+    if step.source is :server { step.wastes_nothing(target, held, request_cost) }
+  }
+
+  claim result.has_requests_apart(request_cost)
+
   planning.plan_for(inventory.Inventory(target, held), request_cost)
 }

@@ -32,17 +32,19 @@ pub type Inventory {
 }
   claim @content_of.size == @target.chunks.size
     and are_grouped(@target.chunks, @contents, @content_of)
+    and are_merged(@target.chunks, @content_of)
     and have_real_copies(@target.chunks, @contents, @held)
 
 pub fn Inventory.new(take target: Manifest, held: [Manifest]) -> Inventory {
   claim result.target == old target and result.held == held
-  claim every index in 0..result.target.chunks.size { not result.is_assembled(index) }
+  claim result.is_fresh()
 
   var contents = List<Content>(), content_of = List<Size>()
   var ids = Map<(Size, Digest), Size>()
   for index, chunk in target.chunks {
     invariant content_of.size == index and are_grouped(target.chunks, contents, content_of)
     invariant every content in contents { not content.is_assembled and content.copies.size == 0 }
+    invariant every earlier, id in content_of { ids.get(key_of(target.chunks[earlier])) == id }
     invariant every key, known in ids {
       known < contents.size and key == key_of(target.chunks[contents[known].chunks[0]])
     }
@@ -55,9 +57,16 @@ pub fn Inventory.new(take target: Manifest, held: [Manifest]) -> Inventory {
 
   for file, manifest in reverse held {
     invariant have_real_copies(target.chunks, contents, held)
+    invariant every done in file..held.size {
+      lists_copies(target.chunks, contents, content_of, done, held[done].chunks, 0)
+    }
 
-    for chunk in reverse manifest.chunks {
+    for position, chunk in reverse manifest.chunks {
       invariant have_real_copies(target.chunks, contents, held)
+      invariant lists_copies(target.chunks, contents, content_of, file, manifest.chunks, position)
+      invariant every done in file + 1..held.size {
+        lists_copies(target.chunks, contents, content_of, done, held[done].chunks, 0)
+      }
 
       if ids.get(key_of(chunk)) is some(id) {
         contents[id].copies.push(Place { file, at: chunk.at })
@@ -169,7 +178,45 @@ pub spec fn Source.has_chunk(
 
 // Whether nothing has been read yet.
 pub spec fn Inventory.is_fresh(self) -> Bool {
-  every index in 0..@target.chunks.size { not @is_assembled(index) }
+  every index, chunk in @target.chunks {
+    not @is_assembled(index) and every file, manifest in @held {
+      every listed in manifest.chunks {
+        if listed.is_like(chunk) { @counts_on(index, file, listed.at) }
+      }
+    }
+  }
+}
+
+// Whether the chunk may still be sought at this place in a held file.
+pub spec fn Inventory.counts_on(self, index: Size, file: Int, at: Int) -> Bool {
+  index < @target.chunks.size and lists(@contents[@content_of[index]].copies, file, at)
+}
+
+spec fn lists(copies: [Place], file: Int, at: Int) -> Bool {
+  any place in copies { place.file == file and place.at == at }
+}
+
+// Whether no held file has the chunk, and the target doesn't have it earlier.
+pub spec fn is_missing(chunk: Chunk, target: Manifest, held: [Manifest]) -> Bool {
+  (every other in target.chunks { other.at >= chunk.at or not other.is_like(chunk) })
+    and every manifest in held {
+      every other in manifest.chunks { not other.is_like(chunk) }
+    }
+}
+
+pub proof fn Inventory.fetches_what_is_missing(self, index: Size) {
+  require @is_fresh() and index < @target.chunks.size
+  claim (@source(index) is :server) == is_missing(@target.chunks[index], @target, @held)
+
+  prove every other, chunk in @target.chunks {
+    (chunk.at < @target.chunks[index].at) == (other < index)
+  } by {
+    if other < index {
+      @target.offsets_rise(other, index)
+    } else {
+      @target.offsets_rise(index, other)
+    }
+  }
 }
 
 pub spec fn Inventory.is_complete(self) -> Bool {
@@ -243,6 +290,34 @@ spec fn have_real_copies(chunks: [Chunk], contents: [Content], held: [Manifest])
         and content.chunks.size > 0
         and content.chunks[0] < chunks.size
         and held[place.file].has_copy(place.at, chunks[content.chunks[0]])
+    }
+  }
+}
+
+// Whether chunks that are alike always share a content.
+spec fn are_merged(chunks: [Chunk], content_of: [Size]) -> Bool {
+  content_of.size == chunks.size and every one in 0..chunks.size {
+    every other in 0..chunks.size {
+      if chunks[one].is_like(chunks[other]) { content_of[one] == content_of[other] }
+    }
+  }
+}
+
+// Whether each chunk of the target lists those of this file's chunks, from `first` on, that are
+// like it.
+spec fn lists_copies(
+  chunks: [Chunk],
+  contents: [Content],
+  content_of: [Size],
+  file: Int,
+  held_chunks: [Chunk],
+  first: Int,
+) -> Bool {
+  0 <= first and content_of.size == chunks.size and every index, id in content_of {
+    id < contents.size and every position in first..held_chunks.size {
+      if held_chunks[position].is_like(chunks[index]) {
+        lists(contents[id].copies, file, held_chunks[position].at)
+      }
     }
   }
 }

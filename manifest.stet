@@ -158,6 +158,12 @@ pub proof fn Manifest.offsets_rise(self, earlier: Int, later: Int) {
   if earlier < later { @offsets_rise(earlier, later - 1) }
 }
 
+pub proof fn Manifest.all_offsets_rise(self) {
+  claim every later, chunk in @chunks {
+    every earlier in 0..later { @chunks[earlier].end() <= chunk.at }
+  }
+}
+
 // Whether the first chunk starts at 0, and each other one starts where the one before it ends.
 spec fn are_adjacent(chunks: [Chunk]) -> Bool {
   every index, chunk in chunks {

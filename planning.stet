@@ -2,7 +2,7 @@
 
 part proofs/planning
 
-import ./inventory { Inventory, Source }
+import ./inventory { Inventory, Source, is_missing }
 import ./manifest { Chunk, Manifest, max_file_size }
 
 // The time that one more request takes, as the bytes that could be downloaded in that time. This
@@ -22,6 +22,8 @@ pub fn Plan.requests(self) -> List<Step> { @steps.filter(step => step.source is 
 
 // The number of bytes to download.
 pub fn Plan.fetched_size(self) -> Size {
+  claim result == @requests().sum(step => step.size)
+
   var total = 0
   for index, step in @steps {
     invariant 0 <= total <= start_of(@steps, index) <= max_file_size
@@ -38,13 +40,37 @@ pub fn plan_for(inventory: Inventory, request_cost: Size) -> Plan {
     every step in result.steps { step.has_right_source(inventory.target, inventory.held) }
   }
 
+  claim if inventory.is_fresh() {
+    every step in result.steps {
+      if step.source is :server {
+        step.wastes_nothing(inventory.target, inventory.held, request_cost)
+      }
+    }
+  }
+
+  claim result.has_requests_apart(request_cost)
+
   all = runs(inventory, 0, inventory.target.chunks.size, request_cost)
   target = inventory.target
   steps = all.map(run => run.step(target))
   prove every index, step in steps {
     if inventory.is_fresh() { step.has_right_source(target, inventory.held) }
   } by {
-    run_has_right_source(inventory, all[index], step)
+    run_has_right_source(inventory, all[index], step, request_cost)
+  }
+
+  prove every index, step in steps {
+    if inventory.is_fresh() and step.source is :server {
+      step.wastes_nothing(target, inventory.held, request_cost)
+    }
+  } by {
+    run_wastes_nothing(inventory, all[index], step, request_cost)
+  }
+
+  prove every later in 0..all.size {
+    every earlier in 0..later { all[earlier].end <= all[later].first }
+  } by {
+    runs_rise(all, 0, target.chunks.size)
   }
 
   Plan { steps }
@@ -66,7 +92,7 @@ pub fn Run.step(self, target: Manifest) -> Step {
 pub fn runs(inventory: Inventory, first: Size, end: Size, request_cost: Size) -> List<Run> {
   require first <= end <= inventory.target.chunks.size
   claim are_adjacent(result, first, end)
-  claim every run in result { run.is_right(inventory) }
+  claim every run in result { run.is_right(inventory, end, request_cost) }
   claim every index in first..end {
     if inventory.source(index).needs_read() { result.any(run => run.source.needs_read()) }
   }
@@ -75,7 +101,7 @@ pub fn runs(inventory: Inventory, first: Size, end: Size, request_cost: Size) ->
   while next < end {
     // Each run starts where the last one ended, so no byte is missed or supplied twice.
     invariant first <= next <= end and are_adjacent(found, first, next)
-    invariant every run in found { run.is_right(inventory) }
+    invariant every run in found { run.is_right(inventory, end, request_cost) }
     decreases end - next
 
     source = inventory.source(next)
@@ -97,11 +123,25 @@ pub fn runs(inventory: Inventory, first: Size, end: Size, request_cost: Size) ->
 // choice.
 fn request_end(inventory: Inventory, first: Size, limit: Size, request_cost: Size) -> Size {
   require first < limit <= inventory.target.chunks.size
+  proved require inventory.source(first) is :server
   claim first < result <= limit
+  claim is_worth_fetching(inventory, first, result, request_cost)
+  claim is_far_from_next(inventory, result, limit, request_cost)
 
   var end = first + 1
   for next in first + 1..limit {
+    invariant first < end <= next and inventory.source(end - 1) is :server
+    invariant is_worth_fetching(inventory, first, end, request_cost)
+    invariant every index in end..next { inventory.source(index) is not :server }
+
     gap = inventory.target.chunks[next].at - inventory.target.chunks[end - 1].end()
+    prove every index in next..limit {
+      inventory.target.chunks[index].at >= inventory.target.chunks[next].at
+    } by {
+      inventory.target.offsets_rise(next, index)
+    }
+
+    proof inventory.target.offsets_rise(end - 1, next)
     if gap > 0 and gap >= request_cost { break }
     if inventory.source(next) is :server { end = next + 1 }
   }
@@ -156,11 +196,88 @@ pub spec fn Step.contains(self, chunk: Chunk) -> Bool {
   @at <= chunk.at and chunk.end() <= @at + @size
 }
 
-// Whether the run is one that the inventory calls for.
-pub spec fn Run.is_right(self, inventory: Inventory) -> Bool {
-  @end <= inventory.target.chunks.size
+// Whether the run is one that the inventory calls for, in a plan of the chunks before `limit`.
+pub spec fn Run.is_right(self, inventory: Inventory, limit: Size, request_cost: Size) -> Bool {
+  @end <= limit <= inventory.target.chunks.size
     and @source == inventory.source(@first)
-    and (@source is :server or is_unbroken(inventory, @first, @end))
+    and if @source is :server {
+      is_worth_fetching(inventory, @first, @end, request_cost)
+        and is_far_from_next(inventory, @end, limit, request_cost)
+    } else {
+      is_unbroken(inventory, @first, @end)
+    }
+}
+
+// Whether it's better to download a gap than to make another request.
+spec fn is_small_gap(before: Chunk, after: Chunk, request_cost: Size) -> Bool {
+  after.at == before.end() or after.at - before.end() < request_cost
+}
+
+// Whether each of these chunks has to be fetched, or is in a small gap between two that do.
+pub spec fn is_worth_fetching(
+  inventory: Inventory,
+  first: Size,
+  end: Size,
+  request_cost: Size,
+) -> Bool {
+  chunks = inventory.target.chunks
+  end <= chunks.size and every index in first..end {
+    inventory.source(index) is :server or any before in first..index {
+      inventory.source(before) is :server and any after in index + 1..end {
+        inventory.source(after) is :server
+          and is_small_gap(chunks[before], chunks[after], request_cost)
+      }
+    }
+  }
+}
+
+// Whether no small gap lies between a request that stops at `end` and a chunk that has to be
+// fetched.
+pub spec fn is_far_from_next(
+  inventory: Inventory,
+  end: Size,
+  limit: Size,
+  request_cost: Size,
+) -> Bool {
+  chunks = inventory.target.chunks
+  0 < end <= limit <= chunks.size and every index in end..limit {
+    if inventory.source(index) is :server {
+      not is_small_gap(chunks[end - 1], chunks[index], request_cost)
+    }
+  }
+}
+
+// Whether each chunk in the step is missing, or is in a small gap between two in it that are.
+pub spec fn Step.wastes_nothing(
+  self,
+  target: Manifest,
+  held: [Manifest],
+  request_cost: Size,
+) -> Bool {
+  every chunk in target.chunks {
+    if @contains(chunk) and not is_missing(chunk, target, held) {
+      any before in target.chunks {
+        @at <= before.at < chunk.at
+          and is_missing(before, target, held)
+          and any after in target.chunks {
+            chunk.at < after.at < @at + @size
+              and is_missing(after, target, held)
+              and after.at - before.end() < request_cost
+          }
+      }
+    }
+  }
+}
+
+// Whether no two requests touch, or are close enough that one for both would cost less.
+pub spec fn Plan.has_requests_apart(self, request_cost: Size) -> Bool {
+  every later, step in @steps {
+    every earlier in 0..later {
+      if step.source is :server and @steps[earlier].source is :server {
+        step.at - (@steps[earlier].at + @steps[earlier].size) >= max(request_cost, 1)
+      }
+    }
+  }
 }
 
 // Whether the sources of these chunks lie end to end, as the chunks do.

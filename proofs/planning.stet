@@ -33,8 +33,9 @@ proof fn chunk_is_in_or_out(target: Manifest, run: Run, step: Step, index: Int) 
   }
 }
 
-proof fn run_has_right_source(inventory: Inventory, run: Run, step: Step) {
-  require inventory.is_fresh() and run.is_right(inventory) and step.spans(run, inventory.target)
+proof fn run_has_right_source(inventory: Inventory, run: Run, step: Step, request_cost: Size) {
+  require inventory.is_fresh() and step.spans(run, inventory.target)
+  require run.is_right(inventory, inventory.target.chunks.size, request_cost)
   claim step.has_right_source(inventory.target, inventory.held)
 
   prove every index, chunk in inventory.target.chunks {
@@ -44,5 +45,33 @@ proof fn run_has_right_source(inventory: Inventory, run: Run, step: Step) {
     }
   } by {
     chunk_is_in_or_out(inventory.target, run, step, index)
+  }
+}
+
+proof fn run_wastes_nothing(inventory: Inventory, run: Run, step: Step, request_cost: Size) {
+  require inventory.is_fresh() and step.spans(run, inventory.target)
+  require is_worth_fetching(inventory, run.first, run.end, request_cost)
+  claim step.wastes_nothing(inventory.target, inventory.held, request_cost)
+
+  spec target = inventory.target
+  prove every index, chunk in target.chunks {
+    (inventory.source(index) is :server) == is_missing(chunk, target, inventory.held)
+  } by {
+    inventory.fetches_what_is_missing(index)
+  }
+
+  prove every index, chunk in target.chunks {
+    step.contains(chunk) == (run.first <= index < run.end)
+  } by {
+    chunk_is_in_or_out(target, run, step, index)
+  }
+
+  target.all_offsets_rise()
+}
+
+proof fn runs_rise(found: [Run], first: Int, end: Int) {
+  require are_adjacent(found, first, end)
+  claim every later in 0..found.size {
+    every earlier in 0..later { found[earlier].end <= found[later].first }
   }
 }
