@@ -1,11 +1,13 @@
+import ./manifest { Chunk }
 import ./samples { Blocks, Cost, Files, file_of, join_blocks, manifest_of, parts_of, small }
 
-type Fault = intact | flip(at: u16) | cut_short(size: u16) | garbage
+type Fault = intact | flip(at: u16) | flip_two(at: u16, other: u16) | cut_short(size: u16) | garbage
 
 fn Fault.apply(self, edit bytes: List<u8>) {
   match self {
     :intact => {}
     :flip(at) => if not bytes.is_empty() { bytes[Int(at) % bytes.size] ^= 1 }
+    :flip_two(at, other) => for each_at in [at, other] { Fault.flip(each_at).apply(edit bytes) }
     :cut_short(size) => bytes.truncate(size)
     :garbage => bytes.fill(0)
   }
@@ -211,4 +213,71 @@ test "after damage, it makes the requests that it would have planned had it know
   world.run(edit assembly)
   informed = Assembly(Manifest.of(world.target, small), intact, Options { request_cost }).plan()
   expect world.requests() == informed.requests().map(step => (step.at, step.size))
+}
+
+test "a retry bridges a gap only if that costs less than another request" {
+  request_cost = each(100, 101)
+  var (world, assembly) = from_letters("ABC", [], Options { request_cost })
+  world.server_faults = [:flip_two(0, 200)]
+  world.run(edit assembly)
+  expect world.has_each_byte_once()
+  if request_cost == 100 {
+    expect world.requests() == [(0, 300), (0, 100), (200, 100)]
+  } else {
+    expect world.requests() == [(0, 300), (0, 300)]
+  }
+}
+
+// The chunks that only the server can still supply, going by what the world has seen.
+fn World.lacking(self, target: Manifest, held: [Manifest]) -> List<Chunk> {
+  target.chunks.filter(chunk => {
+    not @times_written.has(chunk.at)
+      and target.chunks.first_where(other => other.digest == chunk.digest) == chunk
+      and not @has_untried_copy(chunk, held)
+  })
+}
+
+fn World.has_untried_copy(self, chunk: Chunk, held: [Manifest]) -> Bool {
+  for file, manifest in held {
+    for other in manifest.chunks {
+      if other.digest == chunk.digest and @times_asked(:held(file), other) == 0 { return true }
+    }
+  }
+
+  false
+}
+
+fn World.times_asked(self, origin: Origin, chunk: Chunk) -> Int {
+  @reads.count(read => read.origin == origin and read.at <= chunk.at < read.at + read.size)
+}
+
+test "each request, a retry too, takes in the lacking chunks near it and nothing else" (
+  wanted: Blocks,
+  files: Files,
+  file_faults: [Fault; 3],
+  server_faults: List<Fault>,
+  request_cost: Cost,
+) {
+  options = Options { request_cost, max_attempts: server_faults.size + 1 }
+  var (world, assembly) = from_blocks(wanted, files, options)
+  target = Manifest.of(world.target, small)
+  held = world.held.map(data => Manifest.of(data, small))
+  for file in 0..files.size { file_faults[file].apply(edit world.held[file]) }
+  world.server_faults = server_faults
+
+  while assembly.next() is some(read) {
+    if read.origin is :server {
+      ahead = world.lacking(target, held).filter(chunk => chunk.at >= read.at)
+      expect ahead.first()?.at == read.at
+
+      var end = read.at
+      for chunk in ahead {
+        if chunk.at == end or chunk.at - end < request_cost { end = chunk.end() }
+      }
+
+      expect read.at + read.size == end
+    }
+
+    world.write(assembly.push(world.answer(read)))
+  }
 }
