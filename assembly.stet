@@ -1,9 +1,11 @@
 // Carries out a plan, checks each piece, and plans again around the bad ones. The caller does all
 // of the reading and writing.
 
+part proofs/assembly
+
 import ./inventory { Inventory, Piece }
 import ./manifest { Manifest }
-import ./planning { Plan, Run, default_request_cost, plan_for, runs }
+import ./planning { Plan, Run, default_request_cost, is_far_from_next, plan_for, runs, runs_rise }
 
 pub data Options {
   request_cost: Size = default_request_cost,  // A gap of fewer bytes than this is bridged.
@@ -48,11 +50,16 @@ pub type Assembly {
   scheduled: List<Run> = [],  // The last is read next.
   reading: Reading? = none,
 }
-  claim every run in @scheduled { run.end <= @inventory.target.chunks.size }
-  claim if @reading is some(reading) { reading.fits(@inventory.target) }
+  // Reads go in the target's order, so what one finds out can't make a later one out of date.
+  claim are_due(@scheduled, @inventory, @options.request_cost)
+  claim if @reading is some(reading) {
+    reading.fits(@inventory.target)
+      and reading.is_due(@inventory, @options.request_cost)
+      and every run in @scheduled { reading.run.end <= run.first }
+  }
 
 pub fn Assembly.new(target: Manifest, held: [Manifest], options: Options = Options {}) -> Assembly {
-  claim result.target() == target
+  claim result.target() == target and result.held() == held and result.options() == options
   claim every index in 0..target.chunks.size { not result.has_supplied(index) }
 
   Assembly { inventory: Inventory(target, held), options }
@@ -73,7 +80,9 @@ pub fn Assembly.next(edit self) -> Read? fails Unavailable {
     every index in 0..@target().chunks.size { @has_supplied(index) }
   }
 
-  if @reading.take() is some(reading) { @end_read(reading) }
+  claim if succeeds and result is some(read) and read.origin is :server { @is_best_request(read) }
+
+  @end_read()
   if @scheduled.is_empty() { @schedule_rest() }
 
   run = try @scheduled.last()
@@ -102,8 +111,10 @@ pub fn Assembly.push(edit self, bytes: [u8]) -> List<Piece> fails TooManyBytes {
   if bytes.size > expected { fail TooManyBytes { pushed: bytes.size, expected } }
   edit reading = @reading else return []
 
+  spec before = @inventory
   var pieces = List<Piece>(), at = 0
   while at < bytes.size {
+    invariant @inventory.agrees_from(reading.index, before)
     invariant reading.fits(@inventory.target) and bytes.size - at <= reading.remaining
     decreases bytes.size - at
 
@@ -124,26 +135,39 @@ pub fn Assembly.push(edit self, bytes: [u8]) -> List<Piece> fails TooManyBytes {
     reading.index += 1
   }
 
+  proof stay_due(@scheduled, before, @inventory, reading.run.end, @options.request_cost)
   pieces
 }
 
 // Plans again for just the chunks that the read covered, so that many bad pieces don't each cost a
 // pass over the whole target.
-fn Assembly.end_read(edit self, reading: Reading) {
-  proved require reading.fits(@inventory.target)
-  claim @hands_over(old self, [])
+fn Assembly.end_read(edit self) {
+  claim @hands_over(old self, []) and @reading is none
 
+  reading = @reading.take() else return
   run = reading.run
   was_request = run.source is :server
+  spec before = @inventory
   for index in reading.index..run.end {
+    invariant @inventory.hands_over(before, []) and @inventory.agrees_from(run.end, before)
+
     @inventory.reject(index, run.source)
 
     // A file that ends early has lost the rest too, but a dropped connection says nothing of it.
     if was_request { break }
   }
 
+  proof stay_due(@scheduled, before, @inventory, run.end, @options.request_cost)
+
   // What a held file has lost waits for `schedule_rest`, so it can share a request with others.
-  for retry in reverse runs(@inventory, run.first, run.end, @options.request_cost) {
+  retries = runs(@inventory, run.first, run.end, @options.request_cost)
+  for position, retry in reverse retries {
+    invariant are_due(@scheduled, @inventory, @options.request_cost)
+    invariant every later in @scheduled {
+      position == 0 or retries[position - 1].end <= later.first
+    }
+
+    proof @inventory.target.all_offsets_rise()
     if retry.source is :held(_, _) or (retry.source is :server and was_request) {
       @scheduled.push(retry)
     }
@@ -153,12 +177,14 @@ fn Assembly.end_read(edit self, reading: Reading) {
 // Schedules the plan's reads of held files, or its requests once there are none of those left. The
 // files go first, so that the requests are chosen knowing which of their pieces are bad.
 fn Assembly.schedule_rest(edit self) {
-  claim identical(@inventory, old @inventory)
+  proved require @reading is none
+  claim identical(self, Assembly { ..old self, scheduled: @scheduled })
   claim if @scheduled.is_empty() { @inventory.is_complete() } by {
     @inventory.complete_if_nothing_to_read()
   }
 
   all = runs(@inventory, 0, @inventory.target.chunks.size, @options.request_cost)
+  proof runs_rise(all, 0, @inventory.target.chunks.size)
   @scheduled = all.filter(run => run.source is :held(_, _))
   if @scheduled.is_empty() { @scheduled = all.filter(run => run.source is :server) }
   @scheduled.reverse()
@@ -168,6 +194,20 @@ fn Assembly.schedule_rest(edit self) {
 
 pub spec fn Assembly.target(self) -> Manifest { @inventory.target }
 
+pub spec fn Assembly.held(self) -> [Manifest] { @inventory.held }
+
+pub spec fn Assembly.options(self) -> Options { @options }
+
+// Whether the request is for chunks that have to be fetched and the small gaps between them, and
+// stops only where a new request would cost no more than going on.
+pub spec fn Assembly.is_best_request(self, read: Read) -> Bool {
+  @reading is some(reading)
+    and reading.run.source is :server
+    and reading.run.is_right(@inventory, @target().chunks.size, @options.request_cost)
+    and read.at == @target().chunks[reading.run.first].at
+    and read.at + read.size == @target().chunks[reading.run.end - 1].end()
+}
+
 // Whether `push` has returned a piece for the chunk at this position in the target's manifest.
 pub spec fn Assembly.has_supplied(self, index: Size) -> Bool {
   index < @inventory.target.chunks.size and @inventory.is_assembled(index)
@@ -175,7 +215,7 @@ pub spec fn Assembly.has_supplied(self, index: Size) -> Bool {
 
 // Whether getting here from `before` gave out just these pieces, each of them right and new.
 pub spec fn Assembly.hands_over(self, before: Assembly, pieces: [Piece]) -> Bool {
-  @inventory.hands_over(before.inventory, pieces)
+  @options == before.options and @inventory.hands_over(before.inventory, pieces)
 }
 
 // Whether the read is inside the target, and has exactly the rest of its chunks still to come.
@@ -188,4 +228,28 @@ spec fn Reading.fits(self, target: Manifest) -> Bool {
       @partial.size < chunk.size
         and chunk.at + @partial.size + @remaining == target.chunks[@run.end - 1].end()
     }
+}
+
+// Whether the rest of the read is still as it was planned.
+spec fn Reading.is_due(self, inventory: Inventory, request_cost: Size) -> Bool {
+  chunks = inventory.target.chunks
+  @run.first <= @index
+    and @run.end <= chunks.size
+    and @run.source.needs_read()
+    and if @run.source is :server {
+      is_far_from_next(inventory, @run.end, chunks.size, request_cost)
+    } else {
+      every index in @index..@run.end {
+        inventory.source(index).is_further(@run.source, chunks[index].at - chunks[@run.first].at)
+      }
+    }
+}
+
+// Whether these are reads that the inventory calls for, from the target's end to its start.
+spec fn are_due(scheduled: [Run], inventory: Inventory, request_cost: Size) -> Bool {
+  every position, run in scheduled {
+    run.source.needs_read()
+      and run.is_right(inventory, inventory.target.chunks.size, request_cost)
+      and every later in 0..position { run.end <= scheduled[later].first }
+  }
 }

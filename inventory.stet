@@ -107,6 +107,8 @@ pub fn Inventory.accept(edit self, index: Size, take bytes: List<u8>) -> Piece? 
     @hands_over(old self, [])
   }
 
+  claim @agrees_from(index + 1, old self)
+
   // A good piece is never turned away.
   claim if @target.chunks[index].is_checksum_of(old bytes) { @is_assembled(index) }
 
@@ -130,7 +132,7 @@ pub fn Inventory.accept(edit self, index: Size, take bytes: List<u8>) -> Piece? 
 // Records that a source didn't deliver a chunk, so that it isn't counted on again and again.
 pub fn Inventory.reject(edit self, index: Size, source: Source) {
   require index < @target.chunks.size
-  claim @hands_over(old self, [])
+  claim @hands_over(old self, []) and @agrees_from(index + 1, old self)
 
   edit content = @contents[@content_of[index]]
 
@@ -173,6 +175,14 @@ pub spec fn Source.has_chunk(
     :repeat(at) => at + distance < chunk.at and target.has_copy(at + distance, chunk)
     :server => true
     :assembled => false
+  }
+}
+
+// Whether the same chunks need a read as before, and from the same sources, from `first` on.
+pub spec fn Inventory.agrees_from(self, first: Size, before: Inventory) -> Bool {
+  @target == before.target and every index in first..@target.chunks.size {
+    @source(index) == before.source(index)
+      or not (@source(index).needs_read() or before.source(index).needs_read())
   }
 }
 
@@ -247,6 +257,7 @@ proof fn offsets_count_alike(target: Manifest, indexes: [Size], offsets: [Size],
 // written, and they supply each newly assembled chunk once, and no other.
 pub spec fn Inventory.hands_over(self, before: Inventory, pieces: [Piece]) -> Bool {
   @target == before.target
+    and @held == before.held
     and (every piece in pieces { piece.belongs_in(@target) })
     and every index, chunk in @target.chunks {
       Int(before.is_assembled(index)) + times_supplied(pieces, chunk.at)
