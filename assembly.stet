@@ -3,7 +3,8 @@
 
 part proofs/assembly
 
-import ./inventory { Inventory, Piece }
+import ./history { Exchange, every_copy_has_failed, failed_attempts, has_failed }
+import ./inventory { Inventory, Piece, Source }
 import ./manifest { Manifest }
 import ./planning { Plan, Run, default_request_cost, is_far_from_next, plan_for, runs, runs_rise }
 
@@ -41,7 +42,13 @@ TooManyBytes is Shown {
 }
 
 // The read that's under way. `partial` has what has come so far of the chunk at `index`.
-type Reading { run: Run, index: Size, partial: List<u8>, remaining: Size }
+type Reading {
+  run: Run,
+  index: Size,
+  partial: List<u8>,
+  remaining: Size,
+  exchange: ProofOnly<Exchange>,
+}
 
 // Call `next` for a read, `push` its bytes, and write the pieces that come back.
 pub type Assembly {
@@ -49,6 +56,7 @@ pub type Assembly {
   options: Options,
   scheduled: List<Run> = [],  // The last is read next.
   reading: Reading? = none,
+  history: ProofOnly<List<Exchange>> = proof_only([]),
 }
   // Reads go in the target's order, so what one finds out can't make a later one out of date.
   claim are_due(@scheduled, @inventory, @options.request_cost)
@@ -58,9 +66,19 @@ pub type Assembly {
       and every run in @scheduled { reading.run.end <= run.first }
   }
 
+  // No copy is given up, and no attempt is counted, without a read that shows why.
+  claim if @reading is some(reading) {
+    reading.matches_exchange(@inventory.target, reading.exchange.bytes.size)
+      and reading.has_taken_good(@inventory)
+      and is_fair(@inventory, @history, reading.run.source, reading.run.first, reading.index)
+  } else {
+    is_fair(@inventory, @history, :server, 0, 0)
+  }
+
 pub fn Assembly.new(target: Manifest, held: [Manifest], options: Options = Options {}) -> Assembly {
   claim result.target() == target and result.held() == held and result.options() == options
   claim every index in 0..target.chunks.size { not result.has_supplied(index) }
+  claim result.history().size == 0 and result.current() is none
 
   Assembly { inventory: Inventory(target, held), options }
 }
@@ -80,7 +98,31 @@ pub fn Assembly.next(edit self) -> Read? fails Unavailable {
     every index in 0..@target().chunks.size { @has_supplied(index) }
   }
 
+  // It doesn't download what's held, except across a small gap.
   claim if succeeds and result is some(read) and read.origin is :server { @is_best_request(read) }
+  claim every index, chunk in @target().chunks {
+    if @must_fetch(index) {
+      not @has_supplied(index) and every_copy_has_failed(@history(), @held(), chunk)
+    }
+  }
+
+  // It only gives up on a chunk that no source has delivered when it was asked to.
+  claim if fails Unavailable(lost) {
+    any index, chunk in @target().chunks {
+      chunk.at == lost.at
+        and chunk.size == lost.size
+        and not @has_supplied(index)
+        and every_copy_has_failed(@history(), @held(), chunk)
+        and failed_attempts(@history(), chunk) >= @options().max_attempts
+    }
+  }
+
+  claim @history() == (old self).exchanges()
+  claim if succeeds and result is some(read) {
+    @current() == Exchange { read, bytes: [] }
+  } else {
+    @current() is none
+  }
 
   @end_read()
   if @scheduled.is_empty() { @schedule_rest() }
@@ -93,12 +135,15 @@ pub fn Assembly.next(edit self) -> Read? fails Unavailable {
 
   _ = @scheduled.pop()
   step = run.step(@inventory.target)
-  @reading = Reading { run, index: run.first, partial: [], remaining: step.size }
-  if run.source is :held(file, at) {
+  read = if run.source is :held(file, at) {
     Read { origin: :held(file), at, size: step.size }
   } else {
     Read { origin: :server, at: step.at, size: step.size }
   }
+
+  exchange: ProofOnly<Exchange> = proof_only(Exchange { read, bytes: [] })
+  @reading = Reading { run, index: run.first, partial: [], remaining: step.size, exchange }
+  read
 }
 
 // Takes the next bytes of the current read, in parts of any size, and returns the pieces that they
@@ -106,16 +151,31 @@ pub fn Assembly.next(edit self) -> Read? fails Unavailable {
 pub fn Assembly.push(edit self, bytes: [u8]) -> List<Piece> fails TooManyBytes {
   claim if succeeds { @hands_over(old self, result) } else { identical(self, old self) }
   claim terminates
+  claim @history() == (old self).history()
+  claim if (old self).current() is some(before) {
+    fails == (before.bytes.size + bytes.size > before.read.size)
+      and if succeeds {
+        @current() == Exchange { read: before.read, bytes: before.bytes + bytes }
+      }
+  } else {
+    fails == (bytes.size > 0) and @current() is none
+  }
 
   expected = @reading?.remaining else 0
   if bytes.size > expected { fail TooManyBytes { pushed: bytes.size, expected } }
   edit reading = @reading else return []
 
   spec before = @inventory
+  spec earlier = reading.exchange
+  reading.exchange = proof_only(Exchange { read: earlier.read, bytes: earlier.bytes + bytes })
   var pieces = List<Piece>(), at = 0
   while at < bytes.size {
     invariant @inventory.agrees_from(reading.index, before)
     invariant reading.fits(@inventory.target) and bytes.size - at <= reading.remaining
+    invariant reading.matches_exchange(@inventory.target, earlier.bytes.size + at)
+    invariant reading.has_taken_good(@inventory)
+    invariant is_fair(@inventory, @history, reading.run.source, reading.run.first, reading.index)
+    invariant reading.is_due(@inventory, @options.request_cost)
     decreases bytes.size - at
 
     size = @inventory.target.chunks[reading.index].size
@@ -125,6 +185,7 @@ pub fn Assembly.push(edit self, bytes: [u8]) -> List<Piece> fails TooManyBytes {
     at += part.size
     if reading.partial.size < size { break }
 
+    spec unchecked = @inventory
     whole = replace(edit reading.partial, [])
     if @inventory.accept(reading.index, whole) is some(piece) {
       pieces.push(piece)
@@ -132,6 +193,7 @@ pub fn Assembly.push(edit self, bytes: [u8]) -> List<Piece> fails TooManyBytes {
       @inventory.reject(reading.index, reading.run.source)
     }
 
+    proof stays_fair(unchecked, @inventory, @history, reading.run, reading.index)
     reading.index += 1
   }
 
@@ -143,19 +205,28 @@ pub fn Assembly.push(edit self, bytes: [u8]) -> List<Piece> fails TooManyBytes {
 // pass over the whole target.
 fn Assembly.end_read(edit self) {
   claim @hands_over(old self, []) and @reading is none
+  claim @history() == (old self).exchanges()
 
   reading = @reading.take() else return
   run = reading.run
   was_request = run.source is :server
   spec before = @inventory
   for index in reading.index..run.end {
-    invariant @inventory.hands_over(before, []) and @inventory.agrees_from(run.end, before)
+    invariant @inventory.hands_over(before, []) and @inventory.agrees_from(index, before)
+    invariant is_fair(@inventory, @history, run.source, run.first, index)
+    invariant not was_request or index == reading.index
 
+    spec unblamed = @inventory
     @inventory.reject(index, run.source)
+    proof stays_fair(unblamed, @inventory, @history, run, index)
 
     // A file that ends early has lost the rest too, but a dropped connection says nothing of it.
     if was_request { break }
   }
+
+  spec blamed = if was_request { min(reading.index + 1, run.end) } else { run.end }
+  proof reading.shows_why(@inventory, @history, blamed)
+  @history = proof_only(@history + [reading.exchange])
 
   proof stay_due(@scheduled, before, @inventory, run.end, @options.request_cost)
 
@@ -197,6 +268,23 @@ pub spec fn Assembly.target(self) -> Manifest { @inventory.target }
 pub spec fn Assembly.held(self) -> [Manifest] { @inventory.held }
 
 pub spec fn Assembly.options(self) -> Options { @options }
+
+// The reads that have ended, in order.
+pub spec fn Assembly.history(self) -> [Exchange] { @history }
+
+// The read that's under way.
+pub spec fn Assembly.current(self) -> Exchange? {
+  if @reading is some(reading) { reading.exchange } else { none }
+}
+
+pub spec fn Assembly.exchanges(self) -> [Exchange] {
+  if @current() is some(current) { @history + [current] } else { @history }
+}
+
+// Whether the server is the only source left for the chunk at this position.
+pub spec fn Assembly.must_fetch(self, index: Size) -> Bool {
+  index < @inventory.target.chunks.size and @inventory.source(index) is :server
+}
 
 // Whether the request is for chunks that have to be fetched and the small gaps between them, and
 // stops only where a new request would cost no more than going on.

@@ -8,6 +8,7 @@ must only panic explicitly
 
 import ./assembly
 import ./cutting
+import ./history
 import ./inventory
 import ./manifest
 import ./planning
@@ -29,6 +30,9 @@ pub type Piece = inventory.Piece
 pub type Read = assembly.Read
 pub type TooManyBytes = assembly.TooManyBytes
 pub type Unavailable = assembly.Unavailable
+
+// Only claims use this.
+pub type Exchange = history.Exchange
 
 pub const default_request_cost: Size = planning.default_request_cost
 

@@ -43,7 +43,10 @@ pub fn Inventory.new(take target: Manifest, held: [Manifest]) -> Inventory {
   var ids = Map<(Size, Digest), Size>()
   for index, chunk in target.chunks {
     invariant content_of.size == index and are_grouped(target.chunks, contents, content_of)
-    invariant every content in contents { not content.is_assembled and content.copies.size == 0 }
+    invariant every content in contents {
+      not content.is_assembled and content.copies.size == 0 and content.failed_fetches == 0
+    }
+
     invariant every earlier, id in content_of { ids.get(key_of(target.chunks[earlier])) == id }
     invariant every key, known in ids {
       known < contents.size and key == key_of(target.chunks[contents[known].chunks[0]])
@@ -108,6 +111,8 @@ pub fn Inventory.accept(edit self, index: Size, take bytes: List<u8>) -> Piece? 
   }
 
   claim @agrees_from(index + 1, old self)
+  claim every source: Source { @blames_at_most(old self, index, source) }
+  claim if result is none { identical(self, old self) }
 
   // A good piece is never turned away.
   claim if @target.chunks[index].is_checksum_of(old bytes) { @is_assembled(index) }
@@ -133,6 +138,7 @@ pub fn Inventory.accept(edit self, index: Size, take bytes: List<u8>) -> Piece? 
 pub fn Inventory.reject(edit self, index: Size, source: Source) {
   require index < @target.chunks.size
   claim @hands_over(old self, []) and @agrees_from(index + 1, old self)
+  claim @blames_at_most(old self, index, source)
 
   edit content = @contents[@content_of[index]]
 
@@ -186,10 +192,28 @@ pub spec fn Inventory.agrees_from(self, first: Size, before: Inventory) -> Bool 
   }
 }
 
+// Whether no more has been held against the chunks still to be read than one failure of this one:
+// an attempt if the source is the server, or else the copy that was to be tried next.
+pub spec fn Inventory.blames_at_most(self, before: Inventory, index: Size, source: Source) -> Bool {
+  @target == before.target and @held == before.held and every other in 0..@target.chunks.size {
+    if @source(other).needs_read() {
+      before.source(other).needs_read()
+        and @failed_fetches(other)
+          <= before.failed_fetches(other) + Int(other == index and source is :server)
+        and every place in before.contents[before.content_of[other]].copies {
+          @counts_on(other, place.file, place.at)
+            or (other == index
+              and source is not :server
+              and before.source(other) == :held(place.file, place.at))
+        }
+    }
+  }
+}
+
 // Whether nothing has been read yet.
 pub spec fn Inventory.is_fresh(self) -> Bool {
   every index, chunk in @target.chunks {
-    not @is_assembled(index) and every file, manifest in @held {
+    not @is_assembled(index) and @failed_fetches(index) == 0 and every file, manifest in @held {
       every listed in manifest.chunks {
         if listed.is_like(chunk) { @counts_on(index, file, listed.at) }
       }

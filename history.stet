@@ -1,0 +1,44 @@
+// What an assembly has asked for, and what it was given. This is only for claims, and isn't stored.
+
+import ./manifest { Chunk, Manifest }
+import ./assembly { Read }
+
+// A read that `next` returned, and all the bytes that were pushed for it.
+pub spec data Exchange { read: Read, bytes: List<u8> }
+
+// Whether the bytes from this offset in the origin have come, and pass the chunk's checksum.
+pub spec fn Exchange.delivers(self, at: Int, chunk: Chunk) -> Bool {
+  start = at - @read.at
+  0 <= start
+    and start + chunk.size <= @bytes.size
+    and chunk.is_checksum_of(@bytes[start..start + chunk.size])
+}
+
+// Whether the read took in the chunk at this offset in the origin, but didn't deliver it.
+pub spec fn Exchange.misses(self, at: Int, chunk: Chunk) -> Bool {
+  @read.at <= at and at + chunk.size <= @read.at + @read.size and not @delivers(at, chunk)
+}
+
+// Whether a request got as far as the chunk, and then spoiled it or stopped.
+pub spec fn Exchange.is_failed_attempt(self, chunk: Chunk) -> Bool {
+  @read.origin is :server and @misses(chunk.at, chunk) and chunk.at <= @read.at + @bytes.size
+}
+
+pub spec fn failed_attempts(history: [Exchange], chunk: Chunk) -> Int {
+  history.count(exchange => exchange.is_failed_attempt(chunk))
+}
+
+// Whether this copy of the chunk has been asked for, and didn't come intact.
+pub spec fn has_failed(history: [Exchange], file: Int, at: Int, chunk: Chunk) -> Bool {
+  any exchange in history {
+    exchange.read.origin is :held(asked) and asked == file and exchange.misses(at, chunk)
+  }
+}
+
+pub spec fn every_copy_has_failed(history: [Exchange], held: [Manifest], chunk: Chunk) -> Bool {
+  every file, manifest in held {
+    every listed in manifest.chunks {
+      if listed.is_like(chunk) { has_failed(history, file, listed.at, chunk) }
+    }
+  }
+}
