@@ -4,7 +4,7 @@
 part proofs/assembly
 
 import ./history { Exchange, every_copy_has_failed, failed_attempts, has_failed }
-import ./inventory { Inventory, Piece, Source }
+import ./inventory { Inventory, Piece, Source, most_tries }
 import ./manifest { Manifest }
 import ./planning { Plan, Run, default_request_cost, is_far_from_next, plan_for, runs, runs_rise }
 
@@ -75,6 +75,13 @@ pub type Assembly {
     is_fair(@inventory, @history, :server, 0, 0)
   }
 
+  // Each read uses up a try, at its first chunk.
+  claim if @reading is some(reading) {
+    pays_for_reads(@inventory, @history.size, reading.run, reading.index, @options.max_attempts)
+  } else {
+    has_paid(@inventory, @history.size, @options.max_attempts)
+  }
+
 pub fn Assembly.new(target: Manifest, held: [Manifest], options: Options = Options {}) -> Assembly {
   claim result.target() == target and result.held() == held and result.options() == options
   claim every index in 0..target.chunks.size { not result.has_supplied(index) }
@@ -116,6 +123,10 @@ pub fn Assembly.next(edit self) -> Read? fails Unavailable {
         and failed_attempts(@history(), chunk) >= @options().max_attempts
     }
   }
+
+  // It can't go on asking for ever.
+  claim terminates
+  claim @exchanges().size <= most_tries(@target(), @held(), @options().max_attempts)
 
   claim @history() == (old self).exchanges()
   claim if succeeds and result is some(read) {
@@ -175,6 +186,9 @@ pub fn Assembly.push(edit self, bytes: [u8]) -> List<Piece> fails TooManyBytes {
     invariant reading.matches_exchange(@inventory.target, earlier.bytes.size + at)
     invariant reading.has_taken_good(@inventory)
     invariant is_fair(@inventory, @history, reading.run.source, reading.run.first, reading.index)
+    invariant pays_for_reads(
+      @inventory, @history.size, reading.run, reading.index, @options.max_attempts,
+    )
     invariant reading.is_due(@inventory, @options.request_cost)
     decreases bytes.size - at
 
@@ -193,6 +207,7 @@ pub fn Assembly.push(edit self, bytes: [u8]) -> List<Piece> fails TooManyBytes {
       @inventory.reject(reading.index, reading.run.source)
     }
 
+    prove @inventory.uses_try(unchecked, reading.index, reading.run.source, @options.max_attempts)
     proof stays_fair(unchecked, @inventory, @history, reading.run, reading.index)
     reading.index += 1
   }
@@ -214,6 +229,7 @@ fn Assembly.end_read(edit self) {
   for index in reading.index..run.end {
     invariant @inventory.hands_over(before, []) and @inventory.agrees_from(index, before)
     invariant is_fair(@inventory, @history, run.source, run.first, index)
+    invariant pays_for_reads(@inventory, @history.size, run, index, @options.max_attempts)
     invariant not was_request or index == reading.index
 
     spec unblamed = @inventory

@@ -38,6 +38,11 @@ pub type Inventory {
 pub fn Inventory.new(take target: Manifest, held: [Manifest]) -> Inventory {
   claim result.target == old target and result.held == held
   claim result.is_fresh()
+  claim every max_attempts: Size {
+    result.tries_left(max_attempts) <= most_tries(result.target, held, max_attempts)
+  } by {
+    bound_tries(result.contents, max_attempts)
+  }
 
   var contents = List<Content>(), content_of = List<Size>()
   var ids = Map<(Size, Digest), Size>()
@@ -47,6 +52,7 @@ pub fn Inventory.new(take target: Manifest, held: [Manifest]) -> Inventory {
       not content.is_assembled and content.copies.size == 0 and content.failed_fetches == 0
     }
 
+    invariant contents.size <= index and count_copies(contents) == 0
     invariant every earlier, id in content_of { ids.get(key_of(target.chunks[earlier])) == id }
     invariant every key, known in ids {
       known < contents.size and key == key_of(target.chunks[contents[known].chunks[0]])
@@ -60,12 +66,15 @@ pub fn Inventory.new(take target: Manifest, held: [Manifest]) -> Inventory {
 
   for file, manifest in reverse held {
     invariant have_real_copies(target.chunks, contents, held)
+    invariant count_copies(contents) <= held[file..].sum(done => done.chunks.size)
     invariant every done in file..held.size {
       lists_copies(target.chunks, contents, content_of, done, held[done].chunks, 0)
     }
 
     for position, chunk in reverse manifest.chunks {
       invariant have_real_copies(target.chunks, contents, held)
+      invariant count_copies(contents)
+        <= held[file + 1..].sum(done => done.chunks.size) + manifest.chunks.size - position
       invariant lists_copies(target.chunks, contents, content_of, file, manifest.chunks, position)
       invariant every done in file + 1..held.size {
         lists_copies(target.chunks, contents, content_of, done, held[done].chunks, 0)
@@ -112,6 +121,12 @@ pub fn Inventory.accept(edit self, index: Size, take bytes: List<u8>) -> Piece? 
 
   claim @agrees_from(index + 1, old self)
   claim every source: Source { @blames_at_most(old self, index, source) }
+  claim if result is not none {
+    every source: Source {
+      every max_attempts: Size { @uses_try(old self, index, source, max_attempts) }
+    }
+  }
+
   claim if result is none { identical(self, old self) }
 
   // A good piece is never turned away.
@@ -139,6 +154,7 @@ pub fn Inventory.reject(edit self, index: Size, source: Source) {
   require index < @target.chunks.size
   claim @hands_over(old self, []) and @agrees_from(index + 1, old self)
   claim @blames_at_most(old self, index, source)
+  claim every max_attempts: Size { @uses_try(old self, index, source, max_attempts) }
 
   edit content = @contents[@content_of[index]]
 
@@ -208,6 +224,51 @@ pub spec fn Inventory.blames_at_most(self, before: Inventory, index: Size, sourc
         }
     }
   }
+}
+
+// How many more times a source can be tried, over all the chunks that are still needed.
+pub spec fn Inventory.tries_left(self, max_attempts: Size) -> Int {
+  claim result >= 0
+
+  @contents.sum(content => content.tries_left(max_attempts))
+}
+
+spec fn Content.tries_left(self, max_attempts: Size) -> Int {
+  if @is_assembled { 0 } else { @copies.size + max(max_attempts - @failed_fetches, 0) }
+}
+
+// Whether this source is the one to try for the chunk, and hasn't had all its tries.
+pub spec fn Inventory.may_try(self, index: Size, source: Source, max_attempts: Size) -> Bool {
+  index < @target.chunks.size
+    and source == @source(index)
+    and (source is :held(_, _) or (source is :server and @failed_fetches(index) < max_attempts))
+}
+
+// Whether no try has been given back, and one has been used if the source had one for the chunk.
+pub spec fn Inventory.uses_try(
+  self,
+  before: Inventory,
+  index: Size,
+  source: Source,
+  max_attempts: Size,
+) -> Bool {
+  @tries_left(max_attempts) + Int(before.may_try(index, source, max_attempts))
+    <= before.tries_left(max_attempts)
+}
+
+// A try for each chunk of each held file, and the server's attempts at each chunk of the target.
+pub spec fn most_tries(target: Manifest, held: [Manifest], max_attempts: Size) -> Int {
+  held.sum(manifest => manifest.chunks.size) + max_attempts * target.chunks.size
+}
+
+spec fn count_copies(contents: [Content]) -> Int { contents.sum(content => content.copies.size) }
+
+proof fn bound_tries(contents: [Content], max_attempts: Size) {
+  claim contents.sum(content => content.tries_left(max_attempts))
+    <= count_copies(contents) + max_attempts * contents.size
+  decreases contents.size
+
+  if contents.size > 0 { bound_tries(contents[..contents.size - 1], max_attempts) }
 }
 
 // Whether nothing has been read yet.

@@ -109,3 +109,24 @@ proof fn stays_fair(
 
   claim is_fair(after, history, run.source, run.first, index + 1)
 }
+
+// Whether a try has been used up for each of this many reads.
+spec fn has_paid(inventory: Inventory, reads: Int, max_attempts: Size) -> Bool {
+  reads + inventory.tries_left(max_attempts)
+    <= most_tries(inventory.target, inventory.held, max_attempts)
+}
+
+// The same, with one more read under way, which has got to the chunk at `index`.
+spec fn pays_for_reads(
+  inventory: Inventory,
+  ended: Int,
+  run: Run,
+  index: Size,
+  max_attempts: Size,
+) -> Bool {
+  if index == run.first {
+    has_paid(inventory, ended, max_attempts) and inventory.may_try(index, run.source, max_attempts)
+  } else {
+    has_paid(inventory, ended + 1, max_attempts)
+  }
+}
