@@ -1,10 +1,11 @@
 // Laws about several calls. This file is only here for its proofs, and users can't import it.
 
-import ./assembly { Assembly, Options }
+import ./assembly { Assembly, Options, Origin, TooManyBytes, Unavailable }
 import ./chunksync { plan }
 import ./cutting { Sizes, scan_keeps_earlier, scan_starts_afresh }
-import ./inventory { Piece, times_supplied }
-import ./manifest { Chunker, Manifest }
+import ./history { Exchange, every_copy_has_failed, failed_attempts }
+import ./inventory { Piece, most_tries, times_supplied }
+import ./manifest { Chunk, Chunker, Manifest }
 import ./planning { suppliers }
 
 // The manifest is the same however the data is fed in.
@@ -100,4 +101,83 @@ pub fn assemble(
 
   read = assembly.next() catch _ { return (pieces, false) }
   (pieces, read is none)
+}
+
+// What's really on the disk and on the server, which may be nothing like the manifests.
+pub type Contents { files: List<List<u8>>, served: List<u8> }
+
+// The usual loop always ends. It only fails if some chunk is intact nowhere: not on the server, and
+// not in any place where a held file is listed as having it.
+pub fn download(target: Manifest, held: [Manifest], options: Options, contents: Contents)
+    fails Unavailable | TooManyBytes {
+  claim terminates
+  claim if fails {
+    any chunk in target.chunks { contents.have_lost(chunk, held) }
+  }
+
+  var assembly = Assembly(target, held, options)
+  loop {
+    invariant assembly.target() == target
+      and assembly.held() == held
+      and assembly.options() == options
+    invariant every exchange in assembly.exchanges() { contents.gave(exchange) }
+    invariant assembly.exchanges().size <= most_tries(target, held, options.max_attempts)
+    decreases most_tries(target, held, options.max_attempts) - assembly.exchanges().size
+
+    read = assembly.next() catch lost {
+      prove every chunk in target.chunks {
+        if failed_attempts(assembly.history(), chunk) > 0
+            and every_copy_has_failed(assembly.history(), held, chunk) {
+          contents.have_lost(chunk, held)
+        }
+      } by {
+        contents.failures_are_real(assembly.history(), held, chunk)
+      }
+
+      fail lost
+    } else return
+
+    data = contents.of(read.origin)
+    bytes = data[min(read.at, data.size)..min(read.at + read.size, data.size)]
+    _ = assembly.push(bytes)
+  }
+}
+
+fn Contents.of(self, origin: Origin) -> [u8] {
+  match origin {
+    :held(file) => if file < @files.size { @files[file][..] } else { @served[..0] }
+    :server => @served[..]
+  }
+}
+
+spec fn is_intact(chunk: Chunk, data: [u8], at: Int) -> Bool {
+  0 <= at and at + chunk.size <= data.size and chunk.is_checksum_of(data[at..at + chunk.size])
+}
+
+pub spec fn Contents.have_lost(self, chunk: Chunk, held: [Manifest]) -> Bool {
+  not is_intact(chunk, @served, chunk.at) and every file, manifest in held {
+    every listed in manifest.chunks {
+      if listed.is_like(chunk) and file < @files.size {
+        not is_intact(chunk, @files[file], listed.at)
+      }
+    }
+  }
+}
+
+// Whether the read was answered with all that its origin has of that range.
+spec fn Contents.gave(self, exchange: Exchange) -> Bool {
+  (read, data) = (exchange.read, @of(exchange.read.origin))
+  exchange.bytes == data[min(read.at, data.size)..min(read.at + read.size, data.size)]
+}
+
+proof fn Contents.failures_are_real(self, history: [Exchange], held: [Manifest], chunk: Chunk) {
+  require every exchange in history { @gave(exchange) }
+  require failed_attempts(history, chunk) > 0 and every_copy_has_failed(history, held, chunk)
+  claim @have_lost(chunk, held)
+
+  prove every exchange in history {
+    every at: Size {
+      if exchange.misses(at, chunk) { not is_intact(chunk, @of(exchange.read.origin), at) }
+    }
+  }
 }
