@@ -24,16 +24,21 @@
 
 ## Other rules
 - The boundaries for given data and limits never change between versions, since published manifests
-  depend on them.
+  depend on them. Nor do the default limits, or those that `Sizes.around` gives.
 - The minimum size of a chunk is at least 64 bytes, which is the rolling hash's window.
+- `may_drift` has to be true exactly when the minimum is over half the average. Limits that break
+  this, or are out of order, don't compile if they're constants, and otherwise panic.
 - Data with no boundaries of its own, such as a short pattern over and over, is cut at the maximum
   size. An insertion there shifts the cuts until the pattern ends.
 - Empty data has no chunks, and its assembly is complete at once.
 - Where several held files have a chunk, the first in the list is tried first.
 - A missing chunk that the target repeats is fetched where it first occurs, even if a later
-  occurrence would have saved a request.
+  occurrence would have saved a request. Its retries go there too.
 - A gap that costs exactly as much as a request isn't bridged.
 - There's one read at a time, and the planned reads of held files come before the first request.
+- A held chunk in a bridged gap is only read from its file if the server doesn't deliver it, which
+  counts as one of the server's attempts. If it's bad in the file too, it's requested after the
+  requests already planned, even if it could have shared one of them.
 - A held file that ends early loses the rest of that read. A request that ends early only counts as
   an attempt at the chunk where it stopped, so with two attempts or more, a download that keeps
   making progress goes on.

@@ -152,6 +152,28 @@ test "a bridged piece that the server spoils comes from the file that holds it" 
     == [Read { origin: :server, at: 0, size: 300 }, Read { origin: :held(0), at: 0, size: 100 }]
 }
 
+test "a bridged piece that's bad in its file too gets a later request" {
+  var (world, assembly) = from_letters("XaY", ["a"], Options { request_cost: 101 })
+  world.held[0] = file_of("Z")
+  world.server_faults = [:cut_short(150)]
+  world.run(edit assembly)
+  expect world.has_each_byte_once()
+  expect world.reads == [
+    Read { origin: :server, at: 0, size: 300 },
+    Read { origin: :held(0), at: 0, size: 100 },
+    Read { origin: :server, at: 200, size: 100 },
+    Read { origin: :server, at: 100, size: 100 },
+  ]
+}
+
+test "a bridged piece that the server spoils has had an attempt" {
+  var (world, assembly) = from_letters("XaY", ["a"], Options { request_cost: 101, max_attempts: 1 })
+  world.held[0] = file_of("Z")
+  world.server_faults = [:flip(150)]
+  expect world.run(edit assembly) fails Unavailable { at: 100, size: 100 }
+  expect world.requests() == [(0, 300)]
+}
+
 test "a download that keeps being dropped goes on from its last whole piece" {
   var (world, assembly) = from_letters("ABCDEF", [], Options { max_attempts: 2 })
   world.server_faults = List.filled(6, Fault.cut_short(150))
