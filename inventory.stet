@@ -302,16 +302,6 @@ pub spec fn is_missing(chunk: Chunk, target: Manifest, held: [Manifest]) -> Bool
 pub proof fn Inventory.fetches_what_is_missing(self, index: Size) {
   require @is_fresh() and index < @target.chunks.size
   claim (@source(index) is :server) == is_missing(@target.chunks[index], @target, @held)
-
-  prove every other, chunk in @target.chunks {
-    (chunk.at < @target.chunks[index].at) == (other < index)
-  } by {
-    if other < index {
-      @target.offsets_rise(other, index)
-    } else {
-      @target.offsets_rise(index, other)
-    }
-  }
 }
 
 pub spec fn Inventory.is_complete(self) -> Bool {

@@ -69,8 +69,6 @@ pub fn plan_for(inventory: Inventory, request_cost: Size) -> Plan {
 
   prove every later in 0..all.size {
     every earlier in 0..later { all[earlier].end <= all[later].first }
-  } by {
-    runs_rise(all, 0, target.chunks.size)
   }
 
   Plan { steps }

@@ -121,7 +121,6 @@ pub fn download(target: Manifest, held: [Manifest], options: Options, contents: 
       and assembly.held() == held
       and assembly.options() == options
     invariant every exchange in assembly.exchanges() { contents.gave(exchange) }
-    invariant assembly.exchanges().size <= most_tries(target, held, options.max_attempts)
     decreases most_tries(target, held, options.max_attempts) - assembly.exchanges().size
 
     read = assembly.next() catch lost {
@@ -174,10 +173,4 @@ proof fn Contents.failures_are_real(self, history: [Exchange], held: [Manifest],
   require every exchange in history { @gave(exchange) }
   require failed_attempts(history, chunk) > 0 and every_copy_has_failed(history, held, chunk)
   claim @have_lost(chunk, held)
-
-  prove every exchange in history {
-    every at: Size {
-      if exchange.misses(at, chunk) { not is_intact(chunk, @of(exchange.read.origin), at) }
-    }
-  }
 }

@@ -19,18 +19,6 @@ proof fn chunk_is_in_or_out(target: Manifest, run: Run, step: Step, index: Int) 
   } else {
     chunk.end() <= step.at or step.at + step.size <= chunk.at
   }
-
-  if index < run.first {
-    target.offsets_rise(index, run.first)
-  } else {
-    target.offsets_rise(run.first, index)
-  }
-
-  if index < run.end {
-    target.offsets_rise(index, run.end - 1)
-  } else {
-    target.offsets_rise(run.end - 1, index)
-  }
 }
 
 proof fn run_has_right_source(inventory: Inventory, run: Run, step: Step, request_cost: Size) {
