@@ -181,6 +181,8 @@ pub fn Assembly.push(edit self, bytes: [u8]) -> List<Piece> fails TooManyBytes {
   reading.exchange = proof_only(Exchange { read: earlier.read, bytes: earlier.bytes + bytes })
   var pieces = List<Piece>(), at = 0
   while at < bytes.size {
+    // Without this one, the proof is only found by a long search.
+    invariant @inventory.hands_over(before, pieces)
     invariant @inventory.agrees_from(reading.index, before)
     invariant reading.fits(@inventory.target) and bytes.size - at <= reading.remaining
     invariant reading.matches_exchange(@inventory.target, earlier.bytes.size + at)
