@@ -42,5 +42,5 @@
 - A held file that ends early loses the rest of that read. A request that ends early only counts as
   an attempt at the chunk where it stopped, so with two attempts or more, a download that keeps
   making progress goes on.
-- Once `next` has failed with `Unavailable`, it keeps failing. To resume, start another assembly, and
-  list the partial output among the held files.
+- Once `next` has failed with `Unavailable`, it keeps failing. To resume, start another assembly,
+  and list the partial output among the held files.

@@ -48,7 +48,7 @@ fn main() {
 |-|-|
 | `Manifest.of(data, sizes)` | Cuts data that's in memory, and lists each chunk's offset, size and digest. |
 | `Chunker(sizes)`, `push(data)`, `finish()` | The same for data that arrives in parts. It keeps none of the data. |
-| `Sizes { min, average, max }`, `Sizes.around(average)` | Limits on a chunk's size. The default is 4, 16 and 64 KiB. |
+| `Sizes { min, average, max }`, `Sizes.around(average)` | Limits on a chunk's size. The default is 4, 16 and 64 KiB, and `around` keeps those proportions. |
 | `manifest.encode()`, `Manifest.decode(bytes)` | Writes and reads a manifest, at about 43 bytes a chunk. |
 | `plan(target, held, request_cost)` | Returns the `steps` that make the target, with their `requests()` and `fetched_size()`. |
 | `Assembly(target, held, Options { request_cost, max_attempts })` | Starts to carry out that plan. |
@@ -84,19 +84,55 @@ On one core of a server, it cut a 5 GiB file in 9 s. After 320 small insertions,
 version in 21 s and 160 MB of memory, cutting the old file included, and fetched 8 MB.
 
 ## What's proved
+**Cutting**
 - The manifest is the same however the data is fed in. Its chunks cover the data, and each has the
   SHA-256 of its bytes.
 - No chunk is empty or over the maximum, and only the last can be under the minimum. A manifest
-  that's decoded is checked for that, and one that's encoded reads back the same.
-- The plan supplies every byte of the target exactly once.
-- Whatever bytes are pushed, a piece is only handed over if it passes the checksum for each of its
-  offsets. No chunk is handed over twice, and `next` only returns none once they all have been.
-- No manifest or response can put an index out of range, or overflow an offset or a size. Feeding a
-  Chunker more than 2^56 bytes panics.
+  that's encoded reads back the same.
+- An edit moves no boundary before it. Once the old and the new file have a boundary in common after
+  the edit, all of their later ones match. How soon that happens is only tested.
+
+**The result of `plan`**
+- It supplies every byte of the target exactly once.
+- A step that reuses bytes points at chunks with the target's checksums, in a held file's manifest
+  or earlier in the target.
+- It only fetches the first occurrence of each chunk that isn't held, and gaps of under
+  `request_cost` bytes between those. No two requests touch, or are closer than that.
+
+**An assembly,** whatever bytes are pushed and in whatever order the calls come
+- A piece is only handed over if it passes the checksum for each of its offsets. No chunk is handed
+  over twice, and `next` only returns none once they all have been.
+- A request, even a retry, only has chunks that are still needed and have no held copy left to try,
+  and gaps of under `request_cost` bytes between them. It doesn't stop at such a gap. But it may
+  start just after a chunk that's found to be bad later, which then gets another request.
+- `next` only fails with `Unavailable` if every held copy of that chunk was asked for and didn't
+  come intact, and `max_attempts` requests got as far as the chunk without delivering it. So if you
+  answer each read in full, from files that don't change, it only fails if some chunk is intact
+  neither on the server nor where a held manifest lists it.
+- It makes no more reads than one for each chunk of the held files, and `max_attempts` for each
+  chunk of the target. Every call of `next` and `push` ends.
+- `push` only fails if it's given more than the read has left, and then it changes nothing.
+
+No manifest or response can put an index out of range, or overflow an offset or a size.
+
+The proofs speak of checksums, so they rely on two different chunks never having the same SHA-256.
+They take the rolling hash, its table and its threshold as the code has them. Those that compare two
+manifests assume that `Manifest.of` returns. They stop at the pieces that `push` returns, and don't
+cover writing those to a file.
+
+## What's checked at run time
+- A decoded manifest's chunks are adjacent and within its limits, or `decode` returns none.
+- Limits that aren't constants are checked as they're made, and bad ones panic. So does feeding a
+  Chunker more than 2^56 bytes.
 
 ## What's only tested
-- An insertion or a deletion moves only the boundaries near it, and chunks are near the average size.
-- The plan's steps point at the right bytes, and no other way of fetching the first occurrence of
-  each missing chunk costs less. That's compared with trying every way, on small files.
-- An assembly makes the plan's requests, finishes despite damaged files and a server that fails for
-  a while, and gives up on one that always does.
+- On random data, with limits that don't say `may_drift`, the boundaries fall back into step within
+  a few chunks of an insertion or a deletion. Chunks are near the average size.
+- The boundaries and the hash's table match a separate implementation's, a manifest from the first
+  version still reads and matches its data, and the defaults are as they're given above.
+- No other way of fetching the first occurrence of each missing chunk costs less than the plan's.
+  That's compared with trying every way, on small files.
+- An assembly makes the plan's requests, reads held files first and in the order given, and stops
+  asking for a chunk as soon as the server has had its attempts.
+- `assembly.plan()` is proved to cover the target, but its sources are only tested. So are
+  `range_header` and the demo.

@@ -1,4 +1,4 @@
-// Lemmas about what stays true as an assembly goes on.
+// What stays true inside an assembly as it goes on, and the lemmas that show it.
 
 part of assembly
 

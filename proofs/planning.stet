@@ -1,4 +1,4 @@
-// Lemmas that carry facts about runs of chunks over to steps, which are in bytes.
+// Lemmas about runs of chunks, and about the steps that they become, which are in bytes.
 
 part of planning
 
