@@ -1,7 +1,13 @@
 import ./manifest { Chunk }
 import ./samples { Blocks, Cost, Files, file_of, join_blocks, manifest_of, parts_of, small }
 
-type Fault = intact | flip(at: u16) | flip_two(at: u16, other: u16) | cut_short(size: u16) | garbage
+type Fault =
+  | intact
+  | flip(at: u16)
+  | flip_two(at: u16, other: u16)
+  | cut_short(size: u16)
+  | flip_and_cut(at: u16, size: u16)
+  | garbage
 
 fn Fault.apply(self, edit bytes: List<u8>) {
   match self {
@@ -9,6 +15,9 @@ fn Fault.apply(self, edit bytes: List<u8>) {
     :flip(at) => if not bytes.is_empty() { bytes[Int(at) % bytes.size] ^= 1 }
     :flip_two(at, other) => for each_at in [at, other] { Fault.flip(each_at).apply(edit bytes) }
     :cut_short(size) => bytes.truncate(size)
+    :flip_and_cut(at, size) => for fault in [Fault.flip(at), :cut_short(size)] {
+      fault.apply(edit bytes)
+    }
     :garbage => bytes.fill(0)
   }
 }
@@ -180,6 +189,13 @@ test "a download that keeps being dropped goes on from its last whole piece" {
   world.run(edit assembly)
   expect world.has_each_byte_once()
   expect world.requests() == [(0, 600), (100, 500), (200, 400), (300, 300), (400, 200), (500, 100)]
+}
+
+test "a download that keeps being dropped at one place goes on while it makes progress" {
+  var (world, assembly) = from_letters("ABC", [], Options { max_attempts: 2 })
+  world.server_faults = [:flip_and_cut(0, 250), :cut_short(250)]
+  world.run(edit assembly)
+  expect world.has_each_byte_once() and world.requests() == [(0, 300), (0, 300), (200, 100)]
 }
 
 test "a server that never delivers a chunk is given up on, before the rest is requested" {
