@@ -198,6 +198,20 @@ test "a download that keeps being dropped at one place goes on while it makes pr
   expect world.has_each_byte_once() and world.requests() == [(0, 300), (0, 300), (200, 100)]
 }
 
+test "however requests are dropped, it goes on while each gets a chunk through" (
+  wanted: Blocks,
+  files: Files,
+  file_faults: [Fault; 3],
+  spare_bytes: List<u8>,
+  request_cost: Cost,
+) {
+  var (world, assembly) = from_blocks(wanted, files, Options { request_cost, max_attempts: 1 })
+  for file in 0..files.size { file_faults[file].apply(edit world.held[file]) }
+  world.server_faults = spare_bytes.map(spare => Fault.cut_short(u16(small.max + Int(spare))))
+  world.run(edit assembly)
+  expect world.has_each_byte_once()
+}
+
 test "a server that never delivers a chunk is given up on, before the rest is requested" {
   var (world, assembly) = from_letters("aXbY", ["ab"], free_requests)
   world.server_faults = List.filled(9, each(Fault.garbage, :cut_short(0), :cut_short(99)))

@@ -19,9 +19,12 @@ pub spec fn Exchange.misses(self, at: Int, chunk: Chunk) -> Bool {
   @read.at <= at and at + chunk.size <= @read.at + @read.size and not @delivers(at, chunk)
 }
 
-// Whether a request got as far as the chunk, and then spoiled it or stopped.
+// Whether the chunk came whole but spoiled, or a request that began with it didn't deliver it. A
+// request that's dropped further on has only shown how much the connection will carry.
 pub spec fn Exchange.is_failed_attempt(self, chunk: Chunk) -> Bool {
-  @read.origin is :server and @misses(chunk.at, chunk) and chunk.at <= @read.at + @bytes.size
+  @read.origin is :server
+    and @misses(chunk.at, chunk)
+    and (chunk.end() <= @read.at + @bytes.size or chunk.at == @read.at)
 }
 
 pub spec fn failed_attempts(history: [Exchange], chunk: Chunk) -> Int {
