@@ -36,11 +36,11 @@
   occurrence would have saved a request. Its retries go there too.
 - A gap that costs exactly as much as a request isn't bridged.
 - There's one read at a time, and the planned reads of held files come before the first request.
-- A held chunk in a bridged gap is only read from its file if the server doesn't deliver it, which
-  counts as one of the server's attempts. If it's bad in the file too, it's requested after the
-  requests already planned, even if it could have shared one of them.
+- A held chunk in a bridged gap is only read from its file if the server doesn't deliver it. If it
+  came spoiled, that counts as one of the server's attempts. If it's bad in the file too, it's
+  requested after the requests already planned, even if it could have shared one of them.
 - A held file that ends early loses the rest of that read. A request that ends early only counts as
-  an attempt at the chunk where it stopped, so with two attempts or more, a download that keeps
-  making progress goes on.
+  an attempt if it stops in its first chunk, so drops never end a download while each request gets
+  a chunk through.
 - Once `next` has failed with `Unavailable`, it keeps failing. To resume, start another assembly,
   and list the partial output among the held files.

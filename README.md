@@ -65,8 +65,9 @@ fn main() {
   times your bandwidth. A smaller gap between missing chunks is downloaded. The default is 64 KiB.
 - **Bad pieces.** If a read fails or ends early, just call `next`. A bad piece of a held file comes
   from another copy, or else from the server. One from the server is requested again, and after
-  `max_attempts` tries (3 by default) `next` fails with `Unavailable`. Any pause between tries is
-  up to you. `push` fails with `TooManyBytes` if it's given more than the read asked for.
+  `max_attempts` tries (3 by default) `next` fails with `Unavailable`. A request that's dropped
+  after its first chunk isn't counted as a try. Any pause between tries is up to you. `push` fails
+  with `TooManyBytes` if it's given more than the read asked for.
 - **Writing.** Pieces come in any order, and a repeated chunk comes once, with all of its offsets.
   Write to a new file, and rename it when `next` returns none.
 - **Trust.** The checksums are only as good as the target's manifest, so get that over a channel
@@ -106,9 +107,9 @@ version in 21 s and 160 MB of memory, cutting the old file included, and fetched
   and gaps of under `request_cost` bytes between them. It doesn't stop at such a gap. But it may
   start just after a chunk that's found to be bad later, which then gets another request.
 - `next` only fails with `Unavailable` if every held copy of that chunk was asked for and didn't
-  come intact, and `max_attempts` requests got as far as the chunk without delivering it. So if you
-  answer each read in full, from files that don't change, it only fails if some chunk is intact
-  neither on the server nor where a held manifest lists it.
+  come intact, and `max_attempts` requests either brought it whole but spoiled, or began with it and
+  stopped short. So if you answer each read in full, from files that don't change, it only fails if
+  some chunk is intact neither on the server nor where a held manifest lists it.
 - It makes no more reads than one for each chunk of the held files, and `max_attempts` for each
   chunk of the target. Every call of `next` and `push` ends.
 - `push` only fails if it's given more than the read has left, and then it changes nothing.

@@ -98,7 +98,7 @@ pub fn Assembly.plan(self) -> Plan {
 }
 
 // Ends the current read, and returns the next one, or none if the target is complete. If a read
-// can't be finished, just call this: whatever didn't come counts as bad, and is sought again.
+// can't be finished, just call this, and whatever didn't come is sought again.
 pub fn Assembly.next(edit self) -> Read? fails Unavailable {
   claim @hands_over(old self, [])
   claim if succeeds and result is none {
@@ -227,22 +227,21 @@ fn Assembly.end_read(edit self) {
   reading = @reading.take() else return
   run = reading.run
   was_request = run.source is :server
+
+  // A file that ends early has lost the rest too. A dropped connection says nothing of the rest,
+  // and only counts as an attempt if it didn't get past its first chunk.
+  blamed = if was_request { max(reading.index, run.first + 1) } else { run.end }
   spec before = @inventory
-  for index in reading.index..run.end {
+  for index in reading.index..blamed {
     invariant @inventory.hands_over(before, []) and @inventory.agrees_from(index, before)
     invariant is_fair(@inventory, @history, run.source, run.first, index)
     invariant pays_for_reads(@inventory, @history.size, run, index, @options.max_attempts)
-    invariant not was_request or index == reading.index
 
     spec unblamed = @inventory
     @inventory.reject(index, run.source)
     proof stays_fair(unblamed, @inventory, @history, run, index)
-
-    // A file that ends early has lost the rest too, but a dropped connection says nothing of it.
-    if was_request { break }
   }
 
-  spec blamed = if was_request { min(reading.index + 1, run.end) } else { run.end }
   proof reading.shows_why(@inventory, @history, blamed)
   @history = proof_only(@history + [reading.exchange])
 

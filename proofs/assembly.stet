@@ -77,7 +77,7 @@ spec fn is_fair(
 proof fn Reading.shows_why(self, inventory: Inventory, history: [Exchange], blamed: Size) {
   require @fits(inventory.target) and @matches_exchange(inventory.target, @exchange.bytes.size)
   require @run.first <= @index <= blamed <= @run.end and @has_taken_good(inventory)
-  require @run.source is not :server or blamed <= @index + 1
+  require @run.source is not :server or blamed <= max(@index, @run.first + 1)
   require is_fair(inventory, history, @run.source, @run.first, blamed)
   claim is_fair(inventory, history + [@exchange], :server, 0, 0)
 
