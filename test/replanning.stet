@@ -1,4 +1,5 @@
-// Checks that planning again doesn't make an assembly's time grow faster than its target.
+// Checks that planning again doesn't make an assembly's time grow faster than its target, whatever
+// goes wrong with the held file and the server.
 
 import random
 
@@ -10,24 +11,72 @@ const sizes = Sizes { min: chunk_size, average: chunk_size, max: chunk_size, may
 
 // Trouble makes an assembly a few times slower. A pass over the target for each read would make it
 // many hundreds of times slower.
-const most_slowdown = 100
+const most_slowdown = 50
+
+type Disk = no_file | half_held | half_held_but_lost | half_damaged
+
+// A spoiled chunk is good the next time that it's sent.
+table Server         | most_bytes: Size         | spoils: Bool {
+  sound              | chunk_size * chunk_count | false
+  short              | 200                      | false
+  spoiling           | chunk_size * chunk_count | true
+  short_and_spoiling | 400                      | true
+}
 
 fn main() {
   var rng = random.new(1)
   data = rng.bytes(chunk_size * chunk_count)
-  target = Manifest.of(data, sizes)
+  limit = time_assembly(data, :half_held, :sound, 0, forever) * most_slowdown
 
-  limit = time_assembly(target, data, data.size, forever) * most_slowdown
-  Console.print("short responses: {time_assembly(target, data, 200, limit)}")
+  for disk in Disk.all {
+    for server in Server.all {
+      for request_cost in [0, 1 << 56] {
+        Console.print("{disk}, {server}, request_cost {request_cost}")
+        Console.print("  {time_assembly(data, disk, server, request_cost, limit)}")
+      }
+    }
+  }
 }
 
-fn time_assembly(target: Manifest, data: [u8], most_bytes: Size, limit: Duration) -> Duration {
+fn time_assembly(
+  data: [u8],
+  disk: Disk,
+  server: Server,
+  request_cost: Size,
+  limit: Duration,
+) -> Duration {
+  (listed, file) = match disk {
+    :no_file => (List<u8>(), List<u8>())
+    :half_held => (spoil(data, 2), spoil(data, 2))
+    :half_held_but_lost => (spoil(data, 2), List<u8>())
+    :half_damaged => (copy data, spoil(data, 2))
+  }
+
+  (target, held) = (Manifest.of(data, sizes), Manifest.of(listed, sizes))
+  var served = if server.spoils { spoil(data, 3) } else { copy data }
+
   start = Clock.monotonic()
-  var assembly = Assembly(target, [])
+  var assembly = Assembly(target, [held], Options { request_cost })
   while assembly.next() is some(read) {
     if Clock.monotonic() - start > limit { panic("it took over {limit}") }
-    _ = assembly.push(data[read.at..read.at + min(read.size, most_bytes)])
+
+    if read.origin is :server {
+      end = read.at + min(read.size, server.most_bytes)
+      _ = assembly.push(served[read.at..end])
+      served[read.at..end].copy_from(data[read.at..end])
+    } else {
+      _ = assembly.push(file.slice(read.at, read.at + read.size) else [])
+    }
   }
 
   Clock.monotonic() - start
+}
+
+// Spoils one chunk in each `period`.
+fn spoil(data: [u8], period: Size) -> List<u8> {
+  require period > 0
+
+  var spoiled = copy data
+  for at in 0..data.size by period * chunk_size { spoiled[at] ^= 1 }
+  spoiled
 }
