@@ -6,7 +6,9 @@ part proofs/assembly
 import ./history { Exchange, every_copy_has_failed, failed_attempts, has_failed }
 import ./inventory { Inventory, Piece, Source, most_tries }
 import ./manifest { Manifest }
-import ./planning { Plan, Run, default_request_cost, is_far_from_next, plan_for, runs, runs_rise }
+import ./planning {
+  Plan, Run, default_request_cost, is_far_from_next, is_rest_of_request, plan_for, runs, runs_rise,
+}
 
 pub data Options {
   request_cost: Size = default_request_cost,  // A gap of fewer bytes than this is bridged.
@@ -64,6 +66,11 @@ pub type Assembly {
     reading.fits(@inventory.target)
       and reading.is_due(@inventory, @options.request_cost)
       and every run in @scheduled { reading.run.end <= run.first }
+  }
+
+  // What's left of a request is still one request, so it needn't be planned again if it's dropped.
+  claim if @reading is some(reading) and reading.run.source is :server {
+    is_rest_of_request(@inventory, reading.index, reading.run.end, @options.request_cost)
   }
 
   // No copy is given up, and no attempt is counted, without a read that shows why.
@@ -144,6 +151,12 @@ pub fn Assembly.next(edit self) -> Read? fails Unavailable {
     fail Unavailable { at: chunk.at, size: chunk.size }
   }
 
+  if run.source is :server {
+    proof planning.every_rest_is_worth_fetching(
+      @inventory, run.first, run.end, @options.request_cost,
+    )
+  }
+
   _ = @scheduled.pop()
   step = run.step(@inventory.target)
   read = if run.source is :held(file, at) {
@@ -178,12 +191,13 @@ pub fn Assembly.push(edit self, bytes: [u8]) -> List<Piece> fails TooManyBytes {
 
   spec before = @inventory
   spec earlier = reading.exchange
+  spec start = reading.index
   reading.exchange = proof_only(Exchange { read: earlier.read, bytes: earlier.bytes + bytes })
   var pieces = List<Piece>(), at = 0
   while at < bytes.size {
     // Without this one, the proof is only found by a long search.
     invariant @inventory.hands_over(before, pieces)
-    invariant @inventory.agrees_from(reading.index, before)
+    invariant start <= reading.index and @inventory.agrees_from(reading.index, before)
     invariant reading.fits(@inventory.target) and bytes.size - at <= reading.remaining
     invariant reading.matches_exchange(@inventory.target, earlier.bytes.size + at)
     invariant reading.has_taken_good(@inventory)
@@ -215,11 +229,17 @@ pub fn Assembly.push(edit self, bytes: [u8]) -> List<Piece> fails TooManyBytes {
   }
 
   proof stay_due(@scheduled, before, @inventory, reading.run.end, @options.request_cost)
+  if reading.run.source is :server {
+    proof planning.stays_rest_of_request(
+      before, @inventory, start, reading.index, reading.run.end, @options.request_cost,
+    )
+  }
+
   pieces
 }
 
-// Plans again for just the chunks that the read covered, so that many bad pieces don't each cost a
-// pass over the whole target.
+// Plans again for just the chunks that the read got to, so that many bad pieces or dropped requests
+// don't each cost a pass over the whole target.
 fn Assembly.end_read(edit self) {
   claim @hands_over(old self, []) and @reading is none
   claim @history() == (old self).exchanges()
@@ -246,9 +266,15 @@ fn Assembly.end_read(edit self) {
   @history = proof_only(@history + [reading.exchange])
 
   proof stay_due(@scheduled, before, @inventory, run.end, @options.request_cost)
+  if was_request {
+    proof planning.stays_rest_of_request(
+      before, @inventory, reading.index, blamed, run.end, @options.request_cost,
+    )
+  }
 
   // What a held file has lost waits for `schedule_rest`, so it can share a request with others.
-  retries = runs(@inventory, run.first, run.end, @options.request_cost)
+  unread = if was_request { blamed } else { run.end }
+  retries = runs(@inventory, run.first, run.end, @options.request_cost, unread)
   for position, retry in reverse retries {
     invariant are_due(@scheduled, @inventory, @options.request_cost)
     invariant every later in @scheduled {

@@ -86,9 +86,17 @@ pub fn Run.step(self, target: Manifest) -> Step {
   Step { at, size: target.chunks[@end - 1].end() - at, source: @source }
 }
 
-// Plans the chunks `first..end`.
-pub fn runs(inventory: Inventory, first: Size, end: Size, request_cost: Size) -> List<Run> {
+// Plans the chunks `first..end`. Those from `unread` on are the rest of a request that was dropped,
+// if there was one, and needn't be looked at again to know where that ends.
+pub fn runs(
+  inventory: Inventory,
+  first: Size,
+  end: Size,
+  request_cost: Size,
+  unread: Size? = none,
+) -> List<Run> {
   require first <= end <= inventory.target.chunks.size
+  proved require is_rest_of_request(inventory, unread else end, end, request_cost)
   claim are_adjacent(result, first, end)
   claim every run in result { run.is_right(inventory, end, request_cost) }
   claim every index in first..end {
@@ -104,7 +112,7 @@ pub fn runs(inventory: Inventory, first: Size, end: Size, request_cost: Size) ->
 
     source = inventory.source(next)
     run_end = if source is :server {
-      request_end(inventory, next, end, request_cost)
+      request_end(inventory, next, end, request_cost, unread else end)
     } else {
       unbroken_end(inventory, next, end)
     }
@@ -119,9 +127,16 @@ pub fn runs(inventory: Inventory, first: Size, end: Size, request_cost: Size) ->
 // Finds the end of a request that starts at a missing chunk. It goes on to the next missing chunk
 // whenever the gap costs less than a new request. No gap affects another, so that's the best
 // choice.
-fn request_end(inventory: Inventory, first: Size, limit: Size, request_cost: Size) -> Size {
+fn request_end(
+  inventory: Inventory,
+  first: Size,
+  limit: Size,
+  request_cost: Size,
+  unread: Size,
+) -> Size {
   require first < limit <= inventory.target.chunks.size
   proved require inventory.source(first) is :server
+  proved require is_rest_of_request(inventory, unread, limit, request_cost)
   claim first < result <= limit
   claim is_worth_fetching(inventory, first, result, request_cost)
   claim is_far_from_next(inventory, result, limit, request_cost)
@@ -131,6 +146,8 @@ fn request_end(inventory: Inventory, first: Size, limit: Size, request_cost: Siz
     invariant first < end <= next and inventory.source(end - 1) is :server
     invariant is_worth_fetching(inventory, first, end, request_cost)
     invariant every index in end..next { inventory.source(index) is not :server }
+
+    if end > unread { return limit }
 
     gap = inventory.target.chunks[next].at - inventory.target.chunks[end - 1].end()
     prove every index in next..limit {
@@ -226,6 +243,18 @@ pub spec fn is_worth_fetching(
           and is_small_gap(chunks[before], chunks[after], request_cost)
       }
     }
+  }
+}
+
+// Whether a request that reaches any missing one of these chunks should go on to their end.
+pub spec fn is_rest_of_request(
+  inventory: Inventory,
+  first: Size,
+  end: Size,
+  request_cost: Size,
+) -> Bool {
+  end <= inventory.target.chunks.size and every index in first..end {
+    if inventory.source(index) is :server { is_worth_fetching(inventory, index, end, request_cost) }
   }
 }
 
