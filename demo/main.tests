@@ -38,3 +38,20 @@ test "if the published file has changed, the old one is left as it was" with sce
     expect read_file_bytes("app") == concat(["version 1"])
   })
 }
+
+test "a download that failed can be resumed from its partial output" with scenarios {
+  scenarios.run(main, autostart: false, () => {
+    wanted = concat([noise(1, 100_000), "something new", noise(2, 100_000)])
+    write_file("published", wanted)
+    expect run_command("publish published") == CommandResult {}
+
+    write_file("published", concat([wanted[..100_000], "SOMETHING NEW", wanted[100_013..]]))
+    expect run_command("fetch published app").exit_code == 1
+
+    write_file("published", wanted)
+    expect run_command("fetch published app app.partial")
+      == CommandResult { stdout: "Range: bytes=91569-110358\nFetched 18,790 of 200,013 bytes.\n" }
+
+    expect read_file_bytes("app") == wanted and read_file_bytes("app.partial") is none
+  })
+}
