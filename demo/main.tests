@@ -55,3 +55,20 @@ test "a download that failed can be resumed from its partial output" with scenar
     expect read_file_bytes("app") == wanted and read_file_bytes("app.partial") is none
   })
 }
+
+// The demo writes to some of these names itself.
+test "it reuses each old file as it was at the start, whatever its name" with scenarios {
+  name = each("other", "app", "./app", "app.partial", "./app.partial")
+  scenarios.run(main, autostart: false, () => {
+    (first, second) = (noise(1, 100_000), noise(2, 100_000))
+    write_file("published", concat([first, "something new", second]))
+    expect run_command("publish published") == CommandResult {}
+
+    write_file(name.trim_prefix("./"), first)
+    write_file("second", second)
+    expect run_command("fetch published app second {name}")
+      == CommandResult { stdout: "Range: bytes=91569-110358\nFetched 18,790 of 200,013 bytes.\n" }
+
+    expect read_file_bytes("app") == read_file_bytes("published")
+  })
+}
