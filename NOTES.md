@@ -42,5 +42,4 @@
 - A held file that ends early loses the rest of that read. A request that ends early only counts as
   an attempt if it stops in its first chunk, so drops never end a download while each request gets
   a chunk through.
-- Once `next` has failed with `Unavailable`, it keeps failing. To resume, start another assembly,
-  and list the partial output among the held files.
+- Once `next` has failed with `Unavailable`, it keeps failing.

@@ -70,6 +70,9 @@ fn main() {
   with `TooManyBytes` if it's given more than the read asked for.
 - **Writing.** Pieces come in any order, and a repeated chunk comes once, with all of its offsets.
   Write to a new file, and rename it when `next` returns none.
+- **Resuming.** After a failure, start another assembly, write to another new file, and list the
+  partial output first among the held files. Give the target's manifest as its manifest, and only
+  its holes are sought elsewhere. Cutting it again works too, but loses a chunk or so at each hole.
 - **Trust.** The checksums are only as good as the target's manifest, so get that over a channel
   that you trust.
 
@@ -80,6 +83,9 @@ new.bin and old.bin:
     stet build demo/main.stet -o tmp/demo
     tmp/demo publish new.bin
     tmp/demo fetch new.bin out.bin old.bin
+
+It writes to out.bin.partial first, and replaces any file of that name. To resume a fetch that
+failed, list out.bin.partial among the old files.
 
 On one core of a server, it cut a 5 GiB file in 9 s. After 320 small insertions, it made the new
 version in 21 s and 160 MB of memory, cutting the old file included, and fetched 8 MB.

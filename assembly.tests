@@ -220,6 +220,13 @@ test "a server that never delivers a chunk is given up on, before the rest is re
   expect assembly.next() fails Unavailable { at: 100, size: 100 }
 }
 
+test "resuming with the target's manifest for the partial output fetches just its holes" {
+  var (world, assembly) = from_letters("abcde", ["abcde"], free_requests)
+  world.held[0] = file_of("aZcd")
+  world.run(edit assembly)
+  expect world.has_each_byte_once() and world.requests() == [(100, 100), (400, 100)]
+}
+
 test "one bad response is one attempt, however often it repeats a chunk" {
   var (world, assembly) = from_letters("XXXXY", [], Options { max_attempts: 2 })
   world.server_faults = [:garbage]

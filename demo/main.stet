@@ -4,7 +4,7 @@
 import cli
 import io
 
-import ../chunksync { Assembly, Chunker, Manifest, Sizes }
+import ../chunksync { Assembly, Chunker, Manifest, Origin, Sizes }
 
 // Makes a new version of a file from old ones, and reads as little of the published one as it can.
 type Command =
@@ -24,7 +24,8 @@ const block_size = 1 << 18
 fn main() -> u8 {
   command = cli.read<Command>("demo") catch e { return cli.report(e) }
   match command {
-    :publish(file) => io.save("{file.path()}.chunks", manifest_of(file.path(), Sizes {}).encode())
+    :publish(file) =>
+      io.save("{file.path()}.chunks", manifest_of(io.open(file.path()), Sizes {}).encode())
     :fetch(published, out, old_files) => {
       fetch(published.path(), out.path(), old_files.map(file => file.path()))
     }
@@ -33,17 +34,20 @@ fn main() -> u8 {
   0
 }
 
-fn manifest_of(path: Path, sizes: Sizes) -> Manifest {
+fn manifest_of(file: io.File, sizes: Sizes) -> Manifest {
   var chunker = Chunker(sizes)
-  io.open(path).read_with(bytes => chunker.push(bytes))
+  file.read_with(bytes => chunker.push(bytes))
   chunker.finish()
 }
 
-fn fetch(published: Path, out: Path, old_files: [Path]) {
+fn fetch(published: Path, out: Path, old_paths: [Path]) {
   target = Manifest.decode(io.read("{published}.chunks")) else fail InvalidManifest {}
 
+  // These stay open, since one may be an earlier run's draft, which is about to lose its name.
+  old_files = old_paths.map(path => io.open(path))
+
   // The old files have to be cut with the target's limits, or few of their chunks would match.
-  held = old_files.map(path => manifest_of(path, target.sizes))
+  held = old_files.map(file => manifest_of(file, target.sizes))
 
   // Pieces come in any order, so the file only gets its name once it's complete.
   draft_path: Path = "{out}.partial"
@@ -52,19 +56,16 @@ fn fetch(published: Path, out: Path, old_files: [Path]) {
 
   var assembly = Assembly(target, held), fetched = 0
   while assembly.next() is some(read) {
-    path = match read.origin {
-      :held(file) => old_files[file]
-      :server => {
-        Console.print("Range: {read.range_header()}")
-        fetched += read.size
-        published
-      }
+    if read.origin is :server {
+      Console.print("Range: {read.range_header()}")
+      fetched += read.size
     }
 
     for done in 0..read.size by block_size {
-      bytes = read_block(path, read.at + done, min(block_size, read.size - done)) else break
+      (at, size) = (read.at + done, min(block_size, read.size - done))
+      bytes = read_block(read.origin, at, size, published, old_files) else break
       for piece in assembly.push(bytes) {
-        for at in piece.offsets { draft.write_at(at, piece.bytes) }
+        for offset in piece.offsets { draft.write_at(offset, piece.bytes) }
       }
     }
   }
@@ -75,8 +76,19 @@ fn fetch(published: Path, out: Path, old_files: [Path]) {
 }
 
 // Returns none if the bytes can't be read. The assembly then looks for them elsewhere, or again.
-fn read_block(path: Path, at: Size, size: Size) -> List<u8>? {
-  io.open(path).read_exact(at, size) catch e {
+fn read_block(
+  origin: Origin,
+  at: Size,
+  size: Size,
+  published: Path,
+  old_files: [io.File],
+) -> List<u8>? {
+  {
+    match origin {
+      :held(file) => old_files[file].read_exact(at, size)
+      :server => io.open(published).read_exact(at, size)
+    }
+  } catch e {
     Log.line("{e}")
     none
   }

@@ -48,9 +48,10 @@ test "a download that failed can be resumed from its partial output" with scenar
     write_file("published", concat([wanted[..100_000], "SOMETHING NEW", wanted[100_013..]]))
     expect run_command("fetch published app").exit_code == 1
 
+    // The hole is at 91569-110358. Cutting across it also loses the boundary before the next chunk.
     write_file("published", wanted)
     expect run_command("fetch published app app.partial")
-      == CommandResult { stdout: "Range: bytes=91569-110358\nFetched 18,790 of 200,013 bytes.\n" }
+      == CommandResult { stdout: "Range: bytes=91569-117996\nFetched 26,428 of 200,013 bytes.\n" }
 
     expect read_file_bytes("app") == wanted and read_file_bytes("app.partial") is none
   })
