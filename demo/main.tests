@@ -73,3 +73,12 @@ test "it reuses each old file as it was at the start, whatever its name" with sc
     expect read_file_bytes("app") == read_file_bytes("published")
   })
 }
+
+test "two fetches of one file at the same time both succeed" with scenarios {
+  scenarios.run(main, autostart: false, () => {
+    write_file("app", "version 1")
+    write_file("published", "version 2")
+    expect run_command("publish published") == CommandResult {}
+    scenarios.check_concurrent("fetch published app app", "fetch published app app")
+  })
+}
