@@ -85,7 +85,8 @@ new.bin and old.bin:
     tmp/demo fetch new.bin out.bin old.bin
 
 It writes to out.bin.partial first, and replaces any file of that name. To resume a fetch that
-failed, list out.bin.partial among the old files.
+failed, list out.bin.partial among the old files. Fetches of one file take turns, by a lock on
+out.bin.lock, an empty file that's left behind.
 
 On one core of a server, it cut a 5 GiB file in 9 s. After 320 small insertions, it made the new
 version in 21 s and 160 MB of memory, cutting the old file included, and fetched 8 MB.

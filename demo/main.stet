@@ -41,6 +41,9 @@ fn manifest_of(file: io.File, sizes: Sizes) -> Manifest {
 }
 
 fn fetch(published: Path, out: Path, old_paths: [Path]) {
+  // Two fetches of one file would remove each other's drafts, so the second waits.
+  _lock = io.lock("{out}.lock")
+
   target = Manifest.decode(io.read("{published}.chunks")) else fail InvalidManifest {}
 
   // These stay open, since one may be an earlier run's draft, which is about to lose its name.
