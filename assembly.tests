@@ -340,3 +340,54 @@ test "each request, a retry too, takes in the lacking chunks near it and nothing
     world.write(assembly.push(world.answer(read)))
   }
 }
+
+test "at any point, the plan as it stands would finish the target" (
+  wanted: Blocks,
+  files: Files,
+  file_faults: [Fault; 3],
+  server_faults: List<Fault>,
+  request_cost: Cost,
+) {
+  options = Options { request_cost, max_attempts: server_faults.size + 1 }
+  var (world, assembly) = from_blocks(wanted, files, options)
+  for file in 0..files.size { file_faults[file].apply(edit world.held[file]) }
+  world.server_faults = server_faults
+
+  while assembly.next() is some(read) {
+    world.write(assembly.push(world.answer(read)))
+    for step in assembly.plan().steps {
+      needed = world.target[step.at..step.at + step.size]
+      expect (step.source is :assembled) == world.times_written.has(step.at)
+      match step.source {
+        :held(file, at) => expect join_blocks(files[file])[at..at + step.size] == needed
+        :repeat(at) =>
+          expect at + step.size <= step.at and world.target[at..at + step.size] == needed
+        :assembled => expect world.times_written.has(step.at + step.size - 1)
+        :server => {}
+      }
+    }
+  }
+}
+
+// This is an open question in NOTES.md.
+test "a repeated chunk is only ever requested where it first occurs" {
+  var (world, assembly) = from_letters("XaX", ["a"], free_requests)
+  world.server_faults = List.filled(3, Fault.garbage)
+  expect world.run(edit assembly) fails Unavailable { at: 0, size: 100 }
+  expect world.requests() == [(0, 100), (0, 100), (0, 100)]
+}
+
+test "a chunk that has had its attempts gets another if it shares a request" {
+  var (world, assembly) =
+    from_letters("XaYbZ", ["ab"], Options { request_cost: 101, max_attempts: 2 })
+  _ = assembly.next()
+  world.write(assembly.push(file_of("X....")))
+  expect assembly.next() == Read { origin: :held(0), at: 0, size: 100 }
+  expect assembly.next() == Read { origin: :server, at: 200, size: 300 }
+  world.write(assembly.push(file_of("Y.Z")))
+  expect assembly.next() == Read { origin: :held(0), at: 100, size: 100 }
+
+  // The server has spoiled a once, and b twice.
+  world.run(edit assembly)
+  expect world.has_each_byte_once() and world.requests() == [(100, 300)]
+}
