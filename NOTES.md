@@ -1,12 +1,23 @@
 # Notes
 
 ## Open questions about the spec
+- **Should rule 7 reach a repeated chunk's other places on the server?** Today it doesn't. If the
+  server's first occurrence is damaged, the assembly fails, even if a later one is intact. Trying
+  each would save that download, but a server that's down would then get `max_attempts` requests for
+  every occurrence, and a disk image can repeat a chunk of zeros many thousands of times.
+- **Is rule 3 good enough on very repetitive data?** With the default limits, a one-byte insertion
+  cost all 32 MiB of a 4,001-byte record repeated over and over, and nearly all of a file of zeros
+  with a counter in each 64 KiB. Such data has no boundaries of its own. A fallback cut could help,
+  but it would move the boundaries that published manifests depend on.
+- **Should a held manifest with other limits than the target's be refused?** Today it's accepted,
+  since some chunks may still match, but rule 5 then suffers without a warning. A file cut with
+  `Sizes.around(8192)` supplied under a fifth of an identical target cut with the defaults.
 - **Who does the reading and writing?** The spec names a server but no protocol. The package does
   no input or output: it says which range to read next, and the caller passes in the bytes.
 - **How does the client learn the new version's chunk list?** The package can encode one as bytes,
   to be published beside the file. It's trusted as given, so signing it is up to the caller.
-- **What if the server's own bytes keep failing their checksum?** There's nowhere else to get them,
-  so the assembly fails after a number of attempts that the caller chooses.
+- **What if the server's own bytes keep failing their checksum?** The assembly fails, after a
+  number of attempts that the caller chooses.
 - **May a caller choose limits that defeat rule 3?** With a minimum near the average, chunks are
   all about one size, and an insertion shifts every cut after it. Such limits are refused unless
   they say `may_drift: true`. They aren't ruled out altogether, since manifests may have been
@@ -28,8 +39,8 @@
 - The minimum size of a chunk is at least 64 bytes, which is the rolling hash's window.
 - `may_drift` has to be true exactly when the minimum is over half the average. Limits that break
   this, or are out of order, don't compile if they're constants, and otherwise panic.
-- Data with no boundaries of its own, such as a short pattern over and over, is cut at the maximum
-  size. An insertion there shifts the cuts until the pattern ends.
+- Data with no boundaries of its own, such as a pattern over and over, is cut at the maximum size.
+  An insertion there shifts the cuts until the pattern ends.
 - Empty data has no chunks, and its assembly is complete at once.
 - Where several held files have a chunk, the first in the list is tried first.
 - A missing chunk that the target repeats is fetched where it first occurs, even if a later
@@ -42,4 +53,5 @@
 - A held file that ends early loses the rest of that read. A request that ends early only counts as
   an attempt if it stops in its first chunk, so drops never end a download while each request gets
   a chunk through.
+- A chunk that has had its attempts is still requested if it shares a request with an earlier one.
 - Once `next` has failed with `Unavailable`, it keeps failing.

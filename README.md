@@ -60,7 +60,8 @@ fn main() {
   later boundary, and cost you the rest of the file. So limits such as `Sizes { average: 4096 }`,
   whose minimum is still 4096, are refused: use `Sizes.around(4096)`. If you do want them, as for
   the fixed blocks of a disk image, add `may_drift: true`. A manifest that was published with such
-  limits still reads, and its `sizes.may_drift` is true.
+  limits still reads, and its `sizes.may_drift` is true. With any limits, very repetitive data may
+  have no boundaries of its own, and an insertion then shifts the cuts until that data ends.
 - **Gaps.** `request_cost` is what one more request costs you, in bytes: about your round-trip time
   times your bandwidth. A smaller gap between missing chunks is downloaded. The default is 64 KiB.
 - **Bad pieces.** If a read fails or ends early, just call `next`. A bad piece of a held file comes
@@ -116,7 +117,8 @@ version in 21 s and 160 MB of memory, cutting the old file included, and fetched
 - `next` only fails with `Unavailable` if every held copy of that chunk was asked for and didn't
   come intact, and `max_attempts` requests either brought it whole but spoiled, or began with it and
   stopped short. So if you answer each read in full, from files that don't change, it only fails if
-  some chunk is intact neither on the server nor where a held manifest lists it.
+  some chunk is intact neither at its own offset on the server nor where a held manifest lists it.
+  Where the target repeats a chunk, the server's later copies aren't tried.
 - It makes no more reads than one for each chunk of the held files, and `max_attempts` for each
   chunk of the target. Every call of `next` and `push` ends.
 - `push` only fails if it's given more than the read has left, and then it changes nothing.
@@ -140,7 +142,10 @@ cover writing those to a file.
   version still reads and matches its data, and the defaults are as they're given above.
 - No other way of fetching the first occurrence of each missing chunk costs less than the plan's.
   That's compared with trying every way, on small files.
-- An assembly makes the plan's requests, reads held files first and in the order given, and stops
-  asking for a chunk as soon as the server has had its attempts.
+- A `repeat` step's source ends before the step begins, so it can be copied in one go.
+- An assembly makes the plan's requests, reads held files first and in the order given, and starts
+  no request at a chunk that has had its attempts.
+- Damaged files, spoiled pieces and dropped requests don't make an assembly's time grow faster than
+  its target.
 - `assembly.plan()` is proved to cover the target, but its sources are only tested. So are
   `range_header` and the demo.
