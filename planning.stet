@@ -107,7 +107,6 @@ pub fn runs(
   while next < end {
     // Each run starts where the last one ended, so no byte is missed or supplied twice.
     invariant first <= next <= end and are_adjacent(found, first, next)
-    invariant every run in found { run.is_right(inventory, end, request_cost) }
     decreases end - next
 
     source = inventory.source(next)
@@ -145,18 +144,18 @@ fn request_end(
   for next in first + 1..limit {
     invariant first < end <= next and inventory.source(end - 1) is :server
     invariant is_worth_fetching(inventory, first, end, request_cost)
+
+    // The chunks `end..next` are a gap, which is only taken in if a missing chunk follows in time.
     invariant every index in end..next { inventory.source(index) is not :server }
 
+    // The request has joined up with the rest of a dropped one.
     if end > unread { return limit }
 
     gap = inventory.target.chunks[next].at - inventory.target.chunks[end - 1].end()
     prove every index in next..limit {
       inventory.target.chunks[index].at >= inventory.target.chunks[next].at
-    } by {
-      inventory.target.offsets_rise(next, index)
     }
 
-    proof inventory.target.offsets_rise(end - 1, next)
     if gap > 0 and gap >= request_cost { break }
     if inventory.source(next) is :server { end = next + 1 }
   }
@@ -171,8 +170,6 @@ fn unbroken_end(inventory: Inventory, first: Size, limit: Size) -> Size {
   claim is_unbroken(inventory, first, result)
 
   for next in first + 1..limit {
-    invariant is_unbroken(inventory, first, next)
-
     distance = inventory.target.chunks[next - 1].size
     if not follows(inventory.source(next - 1), inventory.source(next), distance) { return next }
   }

@@ -117,6 +117,7 @@ pub fn download(target: Manifest, held: [Manifest], options: Options, contents: 
 
   var assembly = Assembly(target, held, options)
   loop {
+    // Each read was answered truthfully, so whatever failed really is damaged.
     invariant assembly.target() == target
       and assembly.held() == held
       and assembly.options() == options
