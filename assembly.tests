@@ -25,10 +25,15 @@ fn Fault.apply(self, edit bytes: List<u8>) {
 // Stands in for the client's disk and the server.
 type World {
   target: List<u8>,
+  served: List<u8>,
   held: List<List<u8>>,
   server_faults: List<Fault> = [],  // Each spoils one request, in order.
   reads: List<Read> = [],
   times_written: Map<Size, Int> = Map(),
+}
+
+fn World.new(target: [u8], take held: List<List<u8>>) -> World {
+  World { target, served: target, held }
 }
 
 fn World.answer(edit self, read: Read) -> List<u8> {
@@ -37,7 +42,7 @@ fn World.answer(edit self, read: Read) -> List<u8> {
     return copy @held[file].first_items(read.at + read.size)[min(read.at, @held[file].size)..]
   }
 
-  var bytes = copy @target[read.at..read.at + read.size]
+  var bytes = copy @served[read.at..read.at + read.size]
   if not @server_faults.is_empty() { @server_faults.remove(0).apply(edit bytes) }
   bytes
 }
@@ -67,12 +72,12 @@ fn World.requests(self) -> List<(Size, Size)> {
 }
 
 fn from_letters(target: Str, held: [Str], options: Options) -> (World, Assembly) {
-  world = World { target: file_of(target), held: held.map(letters => file_of(letters)) }
+  world = World(file_of(target), held.map(letters => file_of(letters)))
   (world, Assembly(manifest_of(target), held.map(letters => manifest_of(letters)), options))
 }
 
 fn from_blocks(wanted: Blocks, files: Files, options: Options) -> (World, Assembly) {
-  world = World { target: join_blocks(wanted), held: files.map(blocks => join_blocks(blocks)) }
+  world = World(join_blocks(wanted), files.map(blocks => join_blocks(blocks)))
   held = world.held.map(data => Manifest.of(data, small))
   (world, Assembly(Manifest.of(world.target, small), held, options))
 }
@@ -390,4 +395,12 @@ test "a chunk that has had its attempts gets another if it shares a request" {
   // The server has spoiled a once, and b twice.
   world.run(edit assembly)
   expect world.has_each_byte_once() and world.requests() == [(100, 300)]
+}
+
+test "a chunk that's damaged at its first place on the server comes from a later one" {
+  var (world, assembly) = from_letters("XabX", ["ab"], free_requests)
+  world.served = file_of("ZabX")
+  world.run(edit assembly)
+  expect world.has_each_byte_once()
+  expect world.requests() == [(0, 100), (0, 100), (0, 100), (300, 100)]
 }
