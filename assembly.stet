@@ -3,7 +3,9 @@
 
 part proofs/assembly
 
-import ./history { Exchange, every_copy_has_failed, failed_attempts, has_failed }
+import ./history {
+  Exchange, every_copy_has_failed, failed_attempts, has_failed, places_have_failed,
+}
 import ./inventory { Inventory, Piece, Source, most_tries }
 import ./manifest { Manifest }
 import ./planning {
@@ -125,9 +127,11 @@ pub fn Assembly.next(edit self) -> Read? fails Unavailable {
     any index, chunk in @target().chunks {
       chunk.at == lost.at
         and chunk.size == lost.size
+        and @target().places_of(chunk).first() == chunk
         and not @has_supplied(index)
         and every_copy_has_failed(@history(), @held(), chunk)
         and failed_attempts(@history(), chunk) >= @options().max_attempts
+        and places_have_failed(@history(), @target(), chunk, 1 + @options().max_attempts)
     }
   }
 

@@ -404,3 +404,43 @@ test "a chunk that's damaged at its first place on the server comes from a later
   expect world.has_each_byte_once()
   expect world.requests() == [(0, 100), (0, 100), (0, 100), (300, 100)]
 }
+
+// One chunk of a file as it's listed, and whether it's really there. With so few letters, most
+// chunks are repeated.
+data Spot { letter: Int where 0 <= it <= 3, is_damaged: Bool }
+type Spots = List<Spot> where it.size <= 12
+type Attempts = Int where 1 <= it <= 3
+
+fn listed_letters(spots: [Spot]) -> Text { spots.map(spot => "{spot.letter}").join("") }
+
+fn real_letters(spots: [Spot]) -> Text {
+  spots.map(spot => if spot.is_damaged { "Z" } else { "{spot.letter}" }).join("")
+}
+
+fn from_spots(served: [Spot], held: [Spot], options: Options) -> (World, Assembly) {
+  var (world, assembly) = from_letters(listed_letters(served), [listed_letters(held)], options)
+  world.served = file_of(real_letters(served))
+  world.held[0] = file_of(real_letters(held))
+  (world, assembly)
+}
+
+test "whatever is damaged, it only gives up on a chunk that has no good copy within reach" (
+  served: Spots,
+  held: Spots,
+  request_cost: Cost,
+  max_attempts: Attempts,
+) {
+  var (world, assembly) = from_spots(served, held, Options { request_cost, max_attempts })
+  world.run(edit assembly) catch lost {
+    Unavailable(missed) = lost else panic("it failed with {lost}")
+    letter = served[missed.at / 100].letter
+    expect served.find_where(spot => spot.letter == letter) == missed.at / 100
+
+    places = served.filter(spot => spot.letter == letter).first_items(1 + max_attempts)
+    expect places.all(spot => spot.is_damaged)
+    expect held.all(spot => spot.letter != letter or spot.is_damaged)
+    return
+  }
+
+  expect world.has_each_byte_once()
+}

@@ -45,3 +45,16 @@ pub spec fn every_copy_has_failed(history: [Exchange], held: [Manifest], chunk: 
     }
   }
 }
+
+// Whether the server has failed to deliver the chunk at each of its first `count` places, or at all
+// of them if it has fewer.
+pub spec fn places_have_failed(
+  history: [Exchange],
+  target: Manifest,
+  chunk: Chunk,
+  count: Int,
+) -> Bool {
+  every position, place in target.places_of(chunk) {
+    if position < count { failed_attempts(history, place) > 0 }
+  }
+}

@@ -146,6 +146,11 @@ pub spec fn Manifest.has_copy(self, at: Int, chunk: Chunk) -> Bool {
   any listed in @chunks { listed.at == at and listed.is_like(chunk) }
 }
 
+// Each place where the file has a chunk like the given one, in order.
+pub spec fn Manifest.places_of(self, chunk: Chunk) -> [Chunk] {
+  @chunks.filter(listed => listed.is_like(chunk))
+}
+
 pub spec fn Chunk.is_checksum_of(self, data: [u8]) -> Bool {
   data.size == @size and sha256_of(data) == @digest[..]
 }

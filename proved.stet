@@ -3,7 +3,7 @@
 import ./assembly { Assembly, Options, Origin, TooManyBytes, Unavailable }
 import ./chunksync { plan }
 import ./cutting { Sizes, scan_keeps_earlier, scan_starts_afresh }
-import ./history { Exchange, every_copy_has_failed, failed_attempts }
+import ./history { Exchange, every_copy_has_failed, places_have_failed }
 import ./inventory { Piece, most_tries, times_supplied }
 import ./manifest { Chunk, Chunker, Manifest }
 import ./planning { suppliers }
@@ -106,13 +106,15 @@ pub fn assemble(
 // What's really on the disk and on the server, which may be nothing like the manifests.
 pub type Contents { files: List<List<u8>>, served: List<u8> }
 
-// The usual loop always ends. It only fails if some chunk is intact nowhere: not on the server, and
-// not in any place where a held file is listed as having it.
+// The usual loop always ends. It only fails if some chunk is intact nowhere: not at its first place
+// on the server or its next `max_attempts`, and not where any held file is listed as having it.
 pub fn download(target: Manifest, held: [Manifest], options: Options, contents: Contents)
     fails Unavailable | TooManyBytes {
   claim terminates
   claim if fails {
-    any chunk in target.chunks { contents.have_lost(chunk, held) }
+    any chunk in target.chunks {
+      contents.have_lost(chunk, target, held, options.max_attempts)
+    }
   }
 
   var assembly = Assembly(target, held, options)
@@ -126,12 +128,12 @@ pub fn download(target: Manifest, held: [Manifest], options: Options, contents: 
 
     read = assembly.next() catch lost {
       prove every chunk in target.chunks {
-        if failed_attempts(assembly.history(), chunk) > 0
+        if places_have_failed(assembly.history(), target, chunk, 1 + options.max_attempts)
             and every_copy_has_failed(assembly.history(), held, chunk) {
-          contents.have_lost(chunk, held)
+          contents.have_lost(chunk, target, held, options.max_attempts)
         }
       } by {
-        contents.failures_are_real(assembly.history(), held, chunk)
+        contents.failures_are_real(assembly.history(), chunk, target, held, options.max_attempts)
       }
 
       fail lost
@@ -154,14 +156,23 @@ spec fn is_intact(chunk: Chunk, data: [u8], at: Int) -> Bool {
   0 <= at and at + chunk.size <= data.size and chunk.is_checksum_of(data[at..at + chunk.size])
 }
 
-pub spec fn Contents.have_lost(self, chunk: Chunk, held: [Manifest]) -> Bool {
-  not is_intact(chunk, @served, chunk.at) and every file, manifest in held {
-    every listed in manifest.chunks {
-      if listed.is_like(chunk) and file < @files.size {
-        not is_intact(chunk, @files[file], listed.at)
+pub spec fn Contents.have_lost(
+  self,
+  chunk: Chunk,
+  target: Manifest,
+  held: [Manifest],
+  max_attempts: Size,
+) -> Bool {
+  (every position, place in target.places_of(chunk) {
+    if position <= max_attempts { not is_intact(chunk, @served, place.at) }
+  })
+    and every file, manifest in held {
+      every listed in manifest.chunks {
+        if listed.is_like(chunk) and file < @files.size {
+          not is_intact(chunk, @files[file], listed.at)
+        }
       }
     }
-  }
 }
 
 // Whether the read was answered with all that its origin has of that range.
@@ -170,8 +181,16 @@ spec fn Contents.gave(self, exchange: Exchange) -> Bool {
   exchange.bytes == data[min(read.at, data.size)..min(read.at + read.size, data.size)]
 }
 
-proof fn Contents.failures_are_real(self, history: [Exchange], held: [Manifest], chunk: Chunk) {
+proof fn Contents.failures_are_real(
+  self,
+  history: [Exchange],
+  chunk: Chunk,
+  target: Manifest,
+  held: [Manifest],
+  max_attempts: Size,
+) {
   require every exchange in history { @gave(exchange) }
-  require failed_attempts(history, chunk) > 0 and every_copy_has_failed(history, held, chunk)
-  claim @have_lost(chunk, held)
+  require places_have_failed(history, target, chunk, 1 + max_attempts)
+  require every_copy_has_failed(history, held, chunk)
+  claim @have_lost(chunk, target, held, max_attempts)
 }
