@@ -1,10 +1,6 @@
 # Notes
 
 ## Open questions about the spec
-- **Should rule 7 reach a repeated chunk's other places on the server?** Today it doesn't. If the
-  server's first occurrence is damaged, the assembly fails, even if a later one is intact. Trying
-  each would save that download, but a server that's down would then get `max_attempts` requests for
-  every occurrence, and a disk image can repeat a chunk of zeros many thousands of times.
 - **Is rule 3 good enough on very repetitive data?** With the default limits, a one-byte insertion
   cost all 32 MiB of a 4,001-byte record repeated over and over, and nearly all of a file of zeros
   with a counter in each 64 KiB. Such data has no boundaries of its own. A fallback cut could help,
@@ -29,9 +25,11 @@
 3. An insertion changes only the chunks near it, unless I've asked for limits that `may_drift`.
 4. The plan supplies every byte of the new file exactly once.
 5. I don't download what I already hold, unless another request would cost me more.
-6. A piece that fails its checksum never reaches my new file.
+6. A piece that fails its checksum never reaches my new file, wherever it came from.
 7. A bad piece doesn't stop me while there's a good copy to be had, and when I'm told that the file
-   is complete, it is.
+   is complete, it is. I'm only told that a chunk is unavailable once every held copy, its first
+   place on the server, and its later places up to `max_attempts` of them have all failed.
+8. A server that sends nothing gets no more than twice `max_attempts` requests in all.
 
 ## Other rules
 - The boundaries for given data and limits never change between versions, since published manifests
@@ -44,7 +42,11 @@
 - Empty data has no chunks, and its assembly is complete at once.
 - Where several held files have a chunk, the first in the list is tried first.
 - A missing chunk that the target repeats is fetched where it first occurs, even if a later
-  occurrence would have saved a request. Its retries go there too.
+  occurrence would have saved a request. Its `max_attempts` tries go there too.
+- A request for a later place is for that chunk alone, and is its one try there however it ends.
+  What was left of the planned request is then planned again.
+- A later place that a request merely passes over is used if it's good. If it's bad, that isn't its
+  try, and it still gets a request of its own in its turn.
 - A gap that costs exactly as much as a request isn't bridged.
 - There's one read at a time, and the planned reads of held files come before the first request.
 - A held chunk in a bridged gap is only read from its file if the server doesn't deliver it. If it

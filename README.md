@@ -65,10 +65,12 @@ fn main() {
 - **Gaps.** `request_cost` is what one more request costs you, in bytes: about your round-trip time
   times your bandwidth. A smaller gap between missing chunks is downloaded. The default is 64 KiB.
 - **Bad pieces.** If a read fails or ends early, just call `next`. A bad piece of a held file comes
-  from another copy, or else from the server. One from the server is requested again, and after
-  `max_attempts` tries (3 by default) `next` fails with `Unavailable`. A request that's dropped
-  after its first chunk isn't counted as a try. Any pause between tries is up to you. `push` fails
-  with `TooManyBytes` if it's given more than the read asked for.
+  from another copy, or else from the server. One from the server is requested again, for
+  `max_attempts` tries in all (3 by default). A request that's dropped after its first chunk isn't
+  counted as a try. If the target repeats the chunk, it's then requested at its later places, in
+  order and once each, but at no more than `max_attempts` of them. If none is good, `next` fails
+  with `Unavailable` for the chunk's first offset. Any pause between tries is up to you. `push`
+  fails with `TooManyBytes` if it's given more than the read asked for.
 - **Writing.** Pieces come in any order, and a repeated chunk comes once, with all of its offsets.
   Write to a new file, and rename it when `next` returns none.
 - **Resuming.** After a failure, start another assembly, write to another new file, and list the
@@ -114,11 +116,14 @@ version in 21 s and 160 MB of memory, cutting the old file included, and fetched
 - A request, even a retry, only has chunks that are still needed and have no held copy left to try,
   and gaps of under `request_cost` bytes between them. It doesn't stop at such a gap. But it may
   start just after a chunk that's found to be bad later, which then gets another request.
-- `next` only fails with `Unavailable` if every held copy of that chunk was asked for and didn't
-  come intact, and `max_attempts` requests either brought it whole but spoiled, or began with it and
-  stopped short. So if you answer each read in full, from files that don't change, it only fails if
-  some chunk is intact neither at its own offset on the server nor where a held manifest lists it.
-  Where the target repeats a chunk, the server's later copies aren't tried.
+- The only other kind of request is for one such chunk, at one of its first `max_attempts` later
+  places. It's only made once the chunk has had its attempts, and has failed at every earlier place.
+- `next` only fails with `Unavailable`, which gives a chunk's first offset, if every held copy of
+  that chunk was asked for and didn't come intact, its first place on the server failed
+  `max_attempts` times, and each of its first `max_attempts` later places failed too. A place fails
+  when a request either brings it whole but spoiled, or begins with it and stops short. So if you
+  answer each read in full, from files that don't change, it only fails if some chunk is intact
+  neither at any of those places on the server nor where a held manifest lists it.
 - It makes no more reads than one for each chunk of the held files, and `max_attempts` for each
   chunk of the target. Every call of `next` and `push` ends.
 - `push` only fails if it's given more than the read has left, and then it changes nothing.
@@ -144,7 +149,8 @@ cover writing those to a file.
   That's compared with trying every way, on small files.
 - A `repeat` step's source ends before the step begins, so it can be copied in one go.
 - An assembly makes the plan's requests, reads held files first and in the order given, and starts
-  no request at a chunk that has had its attempts.
+  no request at a chunk's first place once that has had its attempts. No later place gets two
+  requests of its own.
 - Damaged files, spoiled pieces and dropped requests don't make an assembly's time grow faster than
   its target.
 - `assembly.plan()` is proved to cover the target, but its sources are only tested. So are

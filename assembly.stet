@@ -14,7 +14,10 @@ import ./planning {
 
 pub data Options {
   request_cost: Size = default_request_cost,  // A gap of fewer bytes than this is bridged.
-  max_attempts: Size where it > 0 = 3,        // The server gets this many tries at each chunk.
+
+  // The server gets this many tries at a chunk's first place, and then one try at each of up to
+  // this many of its later places.
+  max_attempts: Size where it > 0 = 3,
 }
 
 // One of the held files, by its position in the list of their manifests, or the server's file.
@@ -52,6 +55,7 @@ type Reading {
   partial: List<u8>,
   remaining: Size,
   exchange: ProofOnly<Exchange>,
+  is_later_place: ProofOnly<Bool>,  // If so, it's for just the run's first chunk, from elsewhere.
 }
 
 // Call `next` for a read, `push` its bytes, and write the pieces that come back.
@@ -82,6 +86,14 @@ pub type Assembly {
       and is_fair(@inventory, @history, reading.run.source, reading.run.first, reading.index)
   } else {
     is_fair(@inventory, @history, :server, 0, 0)
+  }
+
+  // A later place is only tried once those before it have failed.
+  claim if @reading is some(reading) {
+    reading.is_at_its_place(@inventory)
+      and has_gone_in_order(@inventory, @history, @options.max_attempts, reading.awaited())
+  } else {
+    has_gone_in_order(@inventory, @history, @options.max_attempts, -1)
   }
 
   // Each read uses up a try, at its first chunk.
@@ -115,7 +127,10 @@ pub fn Assembly.next(edit self) -> Read? fails Unavailable {
   }
 
   // It doesn't download what's held, except across a small gap.
-  claim if succeeds and result is some(read) and read.origin is :server { @is_best_request(read) }
+  claim if succeeds and result is some(read) and read.origin is :server {
+    @is_best_request(read) or @is_last_resort(read)
+  }
+
   claim every index, chunk in @target().chunks {
     if @must_fetch(index) {
       not @has_supplied(index) and every_copy_has_failed(@history(), @held(), chunk)
@@ -150,9 +165,22 @@ pub fn Assembly.next(edit self) -> Read? fails Unavailable {
   if @scheduled.is_empty() { @schedule_rest() }
 
   run = try @scheduled.last()
-  if run.source is :server and @inventory.failed_fetches(run.first) >= @options.max_attempts {
+  step = run.step(@inventory.target)
+  spec before = @inventory
+  proof @inventory.reads_first_place(run.first)
+  read = if run.source is :held(file, at) {
+    Read { origin: :held(file), at, size: step.size }
+  } else if @inventory.failed_fetches(run.first) < @options.max_attempts {
+    Read { origin: :server, at: step.at, size: step.size }
+  } else {
+    // Only the run's first chunk is read. The rest is then planned again, as if it were dropped.
     chunk = @inventory.target.chunks[run.first]
-    fail Unavailable { at: chunk.at, size: chunk.size }
+    proof has_failed_so_far(@inventory, @history, run.first, @options.max_attempts)
+    at = @inventory.take_later_place(run.first, @options.max_attempts)
+      else fail Unavailable { at: chunk.at, size: chunk.size }
+    proof stay_due(@scheduled, before, @inventory, 0, @options.request_cost)
+    proof moves_on_fairly(before, @inventory, @history, run.first, @options.max_attempts)
+    Read { origin: :server, at, size: chunk.size }
   }
 
   if run.source is :server {
@@ -162,15 +190,18 @@ pub fn Assembly.next(edit self) -> Read? fails Unavailable {
   }
 
   _ = @scheduled.pop()
-  step = run.step(@inventory.target)
-  read = if run.source is :held(file, at) {
-    Read { origin: :held(file), at, size: step.size }
-  } else {
-    Read { origin: :server, at: step.at, size: step.size }
+  exchange: ProofOnly<Exchange> = proof_only(Exchange { read, bytes: [] })
+  is_later_place: ProofOnly<Bool> =
+    proof_only(run.source is :server and before.failed_fetches(run.first) >= @options.max_attempts)
+  @reading = Reading {
+    run,
+    index: run.first,
+    partial: [],
+    remaining: read.size,
+    exchange,
+    is_later_place,
   }
 
-  exchange: ProofOnly<Exchange> = proof_only(Exchange { read, bytes: [] })
-  @reading = Reading { run, index: run.first, partial: [], remaining: step.size, exchange }
   read
 }
 
@@ -201,6 +232,7 @@ pub fn Assembly.push(edit self, bytes: [u8]) -> List<Piece> fails TooManyBytes {
   while at < bytes.size {
     // Without this one, the proof is only found by a long search.
     invariant @inventory.hands_over(before, pieces)
+    invariant @inventory.keeps_later_tries(before)
     invariant start <= reading.index and @inventory.agrees_from(reading.index, before)
     invariant reading.fits(@inventory.target) and bytes.size - at <= reading.remaining
     invariant reading.matches_exchange(@inventory.target, earlier.bytes.size + at)
@@ -232,6 +264,7 @@ pub fn Assembly.push(edit self, bytes: [u8]) -> List<Piece> fails TooManyBytes {
     reading.index += 1
   }
 
+  proof stays_in_order(before, @inventory, @history, @options.max_attempts, reading.awaited())
   proof stay_due(@scheduled, before, @inventory, reading.run.end, @options.request_cost)
   if reading.run.source is :server {
     proof planning.stays_rest_of_request(
@@ -258,6 +291,7 @@ fn Assembly.end_read(edit self) {
   spec before = @inventory
   for index in reading.index..blamed {
     invariant @inventory.hands_over(before, []) and @inventory.agrees_from(index, before)
+    invariant @inventory.keeps_later_tries(before)
     invariant is_fair(@inventory, @history, run.source, run.first, index)
     invariant pays_for_reads(@inventory, @history.size, run, index, @options.max_attempts)
 
@@ -266,6 +300,8 @@ fn Assembly.end_read(edit self) {
     proof stays_fair(unblamed, @inventory, @history, run, index)
   }
 
+  proof stays_in_order(before, @inventory, @history, @options.max_attempts, reading.awaited())
+  proof reading.shows_place_failed(@inventory, @history, @options.max_attempts)
   proof reading.shows_why(@inventory, @history, blamed)
   @history = proof_only(@history + [reading.exchange])
 
@@ -343,6 +379,21 @@ pub spec fn Assembly.is_best_request(self, read: Read) -> Bool {
     and read.at + read.size == @target().chunks[reading.run.end - 1].end()
 }
 
+// Whether the request is for one of the first `max_attempts` later places of a chunk that has to be
+// fetched, has had its attempts, and has failed at every place before this one.
+pub spec fn Assembly.is_last_resort(self, read: Read) -> Bool {
+  any index, chunk in @target().chunks {
+    @must_fetch(index)
+      and failed_attempts(@history(), chunk) >= @options.max_attempts
+      and any position, place in @target().places_of(chunk) {
+        0 < position <= @options.max_attempts
+          and read.at == place.at
+          and read.size == chunk.size
+          and places_have_failed(@history(), @target(), chunk, position)
+      }
+  }
+}
+
 // Whether `push` has returned a piece for the chunk at this position in the target's manifest.
 pub spec fn Assembly.has_supplied(self, index: Size) -> Bool {
   index < @inventory.target.chunks.size and @inventory.is_assembled(index)
@@ -353,15 +404,20 @@ pub spec fn Assembly.hands_over(self, before: Assembly, pieces: [Piece]) -> Bool
   @options == before.options and @inventory.hands_over(before.inventory, pieces)
 }
 
+// The end of the chunks that the read is for.
+spec fn Reading.end(self) -> Int {
+  if @is_later_place { @run.first + 1 } else { @run.end }
+}
+
 // Whether the read is inside the target, and has exactly the rest of its chunks still to come.
 spec fn Reading.fits(self, target: Manifest) -> Bool {
-  @index <= @run.end <= target.chunks.size
-    and if @index == @run.end {
+  @index <= @end() <= @run.end <= target.chunks.size
+    and if @index == @end() {
       @remaining == 0
     } else {
       chunk = target.chunks[@index]
       @partial.size < chunk.size
-        and chunk.at + @partial.size + @remaining == target.chunks[@run.end - 1].end()
+        and chunk.at + @partial.size + @remaining == target.chunks[@end() - 1].end()
     }
 }
 

@@ -21,6 +21,7 @@ type Content {
   chunks: List<Size>,        // These are positions in the target's manifest, in order.
   copies: List<Place> = [],  // The last is tried first.
   failed_fetches: Size = 0,
+  later_tries: Size = 0,  // This many of the chunks after the first have had their own request.
   is_assembled: Bool = false,
 }
 
@@ -33,6 +34,7 @@ pub type Inventory {
   claim @content_of.size == @target.chunks.size
     and are_grouped(@target.chunks, @contents, @content_of)
     and are_merged(@target.chunks, @content_of)
+    and are_in_order(@contents)
     and have_real_copies(@target.chunks, @contents, @held)
 
 pub fn Inventory.new(take target: Manifest, held: [Manifest]) -> Inventory {
@@ -49,10 +51,15 @@ pub fn Inventory.new(take target: Manifest, held: [Manifest]) -> Inventory {
   for index, chunk in target.chunks {
     invariant content_of.size == index and are_grouped(target.chunks, contents, content_of)
     invariant every content in contents {
-      not content.is_assembled and content.copies.size == 0 and content.failed_fetches == 0
+      not content.is_assembled
+        and content.copies.size == 0
+        and content.failed_fetches == 0
+        and content.later_tries == 0
     }
 
-    invariant contents.size <= index and count_copies(contents) == 0
+    invariant are_in_order(contents)
+    invariant contents.size <= index and count_places(contents) == index
+    invariant count_copies(contents) == 0
     invariant every earlier, id in content_of { ids.get(key_of(target.chunks[earlier])) == id }
     invariant every key, known in ids {
       known < contents.size and key == key_of(target.chunks[contents[known].chunks[0]])
@@ -66,6 +73,7 @@ pub fn Inventory.new(take target: Manifest, held: [Manifest]) -> Inventory {
 
   for file, manifest in reverse held {
     invariant have_real_copies(target.chunks, contents, held)
+    invariant count_places(contents) == target.chunks.size
     invariant count_copies(contents) <= held[file..].sum(done => done.chunks.size)
     invariant every done in file..held.size {
       lists_copies(target.chunks, contents, content_of, done, held[done].chunks, 0)
@@ -73,6 +81,7 @@ pub fn Inventory.new(take target: Manifest, held: [Manifest]) -> Inventory {
 
     for position, chunk in reverse manifest.chunks {
       invariant have_real_copies(target.chunks, contents, held)
+      invariant count_places(contents) == target.chunks.size
       invariant count_copies(contents)
         <= held[file + 1..].sum(done => done.chunks.size) + manifest.chunks.size - position
       invariant lists_copies(target.chunks, contents, content_of, file, manifest.chunks, position)
@@ -119,7 +128,7 @@ pub fn Inventory.accept(edit self, index: Size, take bytes: List<u8>) -> Piece? 
     @hands_over(old self, [])
   }
 
-  claim @agrees_from(index + 1, old self)
+  claim @agrees_from(index + 1, old self) and @keeps_later_tries(old self)
   claim every source: Source { @blames_at_most(old self, index, source) }
   claim if result is not none {
     every source: Source {
@@ -153,7 +162,7 @@ pub fn Inventory.accept(edit self, index: Size, take bytes: List<u8>) -> Piece? 
 pub fn Inventory.reject(edit self, index: Size, source: Source) {
   require index < @target.chunks.size
   claim @hands_over(old self, []) and @agrees_from(index + 1, old self)
-  claim @blames_at_most(old self, index, source)
+  claim @blames_at_most(old self, index, source) and @keeps_later_tries(old self)
   claim every max_attempts: Size { @uses_try(old self, index, source, max_attempts) }
 
   edit content = @contents[@content_of[index]]
@@ -167,6 +176,33 @@ pub fn Inventory.failed_fetches(self, index: Size) -> Size {
   require index < @target.chunks.size
 
   @contents[@content_of[index]].failed_fetches
+}
+
+// Returns the offset of the chunk's next later place in the target, which then counts as tried. It
+// returns none once `max_attempts` of them have been, or all that there are.
+pub fn Inventory.take_later_place(edit self, index: Size, max_attempts: Size) -> Size? {
+  require index < @target.chunks.size
+  proved require @source(index) is :server
+
+  spec places = (old @target).places_of((old @target).chunks[index])
+  spec tried = (old self).later_tries(index)
+
+  claim @hands_over(old self, []) and @takes_later_place(old self, index, Int(result is not none))
+  claim if result is some(at) {
+    tried < max_attempts
+      and tried + 1 < places.size
+      and at == places[tried + 1].at
+      and @tries_left(max_attempts) < (old self).tries_left(max_attempts)
+  } else {
+    identical(self, old self) and (tried >= max_attempts or tried + 1 >= places.size)
+  }
+
+  proof lists_places(@target.chunks, @contents[@content_of[index]].chunks, @target.chunks[index])
+  edit content = @contents[@content_of[index]]
+  if content.later_tries >= max_attempts { return none }
+  later = try content.chunks.get(content.later_tries + 1)
+  content.later_tries += 1
+  @target.chunks[later].at
 }
 
 // The claims above are written in terms of these definitions.
@@ -226,6 +262,31 @@ pub spec fn Inventory.blames_at_most(self, before: Inventory, index: Size, sourc
   }
 }
 
+// How many of the chunk's later places have had a request of their own.
+pub spec fn Inventory.later_tries(self, index: Size) -> Int {
+  if index < @target.chunks.size { @contents[@content_of[index]].later_tries } else { 0 }
+}
+
+// Whether no later place has been tried since `before`, and no more chunks need a read.
+pub spec fn Inventory.keeps_later_tries(self, before: Inventory) -> Bool {
+  @target == before.target and every index in 0..@target.chunks.size {
+    @later_tries(index) == before.later_tries(index)
+      and (before.source(index).needs_read() or not @source(index).needs_read())
+  }
+}
+
+// Whether all that has changed is that this many more of one chunk's later places count as tried.
+pub spec fn Inventory.takes_later_place(self, before: Inventory, index: Size, count: Int) -> Bool {
+  @target == before.target and @held == before.held and every other in 0..@target.chunks.size {
+    @source(other) == before.source(other)
+      and @failed_fetches(other) == before.failed_fetches(other)
+      and @contents[@content_of[other]].copies == before.contents[before.content_of[other]].copies
+      and if @source(other).needs_read() {
+        @later_tries(other) == before.later_tries(other) + if other == index { count } else { 0 }
+      }
+  }
+}
+
 // How many more times a source can be tried, over all the chunks that are still needed.
 pub spec fn Inventory.tries_left(self, max_attempts: Size) -> Int {
   claim result >= 0
@@ -234,7 +295,10 @@ pub spec fn Inventory.tries_left(self, max_attempts: Size) -> Int {
 }
 
 spec fn Content.tries_left(self, max_attempts: Size) -> Int {
-  if @is_assembled { 0 } else { @copies.size + max(max_attempts - @failed_fetches, 0) }
+  if @is_assembled { return 0 }
+  @copies.size
+    + max(max_attempts - @failed_fetches, 0)
+    + max(min(max_attempts, @chunks.size - 1) - @later_tries, 0)
 }
 
 // Whether this source is the one to try for the chunk, and hasn't had all its tries.
@@ -263,9 +327,12 @@ pub spec fn most_tries(target: Manifest, held: [Manifest], max_attempts: Size) -
 
 spec fn count_copies(contents: [Content]) -> Int { contents.sum(content => content.copies.size) }
 
+spec fn count_places(contents: [Content]) -> Int { contents.sum(content => content.chunks.size) }
+
 proof fn bound_tries(contents: [Content], max_attempts: Size) {
+  require every content in contents { content.chunks.size > 0 }
   claim contents.sum(content => content.tries_left(max_attempts))
-    <= count_copies(contents) + max_attempts * contents.size
+    <= count_copies(contents) + max_attempts * count_places(contents)
   decreases contents.size
 
   if contents.size > 0 { bound_tries(contents[..contents.size - 1], max_attempts) }
@@ -274,11 +341,14 @@ proof fn bound_tries(contents: [Content], max_attempts: Size) {
 // Whether nothing has been read yet.
 pub spec fn Inventory.is_fresh(self) -> Bool {
   every index, chunk in @target.chunks {
-    not @is_assembled(index) and @failed_fetches(index) == 0 and every file, manifest in @held {
-      every listed in manifest.chunks {
-        if listed.is_like(chunk) { @counts_on(index, file, listed.at) }
+    not @is_assembled(index)
+      and @failed_fetches(index) == 0
+      and @later_tries(index) == 0
+      and every file, manifest in @held {
+        every listed in manifest.chunks {
+          if listed.is_like(chunk) { @counts_on(index, file, listed.at) }
+        }
       }
-    }
   }
 }
 
@@ -312,6 +382,39 @@ pub spec fn Inventory.is_complete(self) -> Bool {
 pub proof fn Inventory.complete_if_nothing_to_read(self) {
   require every index in 0..@target.chunks.size { not @source(index).needs_read() }
   claim @is_complete()
+}
+
+// Only a chunk's first place is planned as a read.
+pub proof fn Inventory.reads_first_place(self, index: Size) {
+  require index < @target.chunks.size and @source(index).needs_read()
+  claim @target.places_of(@target.chunks[index]).first() == @target.chunks[index]
+
+  lists_places(@target.chunks, @contents[@content_of[index]].chunks, @target.chunks[index])
+}
+
+// Rising positions of just the chunks that are like this one are its places, in order.
+proof fn lists_places(chunks: [Chunk], indexes: [Size], chunk: Chunk) {
+  require is_rising(indexes)
+  require every index in indexes { index < chunks.size and chunks[index].is_like(chunk) }
+  require every index, listed in chunks {
+    if listed.is_like(chunk) { indexes.has(index) }
+  }
+
+  spec places = chunks.filter(listed => listed.is_like(chunk))
+
+  claim places.size == indexes.size
+    and every position, index in indexes { places[position] == chunks[index] }
+
+  decreases chunks.size
+
+  if chunks.last() is some(last) {
+    if last.is_like(chunk) {
+      prove indexes.size > 0 and indexes[indexes.size - 1] == chunks.size - 1
+      lists_places(chunks[..chunks.size - 1], indexes[..indexes.size - 1], chunk)
+    } else {
+      lists_places(chunks[..chunks.size - 1], indexes, chunk)
+    }
+  }
 }
 
 // No two chunks have the same offset, so counting offsets is the same as counting chunks.
@@ -366,6 +469,16 @@ spec fn are_grouped(chunks: [Chunk], contents: [Content], content_of: [Size]) ->
             and key_of(chunks[index]) == key_of(chunks[content.chunks[0]])
         }
     }
+}
+
+spec fn are_in_order(contents: [Content]) -> Bool {
+  every content in contents { is_rising(content.chunks) }
+}
+
+spec fn is_rising(indexes: [Size]) -> Bool {
+  every later, index in indexes {
+    every earlier in 0..later { indexes[earlier] < index }
+  }
 }
 
 // Whether each content's copies are places where a held file has a chunk like it.

@@ -22,11 +22,11 @@ proof fn stay_due(
 spec fn Reading.matches_exchange(self, target: Manifest, taken: Int) -> Bool {
   read = @exchange.read
   @run.end <= target.chunks.size
-    and read.size == target.chunks[@run.end - 1].end() - target.chunks[@run.first].at
+    and read.size == target.chunks[@end() - 1].end() - target.chunks[@run.first].at
     and (if @run.source is :held(file, at) {
       read.origin == :held(file) and read.at == at
     } else {
-      read.origin is :server and read.at == target.chunks[@run.first].at
+      read.origin is :server and (@is_later_place or read.at == target.chunks[@run.first].at)
     })
     and taken + @remaining == read.size
     and @partial.size <= taken <= @exchange.bytes.size
@@ -55,8 +55,9 @@ spec fn is_fair(
 ) -> Bool {
   every index, chunk in inventory.target.chunks {
     if inventory.source(index).needs_read() {
-      inventory.failed_fetches(index)
-          <= failed_attempts(history, chunk) + Int(source is :server and first <= index < end)
+      (inventory.later_tries(index) > 0
+          or inventory.failed_fetches(index)
+            <= failed_attempts(history, chunk) + Int(source is :server and first <= index < end))
         and every file, manifest in inventory.held {
           every listed in manifest.chunks {
             if listed.is_like(chunk) {
@@ -79,6 +80,7 @@ proof fn Reading.shows_why(self, inventory: Inventory, history: [Exchange], blam
   require @run.first <= @index <= blamed <= @run.end and @has_taken_good(inventory)
   require @run.source is not :server or blamed <= max(@index, @run.first + 1)
   require is_fair(inventory, history, @run.source, @run.first, blamed)
+  require @is_at_its_place(inventory)
   claim is_fair(inventory, history + [@exchange], :server, 0, 0)
 
   inventory.target.all_offsets_rise()
@@ -105,9 +107,113 @@ proof fn stays_fair(
   require run.source is :server
     or before.source(index).is_further(run.source, chunks[index].at - chunks[run.first].at)
   require is_fair(before, history, run.source, run.first, index)
-  require after.blames_at_most(before, index, run.source)
+  require after.blames_at_most(before, index, run.source) and after.keeps_later_tries(before)
 
   claim is_fair(after, history, run.source, run.first, index + 1)
+}
+
+// The chunk whose later place is being read, or -1.
+spec fn Reading.awaited(self) -> Int {
+  if @is_later_place { @run.first } else { -1 }
+}
+
+// Whether a read of a later place is at the last one that the inventory gave out.
+spec fn Reading.is_at_its_place(self, inventory: Inventory) -> Bool {
+  @run.first < inventory.target.chunks.size
+    and if @is_later_place {
+      places = inventory.target.places_of(inventory.target.chunks[@run.first])
+      position = inventory.later_tries(@run.first)
+      @run.source is :server
+        and 0 < position < places.size
+        and @exchange.read.at == places[position].at
+    }
+}
+
+// Whether each chunk that has gone on to its later places had used up its attempts, and has failed
+// at every place that it has tried, apart from the last one of the `awaited` chunk.
+spec fn has_gone_in_order(
+  inventory: Inventory,
+  history: [Exchange],
+  max_attempts: Size,
+  awaited: Int,
+) -> Bool {
+  every index, chunk in inventory.target.chunks {
+    tried = inventory.later_tries(index)
+    if inventory.source(index).needs_read() and tried > 0 {
+      failed_attempts(history, chunk) >= max_attempts
+        and places_have_failed(history, inventory.target, chunk, 1 + tried - Int(index == awaited))
+    }
+  }
+}
+
+proof fn stays_in_order(
+  before: Inventory,
+  after: Inventory,
+  history: [Exchange],
+  max_attempts: Size,
+  awaited: Int,
+) {
+  require has_gone_in_order(before, history, max_attempts, awaited)
+  require after.keeps_later_tries(before)
+  claim has_gone_in_order(after, history, max_attempts, awaited)
+}
+
+// A chunk whose attempts are used up has failed at every place that it has tried.
+proof fn has_failed_so_far(
+  inventory: Inventory,
+  history: [Exchange],
+  index: Size,
+  max_attempts: Size,
+) {
+  require index < inventory.target.chunks.size and inventory.source(index) is :server
+  require inventory.failed_fetches(index) >= max_attempts > 0
+  require is_fair(inventory, history, :server, 0, 0)
+  require has_gone_in_order(inventory, history, max_attempts, -1)
+
+  spec chunk = inventory.target.chunks[index]
+
+  claim failed_attempts(history, chunk) >= max_attempts
+  claim places_have_failed(history, inventory.target, chunk, 1 + inventory.later_tries(index))
+
+  inventory.reads_first_place(index)
+}
+
+proof fn moves_on_fairly(
+  before: Inventory,
+  after: Inventory,
+  history: [Exchange],
+  index: Size,
+  max_attempts: Size,
+) {
+  require index < before.target.chunks.size and before.source(index) is :server
+  require before.failed_fetches(index) >= max_attempts > 0
+  require is_fair(before, history, :server, 0, 0)
+  require has_gone_in_order(before, history, max_attempts, -1)
+  require after.takes_later_place(before, index, 1)
+  claim is_fair(after, history, :server, 0, 0)
+  claim has_gone_in_order(after, history, max_attempts, index)
+
+  has_failed_so_far(before, history, index, max_attempts)
+}
+
+// Once a read of a later place has ended, either its chunk is assembled or that place has failed.
+proof fn Reading.shows_place_failed(
+  self,
+  inventory: Inventory,
+  history: [Exchange],
+  max_attempts: Size,
+) {
+  require @fits(inventory.target) and @matches_exchange(inventory.target, @exchange.bytes.size)
+  require @run.first <= @index and @has_taken_good(inventory) and @is_at_its_place(inventory)
+  require has_gone_in_order(inventory, history, max_attempts, @awaited())
+  claim has_gone_in_order(inventory, history + [@exchange], max_attempts, -1)
+
+  spec chunk = inventory.target.chunks[@run.first]
+  if @is_later_place and not inventory.is_assembled(@run.first) {
+    spec place = inventory.target.places_of(chunk)[inventory.later_tries(@run.first)]
+    prove place.is_like(chunk)
+    prove @exchange.is_failed_attempt(place)
+  }
 }
 
 // Whether a try has been used up for each of this many reads.
@@ -124,9 +230,8 @@ spec fn pays_for_reads(
   index: Size,
   max_attempts: Size,
 ) -> Bool {
-  if index == run.first {
-    has_paid(inventory, ended, max_attempts) and inventory.may_try(index, run.source, max_attempts)
-  } else {
-    has_paid(inventory, ended + 1, max_attempts)
-  }
+  has_paid(inventory, ended + 1, max_attempts)
+    or (index == run.first
+      and has_paid(inventory, ended, max_attempts)
+      and inventory.may_try(index, run.source, max_attempts))
 }

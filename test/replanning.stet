@@ -15,24 +15,29 @@ const most_slowdown = 50
 
 type Disk = no_file | half_held | half_held_but_lost | half_damaged
 
-// A spoiled chunk is good the next time that it's sent.
-table Server         | most_bytes: Size         | spoils: Bool {
-  sound              | chunk_size * chunk_count | false
-  short              | 200                      | false
-  spoiling           | chunk_size * chunk_count | true
-  short_and_spoiling | 400                      | true
+// A spoiled chunk is good the next time that it's sent. A damaged server has lost the first half of
+// its file for good, so it's given a target whose second half repeats the first.
+table Server         | most_bytes: Size         | spoils: Bool | is_damaged: Bool {
+  sound              | chunk_size * chunk_count | false        | false
+  short              | 200                      | false        | false
+  spoiling           | chunk_size * chunk_count | true         | false
+  short_and_spoiling | 400                      | true         | false
+  damaged            | chunk_size * chunk_count | false        | true
+  short_and_damaged  | 200                      | false        | true
 }
 
 fn main() {
   var rng = random.new(1)
   data = rng.bytes(chunk_size * chunk_count)
+  doubled = data[..data.size / 2] + data[..data.size / 2]
   limit = time_assembly(data, :half_held, :sound, 0, forever) * most_slowdown
 
   for disk in Disk.all {
     for server in Server.all {
+      target = if server.is_damaged { doubled[..] } else { data[..] }
       for request_cost in [0, 1 << 56] {
         Console.print("{disk}, {server}, request_cost {request_cost}")
-        Console.print("  {time_assembly(data, disk, server, request_cost, limit)}")
+        Console.print("  {time_assembly(target, disk, server, request_cost, limit)}")
       }
     }
   }
@@ -54,6 +59,7 @@ fn time_assembly(
 
   (target, held) = (Manifest.of(data, sizes), Manifest.of(listed, sizes))
   var served = if server.spoils { spoil(data, 3) } else { copy data }
+  if server.is_damaged { served[..data.size / 2].fill(0) }
 
   start = Clock.monotonic()
   var assembly = Assembly(target, [held], Options { request_cost })
@@ -63,7 +69,7 @@ fn time_assembly(
     if read.origin is :server {
       end = read.at + min(read.size, server.most_bytes)
       _ = assembly.push(served[read.at..end])
-      served[read.at..end].copy_from(data[read.at..end])
+      if server.spoils { served[read.at..end].copy_from(data[read.at..end]) }
     } else {
       _ = assembly.push(file.slice(read.at, read.at + read.size) else [])
     }
