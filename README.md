@@ -126,6 +126,7 @@ version in 21 s and 160 MB of memory, cutting the old file included, and fetched
   neither at any of those places on the server nor where a held manifest lists it.
 - It makes no more reads than one for each chunk of the held files, and `max_attempts` for each
   chunk of the target. Every call of `next` and `push` ends.
+- A server that sends nothing gets no more than twice `max_attempts` requests in all.
 - `push` only fails if it's given more than the read has left, and then it changes nothing.
 
 No manifest or response can put an index out of range, or overflow an offset or a size.

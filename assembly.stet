@@ -4,7 +4,8 @@
 part proofs/assembly
 
 import ./history {
-  Exchange, every_copy_has_failed, failed_attempts, has_failed, places_have_failed,
+  Exchange, count_requests, every_copy_has_failed, failed_attempts, has_failed, places_have_failed,
+  server_sent_nothing,
 }
 import ./inventory { Inventory, Piece, Source, most_tries }
 import ./manifest { Manifest }
@@ -96,6 +97,17 @@ pub type Assembly {
     has_gone_in_order(@inventory, @history, @options.max_attempts, -1)
   }
 
+  // Until the server sends something, every request is for one chunk, and uses up one of its tries.
+  claim if server_sent_nothing(@history) {
+    if @reading is some(reading) {
+      reading.is_stalled(@inventory, count_requests(@history), @options.max_attempts)
+    } else {
+      count_requests(@history) == 0
+        or (@scheduled.last() is some(run)
+          and is_stalled_at(run, @inventory, count_requests(@history), @options.max_attempts))
+    }
+  }
+
   // Each read uses up a try, at its first chunk.
   claim if @reading is some(reading) {
     pays_for_reads(@inventory, @history.size, reading.run, reading.index, @options.max_attempts)
@@ -153,6 +165,9 @@ pub fn Assembly.next(edit self) -> Read? fails Unavailable {
   // It can't go on asking for ever.
   claim terminates
   claim @exchanges().size <= most_tries(@target(), @held(), @options().max_attempts)
+  claim if server_sent_nothing(@history()) {
+    count_requests(@exchanges()) <= 2 * @options().max_attempts
+  }
 
   claim @history() == (old self).exchanges()
   claim if succeeds and result is some(read) {
@@ -233,6 +248,7 @@ pub fn Assembly.push(edit self, bytes: [u8]) -> List<Piece> fails TooManyBytes {
     // Without this one, the proof is only found by a long search.
     invariant @inventory.hands_over(before, pieces)
     invariant @inventory.keeps_later_tries(before)
+    invariant bytes.size > 0 or (identical(@inventory, before) and reading.index == start)
     invariant start <= reading.index and @inventory.agrees_from(reading.index, before)
     invariant reading.fits(@inventory.target) and bytes.size - at <= reading.remaining
     invariant reading.matches_exchange(@inventory.target, earlier.bytes.size + at)
@@ -292,6 +308,14 @@ fn Assembly.end_read(edit self) {
   for index in reading.index..blamed {
     invariant @inventory.hands_over(before, []) and @inventory.agrees_from(index, before)
     invariant @inventory.keeps_later_tries(before)
+    invariant if reading.index == run.first
+        and was_request
+        and before.source(run.first) is :server {
+      @inventory.source(run.first) is :server
+        and @inventory.failed_fetches(run.first)
+          == before.failed_fetches(run.first) + index - run.first
+    }
+
     invariant is_fair(@inventory, @history, run.source, run.first, index)
     invariant pays_for_reads(@inventory, @history.size, run, index, @options.max_attempts)
 
@@ -317,6 +341,10 @@ fn Assembly.end_read(edit self) {
   retries = runs(@inventory, run.first, run.end, @options.request_cost, unread)
   for position, retry in reverse retries {
     invariant are_due(@scheduled, @inventory, @options.request_cost)
+    invariant if position == 0 and was_request and retries[0].source is :server {
+      @scheduled.last() == retries[0]
+    }
+
     invariant every later in @scheduled {
       position == 0 or retries[position - 1].end <= later.first
     }
@@ -331,7 +359,7 @@ fn Assembly.end_read(edit self) {
 // Schedules the plan's reads of held files, or its requests once there are none of those left. The
 // files go first, so that the requests are chosen knowing which of their pieces are bad.
 fn Assembly.schedule_rest(edit self) {
-  proved require @reading is none
+  proved require @reading is none and @scheduled.is_empty()
   claim identical(self, Assembly { ..old self, scheduled: @scheduled })
   claim if @scheduled.is_empty() { @inventory.is_complete() } by {
     @inventory.complete_if_nothing_to_read()

@@ -543,3 +543,18 @@ test "later places are requested last, alone, in order, once each and up to the 
     world.write(assembly.push(world.answer(read)))
   }
 }
+
+test "a server that sends nothing gets no more than twice max_attempts requests" (
+  served: Spots,
+  held: Spots,
+  request_cost: Cost,
+  max_attempts: Attempts,
+) {
+  var (world, assembly) = from_spots(served, held, Options { request_cost, max_attempts })
+  world.server_faults = List.filled(100, Fault.cut_short(0))
+  for _ in 0..2 {
+    world.run(edit assembly) catch _ {}
+  }
+
+  expect world.requests().size <= 2 * max_attempts
+}

@@ -58,3 +58,13 @@ pub spec fn places_have_failed(
     if position < count { failed_attempts(history, place) > 0 }
   }
 }
+
+pub spec fn count_requests(history: [Exchange]) -> Int {
+  history.count(exchange => exchange.read.origin is :server)
+}
+
+pub spec fn server_sent_nothing(history: [Exchange]) -> Bool {
+  every exchange in history {
+    if exchange.read.origin is :server { exchange.bytes.size == 0 }
+  }
+}

@@ -164,6 +164,9 @@ pub fn Inventory.reject(edit self, index: Size, source: Source) {
   claim @hands_over(old self, []) and @agrees_from(index + 1, old self)
   claim @blames_at_most(old self, index, source) and @keeps_later_tries(old self)
   claim every max_attempts: Size { @uses_try(old self, index, source, max_attempts) }
+  claim if source is :server and (old self).source(index) is :server {
+    @source(index) is :server and @failed_fetches(index) == (old self).failed_fetches(index) + 1
+  }
 
   edit content = @contents[@content_of[index]]
 

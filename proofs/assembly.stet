@@ -216,6 +216,25 @@ proof fn Reading.shows_place_failed(
   }
 }
 
+// Whether the run is a request whose first chunk has used up a try for each of this many requests.
+spec fn is_stalled_at(run: Run, inventory: Inventory, requests: Int, max_attempts: Size) -> Bool {
+  run.first < inventory.target.chunks.size
+    and run.source is :server
+    and inventory.source(run.first) is :server
+    and requests
+      <= min(inventory.failed_fetches(run.first), max_attempts)
+        + min(inventory.later_tries(run.first), max_attempts)
+}
+
+// The same for a read that's under way, unless the server has begun to answer it.
+spec fn Reading.is_stalled(self, inventory: Inventory, requests: Int, max_attempts: Size) -> Bool {
+  if @run.source is not :server { return requests == 0 }
+  @exchange.bytes.size > 0
+    or (@index == @run.first
+      and is_stalled_at(@run, inventory, requests + Int(@is_later_place), max_attempts)
+      and (@is_later_place or inventory.failed_fetches(@run.first) < max_attempts))
+}
+
 // Whether a try has been used up for each of this many reads.
 spec fn has_paid(inventory: Inventory, reads: Int, max_attempts: Size) -> Bool {
   reads + inventory.tries_left(max_attempts)
