@@ -111,3 +111,14 @@ test "a manifest that breaks the rules is refused" {
   expect not is_accepted([], min: each(63, 201))
   expect not is_accepted([(0, 1 << 56), (1 << 56, 1)], max: 1 << 56)
 }
+
+fn sizes_from_settings(settings: Str, may_drift: Bool) -> Sizes {
+  numbers = settings.words().filter_map(word => word.to_int())
+  Sizes { min: numbers[0], average: numbers[1], max: numbers[2], may_drift }
+}
+
+test "limits from a settings file work with may_drift, whichever side of the line they're on" {
+  min = each(8193, 8192, 4096)
+  manifest = Manifest.of(noise(1, 100_000), sizes_from_settings("{min} 16384 65536", true))
+  expect manifest.sizes.min == min and manifest.size() == 100_000
+}
