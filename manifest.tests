@@ -122,3 +122,11 @@ test "limits from a settings file work with may_drift, whichever side of the lin
   manifest = Manifest.of(noise(1, 100_000), sizes_from_settings("{min} 16384 65536", true))
   expect manifest.sizes.min == min and manifest.size() == 100_000
 }
+
+test "the permission to drift changes no manifest" (limits: Limits, stretches: Stretches) {
+  data = data_of(stretches)
+  sizes = limits.sizes()
+  allowed = Manifest.of(data, Sizes { ..sizes, may_drift: true })
+  expect allowed == Manifest.of(data, sizes)
+  expect allowed.sizes.may_drift == (2 * sizes.min > sizes.average)
+}

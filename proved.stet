@@ -60,6 +60,25 @@ pub proof fn drift_is_declared(sizes: Sizes) {
   claim sizes.may_drift or 2 * sizes.min <= sizes.average
 }
 
+// With the permission, any limits that are in order will do.
+pub fn allow_any_limits(min: Size, average: Size, max: Size) -> Sizes {
+  require 64 <= min <= average <= max
+  claim never panics
+
+  Sizes { min, average, max, may_drift: true }
+}
+
+// Only the three numbers decide what a manifest is, and so what it encodes to.
+pub proof fn permission_changes_nothing(data: [u8], one: Sizes, other: Sizes) {
+  require one.min == other.min and one.average == other.average and one.max == other.max
+  claim Manifest.of(data, one) == Manifest.of(data, other)
+}
+
+// A manifest says whether its limits do drift, and not whether they were allowed to.
+pub proof fn manifest_shows_drift(manifest: Manifest) {
+  claim manifest.sizes.may_drift == (2 * manifest.sizes.min > manifest.sizes.average)
+}
+
 // The plan supplies every byte of the target exactly once, and none outside it.
 pub proof fn each_byte_once(target: Manifest, held: [Manifest], request_cost: Size, offset: Int) {
   claim if plan(target, held, request_cost) returns chosen {

@@ -13,13 +13,14 @@ pub fn noise(seed: Int, size: Size) -> List<u8> {
   rng.bytes(size)
 }
 
-// Draws valid limits that are often equal to each other, or to the least that's allowed.
-pub data Limits { min: u8, to_average: u8, to_max: u8 }
+// Draws valid limits that are often equal to each other, or to the least that's allowed. Some say
+// `may_drift` though they needn't.
+pub data Limits { min: u8, to_average: u8, to_max: u8, may_drift: Bool }
 
 pub fn Limits.sizes(self) -> Sizes {
   min = 64 + Int(@min)
   average = min + @to_average
-  Sizes { min, average, max: average + @to_max, may_drift: 2 * min > average }
+  Sizes { min, average, max: average + @to_max, may_drift: @may_drift or 2 * min > average }
 }
 
 // Real files have long runs of one byte, and repeat themselves.
