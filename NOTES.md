@@ -35,8 +35,10 @@
 - The boundaries for given data and limits never change between versions, since published manifests
   depend on them. Nor do the default limits, or those that `Sizes.around` gives.
 - The minimum size of a chunk is at least 64 bytes, which is the rolling hash's window.
-- `may_drift` has to be true exactly when the minimum is over half the average. Limits that break
-  this, or are out of order, don't compile if they're constants, and otherwise panic.
+- Limits that are out of order, or whose minimum is over half the average without `may_drift`, don't
+  compile if they're constants, and otherwise panic.
+- `may_drift` is part of `==` on Sizes, but only the three numbers are ever saved. So Sizes that
+  said it needlessly read back without it.
 - Data with no boundaries of its own, such as a pattern over and over, is cut at the maximum size.
   An insertion there shifts the cuts until the pattern ends.
 - Empty data has no chunks, and its assembly is complete at once.

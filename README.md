@@ -49,6 +49,7 @@ fn main() {
 | `Manifest.of(data, sizes)` | Cuts data that's in memory, and lists each chunk's offset, size and digest. |
 | `Chunker(sizes)`, `push(data)`, `finish()` | The same for data that arrives in parts. It keeps none of the data. |
 | `Sizes { min, average, max }`, `Sizes.around(average)` | Limits on a chunk's size. The default is 4, 16 and 64 KiB, and `around` keeps those proportions. |
+| `sizes.normalized()` | The same limits as a manifest has them, with `may_drift` only if they need it. |
 | `manifest.encode()`, `Manifest.decode(bytes)` | Writes and reads a manifest, at about 43 bytes a chunk. |
 | `plan(target, held, request_cost)` | Returns the `steps` that make the target, with their `requests()` and `fetched_size()`. |
 | `Assembly(target, held, Options { request_cost, max_attempts })` | Starts to carry out that plan. |
@@ -59,9 +60,10 @@ fn main() {
 - **Limits.** Keep `min` at half of `average` or less. Above that, one insertion can shift every
   later boundary, and cost you the rest of the file. So limits such as `Sizes { average: 4096 }`,
   whose minimum is still 4096, are refused: use `Sizes.around(4096)`. If you do want them, as for
-  the fixed blocks of a disk image, add `may_drift: true`. A manifest that was published with such
-  limits still reads, and its `sizes.may_drift` is true. With any limits, very repetitive data may
-  have no boundaries of its own, and an insertion then shifts the cuts until that data ends.
+  the fixed blocks of a disk image, add `may_drift: true`. That's only a permission, so you can give
+  it with any limits, and it changes no manifest. A manifest's `sizes.may_drift` is true just when
+  its minimum is over half its average. With any limits, very repetitive data may have no boundaries
+  of its own, and an insertion then shifts the cuts until that data ends.
 - **Gaps.** `request_cost` is what one more request costs you, in bytes: about your round-trip time
   times your bandwidth. A smaller gap between missing chunks is downloaded. The default is 64 KiB.
 - **Bad pieces.** If a read fails or ends early, just call `next`. A bad piece of a held file comes
@@ -100,6 +102,9 @@ version in 21 s and 160 MB of memory, cutting the old file included, and fetched
   SHA-256 of its bytes.
 - No chunk is empty or over the maximum, and only the last can be under the minimum. A manifest
   that's encoded reads back the same.
+- With `may_drift: true`, any limits that are in order, with a minimum of 64 or more, are accepted.
+  The same data and the same three numbers give equal manifests, whether or not it was said. A
+  manifest's `sizes.may_drift` is true just when its minimum is over half its average.
 - An edit moves no boundary before it. Once the old and the new file have a boundary in common after
   the edit, all of their later ones match. How soon that happens is only tested.
 
@@ -142,7 +147,7 @@ cover writing those to a file.
   Chunker more than 2^56 bytes.
 
 ## What's only tested
-- On random data, with limits that don't say `may_drift`, the boundaries fall back into step within
+- On random data, with limits that don't need `may_drift`, the boundaries fall back into step within
   a few chunks of an insertion or a deletion. Chunks are near the average size.
 - The boundaries and the hash's table match a separate implementation's, a manifest from the first
   version still reads and matches its data, and the defaults are as they're given above.

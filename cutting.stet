@@ -21,13 +21,17 @@ fn gear_table() -> [u64; 256] {
 // Chunks of random data come out a little under the average, since the maximum cuts some short.
 //
 // A minimum over half the average leaves the content too little say in where chunks end, so that an
-// insertion can shift every boundary after it. Such limits have to say `may_drift: true`.
+// insertion can shift every boundary after it. Such limits have to say `may_drift: true`. Any
+// others may say it too, and it changes nothing.
 pub data Sizes {
   min: Size = 4096,
   average: Size = 16_384,
   max: Size = 65_536,
   may_drift: Bool = false,
-} where window <= min <= average <= max and may_drift == (2 * min > average)
+} where window <= min <= average <= max and (may_drift or 2 * min <= average)
+
+// The same limits, which only say `may_drift` if they have to. A manifest keeps them in this form.
+pub fn Sizes.normalized(self) -> Sizes { Sizes { ..self, may_drift: 2 * @min > @average } }
 
 // A manifest holds just the numbers, and one that has been published stays valid if they may drift.
 pub data PublishedSizes { min: Size = 4096, average: Size = 16_384, max: Size = 65_536 }

@@ -3,7 +3,7 @@
 import bytes { Bytes }
 import sha256 { Sha256, sha256_of }
 
-import ./cutting { Cutter, Sizes, scan }
+import ./cutting { Cutter, PublishedSizes, Sizes, scan }
 
 // An offset has to fit in a Size.
 pub const max_file_size = 1 << 56
@@ -17,6 +17,7 @@ pub fn Chunk.end(self) -> Size { @at + @size }
 
 // A file's chunks in order, and the limits that they were cut with.
 pub type Manifest { pub readonly sizes: Sizes, pub readonly chunks: List<Chunk> }
+  claim @sizes.may_drift == (2 * @sizes.min > @sizes.average)
   claim are_adjacent(@chunks)
   claim every chunk in @chunks { 0 < chunk.size <= @sizes.max }
 
@@ -26,9 +27,17 @@ pub type Manifest { pub readonly sizes: Sizes, pub readonly chunks: List<Chunk> 
 pub Manifest is Equal
 pub Manifest is Bytes
 
+// This has the same bytes as a Manifest, and the reader tests its claims. The proof of a round trip
+// needs it, since Sizes as a type don't read back the same: they lose a needless `may_drift`. Don't
+// make it Manifest's stand-in, or a list of manifests that a caller has saved would no longer read.
+type PublishedManifest is Bytes { sizes: PublishedSizes, chunks: List<Chunk> }
+  claim are_adjacent(@chunks)
+  claim every chunk in @chunks { 0 < chunk.size <= @sizes.max }
+  claim every index in 0..@chunks.size - 1 { @chunks[index].size >= @sizes.min }
+
 // Cuts data that's all in memory. Use a Chunker for data that arrives in parts.
 pub fn Manifest.of(data: [u8], sizes: Sizes = Sizes {}) -> Manifest {
-  claim result.sizes == sizes and result.describes(data)
+  claim result.sizes == sizes.normalized() and result.describes(data)
 
   var chunker = Chunker(sizes)
   chunker.push(data)
@@ -39,12 +48,15 @@ pub fn Manifest.of(data: [u8], sizes: Sizes = Sizes {}) -> Manifest {
 pub fn Manifest.encode(self) -> List<u8> {
   claim Manifest.decode(result) == self
 
-  bytes.encode(self)
+  bytes.encode(PublishedManifest { sizes: @sizes.stand_in(), chunks: @chunks })
 }
 
 // Returns none unless the bytes are a whole manifest whose chunks are adjacent and within its
 // limits.
-pub fn Manifest.decode(encoded: [u8]) -> Manifest? { bytes.try_decode<Manifest>(encoded) }
+pub fn Manifest.decode(encoded: [u8]) -> Manifest? {
+  PublishedManifest { sizes, chunks } = try bytes.try_decode<PublishedManifest>(encoded)
+  Manifest { sizes: try Sizes.from_stand_in(sizes), chunks }
+}
 
 // The size of the whole file.
 pub fn Manifest.size(self) -> Size { end_of(@chunks) }
@@ -59,15 +71,16 @@ pub type Chunker {
   checksum: Sha256,                  // This covers the unfinished chunk.
   pub readonly chunks: List<Chunk>,  // These are finished, and later data won't change them.
 }
+  claim @cutter.sizes == @cutter.sizes.normalized()
   claim are_adjacent(@chunks) and end_of(@chunks) + @cutter.size == @fed().size <= max_file_size
   claim every chunk in @chunks { @cutter.sizes.min <= chunk.size <= @cutter.sizes.max }
   claim @chunks.map(chunk => chunk.at + chunk.size) == scan(@cutter.sizes, @fed()).ends
   claim have_digests_of(@chunks, @fed()) and @checksum.has_input(@fed()[end_of(@chunks)..])
 
 pub fn Chunker.new(sizes: Sizes = Sizes {}) -> Chunker {
-  claim result.sizes() == sizes and result.fed().size == 0
+  claim result.sizes() == sizes.normalized() and result.fed().size == 0
 
-  Chunker { cutter: Cutter(sizes), checksum: Sha256(), chunks: [] }
+  Chunker { cutter: Cutter(sizes.normalized()), checksum: Sha256(), chunks: [] }
 }
 
 pub fn Chunker.push(edit self, data: [u8]) {

@@ -1,4 +1,6 @@
 import codec
+import sim
+import tasks
 import ./samples { Limits, Stretches, data_of, noise, parts_of, small }
 
 test "the manifest is the same however the data is fed in" (
@@ -72,6 +74,18 @@ test "a manifest that has been published still reads, and still matches its data
   expect Manifest.of(digests_of_numbers(10), manifest.sizes).encode() == encoded
 }
 
+// An earlier version wrote these bytes. In a list, the manifests share their fields' names.
+const saved_list = [
+  "a202ad43c8a16083bb34d88c76a51a000001190010190040a103ad42f9acfcfa005820ca978112ca1bbdcafa",
+  "c231b39a23dc4da786eff8147c4e72b9807785afee48bb0183bb34d88c76a5190010190001190004",
+].join("")
+
+test "a list of manifests that a caller has saved still reads" {
+  encoded = codec.from_hex(saved_list) else panic("that isn't hex")
+  manifests = bytes.try_decode<List<Manifest>>(encoded) else panic("it was refused")
+  expect manifests == [Manifest.of([]), Manifest.of("a", Sizes.around(1024))]
+}
+
 fn digests_of_numbers(count: Size) -> List<u8> {
   var data = List<u8>()
   for n in 0..count { data.extend(sha256.sha256("{n}")) }
@@ -81,6 +95,7 @@ fn digests_of_numbers(count: Size) -> List<u8> {
 test "a manifest reads back as it was written" (limits: Limits, stretches: Stretches) {
   manifest = Manifest.of(data_of(stretches), limits.sizes())
   expect Manifest.decode(manifest.encode()) == manifest
+  expect bytes.encode(manifest) == manifest.encode()
 }
 
 test "a manifest that's cut short or has bytes after it is refused" {
@@ -121,6 +136,31 @@ test "limits from a settings file work with may_drift, whichever side of the lin
   min = each(8193, 8192, 4096)
   manifest = Manifest.of(noise(1, 100_000), sizes_from_settings("{min} 16384 65536", true))
   expect manifest.sizes.min == min and manifest.size() == 100_000
+}
+
+test "the default limits give the same manifest and bytes with may_drift" {
+  data = noise(1, 1_000_000)
+  sizes = each(
+    Sizes { min: 4096, average: 16_384, max: 65_536, may_drift: true },
+    sizes_from_settings("4096 16384 65536", true),
+  )
+
+  (allowed, plain) = (Manifest.of(data, sizes), Manifest.of(data))
+  expect allowed == plain and allowed.encode() == plain.encode()
+  expect Manifest.decode(allowed.encode()) == allowed
+}
+
+test "limits that drift are refused without the permission" {
+  sim.allow_panics(1)
+  expect tasks.isolated(() => sizes_from_settings("8192 16384 65536", false)) succeeds
+  expect tasks.isolated(
+    () => sizes_from_settings("8193 16384 65536", false)
+  ) fails tasks.StopReport { .. }
+}
+
+test "a manifest of limits that drift says so, and reads back the same" {
+  manifest = Manifest.of(noise(1, 100_000), Sizes { min: 8193, may_drift: true })
+  expect manifest.sizes.may_drift and Manifest.decode(manifest.encode()) == manifest
 }
 
 test "the permission to drift changes no manifest" (limits: Limits, stretches: Stretches) {

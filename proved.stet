@@ -14,7 +14,9 @@ pub fn feed_in_parts(data: [u8], part_sizes: [Size], sizes: Sizes) -> Manifest {
 
   var chunker = Chunker(sizes), at = 0
   for size in part_sizes {
-    invariant 0 <= at <= data.size and chunker.sizes() == sizes and chunker.fed() == data[..at]
+    invariant 0 <= at <= data.size
+      and chunker.sizes() == sizes.normalized()
+      and chunker.fed() == data[..at]
 
     end = min(at + size, data.size)
     chunker.push(data[at..end])
@@ -30,8 +32,8 @@ pub proof fn earlier_cuts_stay(one: [u8], other: [u8], sizes: Sizes, offset: Siz
   require offset < min(one.size, other.size) and one[..offset] == other[..offset]
   claim Manifest.of(one, sizes).is_cut_at(offset)
       == Manifest.of(other, sizes).is_cut_at(offset) by {
-    scan_keeps_earlier(sizes, one[..offset], one[offset..], offset)
-    scan_keeps_earlier(sizes, other[..offset], other[offset..], offset)
+    scan_keeps_earlier(sizes.normalized(), one[..offset], one[offset..], offset)
+    scan_keeps_earlier(sizes.normalized(), other[..offset], other[offset..], offset)
   }
 }
 
@@ -46,11 +48,11 @@ pub proof fn later_cuts_stay(one: [u8], other: [u8], sizes: Sizes, left: Size, l
     Manifest.of(one, sizes).is_cut_at(at + later)
       == Manifest.of(other, sizes).is_cut_at(other_at + later)
   } by {
-    scan_keeps_earlier(sizes, one[..at], one[at..], at)
-    scan_keeps_earlier(sizes, other[..other_at], other[other_at..], other_at)
+    scan_keeps_earlier(sizes.normalized(), one[..at], one[at..], at)
+    scan_keeps_earlier(sizes.normalized(), other[..other_at], other[other_at..], other_at)
     if later > 0 {
-      scan_starts_afresh(sizes, one[..at], one[at..], later)
-      scan_starts_afresh(sizes, other[..other_at], other[other_at..], later)
+      scan_starts_afresh(sizes.normalized(), one[..at], one[at..], later)
+      scan_starts_afresh(sizes.normalized(), other[..other_at], other[other_at..], later)
     }
   }
 }
