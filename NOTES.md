@@ -1,30 +1,19 @@
 # Notes
 
 ## Open questions about the spec
-- **Is rule 3 good enough on very repetitive data?** With the default limits, a one-byte insertion
-  cost all 32 MiB of a 4,001-byte record repeated over and over, and nearly all of a file of zeros
-  with a counter in each 64 KiB. Such data has no boundaries of its own. A fallback cut could help,
-  but it would move the boundaries that published manifests depend on.
-- **Should a held manifest with other limits than the target's be refused?** Today it's accepted,
-  since some chunks may still match, but rule 5 then suffers without a warning. A file cut with
-  `Sizes.around(8192)` supplied under a fifth of an identical target cut with the defaults.
 - **Who does the reading and writing?** The spec names a server but no protocol. The package does
   no input or output: it says which range to read next, and the caller passes in the bytes.
 - **How does the client learn the new version's chunk list?** The package can encode one as bytes,
   to be published beside the file. It's trusted as given, so signing it is up to the caller.
-- **What if the server's own bytes keep failing their checksum?** The assembly fails, after a
-  number of attempts that the caller chooses.
-- **May a caller choose limits that defeat rule 3?** With a minimum near the average, chunks are
-  all about one size, and an insertion shifts every cut after it. Such limits are refused unless
-  they say `may_drift: true`. They aren't ruled out altogether, since manifests may have been
-  published with them. The line is drawn at a minimum of half the average.
 
 ## Rules that must always hold
 1. I get the same chunks however I feed my data in.
 2. No chunk is too large, and only the last can be too small.
-3. An insertion changes only the chunks near it, unless I've asked for limits that `may_drift`.
+3. An insertion changes only the chunks near it, unless my data is so repetitive that it has no
+   boundaries of its own, or I've used `may_drift` for a minimum of over half the average.
 4. The plan supplies every byte of the new file exactly once.
-5. I don't download what I already hold, unless another request would cost me more.
+5. I don't download what I already hold in files cut with the target's limits, unless another
+   request would cost me more.
 6. A piece that fails its checksum never reaches my new file, wherever it came from.
 7. A bad piece doesn't stop me while there's a good copy to be had, and when I'm told that the file
    is complete, it is. I'm only told that a chunk is unavailable once every held copy, its first

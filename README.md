@@ -64,6 +64,15 @@ fn main() {
   it with any limits, and it changes no manifest. A manifest's `sizes.may_drift` is true just when
   its minimum is over half its average. With any limits, very repetitive data may have no boundaries
   of its own, and an insertion then shifts the cuts until that data ends.
+- **Keeping manifests between runs.** A held manifest is only of much use if it was cut with the
+  target's limits, and the publisher may change those. One with other limits is accepted without a
+  warning, and you may then download nearly all of a file that you already hold. So compare the two
+  manifests' `sizes` each time, and cut the file again if they differ:
+
+  ```stet
+  held = if kept.sizes == target.sizes { kept } else { Manifest.of(old_file, target.sizes) }
+  ```
+
 - **Gaps.** `request_cost` is what one more request costs you, in bytes: about your round-trip time
   times your bandwidth. A smaller gap between missing chunks is downloaded. The default is 64 KiB.
 - **Bad pieces.** If a read fails or ends early, just call `next`. A bad piece of a held file comes

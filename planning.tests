@@ -106,3 +106,13 @@ test "no other choice of requests costs less" (wanted: Blocks, files: Files, req
   expect chosen.fetched_size() + request_cost * chosen.requests().size
     == least_cost(wanted, files, request_cost)
 }
+
+// README.md gives this advice.
+test "a kept manifest with other limits is accepted, but saves little until the file is cut again" {
+  old_file = noise(1, 1_000_000)
+  (target, kept) = (Manifest.of(old_file), Manifest.of(old_file, Sizes.around(8192)))
+  expect plan(target, [kept]).fetched_size() > old_file.size / 2
+
+  held = if kept.sizes == target.sizes { kept } else { Manifest.of(old_file, target.sizes) }
+  expect plan(target, [held]).fetched_size() == 0
+}
