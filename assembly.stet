@@ -275,6 +275,16 @@ pub fn Assembly.push(edit self, bytes: [u8]) -> List<Piece> fails TooManyBytes {
       @inventory.reject(reading.index, reading.run.source)
     }
 
+    // These two keep the proof of `has_taken_good` short.
+    prove @inventory.is_assembled(reading.index)
+      or not reading.exchange.delivers(
+        reading.exchange.read.at + earlier.bytes.size + at - size,
+        @inventory.target.chunks[reading.index],
+      )
+    prove every index in 0..@inventory.target.chunks.size {
+      @inventory.is_assembled(index) or not unchecked.is_assembled(index)
+    }
+
     prove @inventory.uses_try(unchecked, reading.index, reading.run.source, @options.max_attempts)
     proof stays_fair(unchecked, @inventory, @history, reading.run, reading.index)
     reading.index += 1

@@ -412,7 +412,6 @@ proof fn lists_places(chunks: [Chunk], indexes: [Size], chunk: Chunk) {
 
   if chunks.last() is some(last) {
     if last.is_like(chunk) {
-      prove indexes.size > 0 and indexes[indexes.size - 1] == chunks.size - 1
       lists_places(chunks[..chunks.size - 1], indexes[..indexes.size - 1], chunk)
     } else {
       lists_places(chunks[..chunks.size - 1], indexes, chunk)
