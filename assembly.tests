@@ -459,13 +459,27 @@ test "after a later place, the rest of the request is planned again" {
   ]
 }
 
-test "failures in a shared request don't use up a chunk's later places" {
+test "a bridged piece that's bad on the server and in its file comes from a later place" {
   var (world, assembly) =
     from_letters("XaYa", ["a"], Options { request_cost: 101, max_attempts: 1 })
   world.held[0] = file_of("Z")
   world.served = file_of("XZYa")
   world.run(edit assembly)
   expect world.has_each_byte_once() and world.requests() == [(0, 300), (300, 100)]
+}
+
+test "extra failures in a shared request don't use up a chunk's later places" {
+  var (world, assembly) =
+    from_letters("XaYbZbb", ["ab"], Options { request_cost: 101, max_attempts: 2 })
+  for answer in ["X....", ".", "Y.Z", "."] {
+    _ = assembly.next()
+    world.write(assembly.push(file_of(answer)))
+  }
+
+  // The server has spoiled b twice, and is about to again.
+  world.served = file_of("XaY.Z.b")
+  world.run(edit assembly)
+  expect world.has_each_byte_once() and world.requests() == [(100, 300), (500, 100), (600, 100)]
 }
 
 test "a later place that a request passed over still gets a request of its own" {

@@ -31,7 +31,11 @@ pub data Sizes {
 } where window <= min <= average <= max and (may_drift or 2 * min <= average)
 
 // The same limits, which only say `may_drift` if they have to. A manifest keeps them in this form.
-pub fn Sizes.normalized(self) -> Sizes { Sizes { ..self, may_drift: 2 * @min > @average } }
+pub fn Sizes.normalized(self) -> Sizes {
+  claim result.min == @min and result.average == @average and result.max == @max
+
+  Sizes { ..self, may_drift: 2 * @min > @average }
+}
 
 // A manifest holds just the numbers, and one that has been published stays valid if they may drift.
 pub data PublishedSizes { min: Size = 4096, average: Size = 16_384, max: Size = 65_536 }
