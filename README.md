@@ -127,9 +127,9 @@ version in 21 s and 160 MB of memory, cutting the old file included, and fetched
 **An assembly,** whatever bytes are pushed and in whatever order the calls come
 - A piece is only handed over if it passes the checksum for each of its offsets. No chunk is handed
   over twice, and `next` only returns none once they all have been.
-- A request, even a retry, only has chunks that are still needed and have no held copy left to try,
-  and gaps of under `request_cost` bytes between them. It doesn't stop at such a gap. But it may
-  start just after a chunk that's found to be bad later, which then gets another request.
+- A planned request, or a retry of one, only has chunks that are still needed and have no held copy
+  left to try, and gaps of under `request_cost` bytes between them. It doesn't stop at such a gap.
+  But it may start just after a chunk that's found to be bad later, which then gets another request.
 - The only other kind of request is for one such chunk, at one of its first `max_attempts` later
   places. It's only made once the chunk has had its attempts, and has failed at every earlier place.
 - `next` only fails with `Unavailable`, which gives a chunk's first offset, if every held copy of
