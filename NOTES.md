@@ -5,6 +5,8 @@
   no input or output: it says which range to read next, and the caller passes in the bytes.
 - **How does the client learn the new version's chunk list?** The package can encode one as bytes,
   to be published beside the file. It's trusted as given, so signing it is up to the caller.
+- **May other reads pass a request that waits for an overlapping one?** They don't, since retries
+  go ahead of requests not yet started. So one slow connection can leave others idle until it ends.
 
 ## Rules that must always hold
 1. I get the same chunks however I feed my data in.
@@ -14,11 +16,15 @@
 4. The plan supplies every byte of the new file exactly once.
 5. I don't download what I already hold in files cut with the target's limits, unless another
    request would cost me more.
-6. A piece that fails its checksum never reaches my new file, wherever it came from.
+6. A piece that fails its checksum never reaches my new file, wherever it came from, and no chunk is
+   handed over twice, however my reads interleave or fail.
 7. A bad piece doesn't stop me while there's a good copy to be had, and when I'm told that the file
    is complete, it is. I'm only told that a chunk is unavailable once every held copy, its first
    place on the server, and its later places up to `max_attempts` of them have all failed.
 8. A server that sends nothing gets no more than twice `max_attempts` requests in all.
+9. No byte of the server's file is in two requests that are under way at once.
+10. If I end every read that I start, the download ends.
+11. No request is larger than `max_request_size`, unless it's for a single chunk.
 
 ## Other rules
 - The boundaries for given data and limits never change between versions, since published manifests
@@ -35,16 +41,23 @@
 - A missing chunk that the target repeats is fetched where it first occurs, even if a later
   occurrence would have saved a request. Its `max_attempts` tries go there too.
 - A request for a later place is for that chunk alone, and is its one try there however it ends.
-  What was left of the planned request is then planned again.
+  What was left of the planned request is planned again, and needn't wait for that try.
 - A later place that a request merely passes over is used if it's good. If it's bad, that isn't its
   try, and it still gets a request of its own in its turn.
 - A gap that costs exactly as much as a request isn't bridged.
-- There's one read at a time, and the planned reads of held files come before the first request.
+- A retry stays within the request that it comes from, even if the cap has room for more.
+- With a cap, a bad held piece can move the cuts between requests, and so uncover held chunks that
+  were to be bridged. Those are read before the first request too, one gap at a time.
+- A retry is planned when it starts, so it leaves out what another request has brought by then.
+- A chunk is given up when I ask for a read and its turn has come with no try left. If a read under
+  way then brings it, reads start again at once.
+- Only a byte that's accepted counts as sent by the server. Even an empty push to an ended read is
+  refused.
 - A held chunk in a bridged gap is only read from its file if the server doesn't deliver it. If it
   came spoiled, that counts as one of the server's attempts. If it's bad in the file too, it's
-  requested after the requests already planned, even if it could have shared one of them.
+  requested once the requests already planned have ended, even if it could have shared one of them.
 - A held file that ends early loses the rest of that read. A request that ends early only counts as
   an attempt if it stops in its first chunk, so drops never end a download while each request gets
   a chunk through.
 - A chunk that has had its attempts is still requested if it shares a request with an earlier one.
-- Once `next` has failed with `Unavailable`, it keeps failing.
+- Once `next` or `start_read` has failed with `Unavailable`, it keeps failing.
