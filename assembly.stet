@@ -9,9 +9,7 @@ import ./history {
 }
 import ./inventory { Inventory, Piece, Source, most_tries }
 import ./manifest { Manifest }
-import ./planning {
-  Plan, Run, default_request_cost, is_far_from_next, is_rest_of_request, plan_for, runs, runs_rise,
-}
+import ./planning { Plan, Planner, Run, default_request_cost, is_far_from_next, runs_rise }
 
 pub data Options {
   request_cost: Size = default_request_cost,  // A gap of fewer bytes than this is bridged.
@@ -62,6 +60,7 @@ type Reading {
 // Call `next` for a read, `push` its bytes, and write the pieces that come back.
 pub type Assembly {
   inventory: Inventory,
+  planner: Planner,
   options: Options,
   scheduled: List<Run> = [],  // The last is read next.
   reading: Reading? = none,
@@ -75,10 +74,7 @@ pub type Assembly {
       and every run in @scheduled { reading.run.end <= run.first }
   }
 
-  // What's left of a request is still one request, so it needn't be planned again if it's dropped.
-  claim if @reading is some(reading) and reading.run.source is :server {
-    is_rest_of_request(@inventory, reading.index, reading.run.end, @options.request_cost)
-  }
+  claim @planner.matches(@inventory) and @planner.request_cost == @options.request_cost
 
   // No copy is given up, and no attempt is counted, without a read that shows why.
   claim if @reading is some(reading) {
@@ -120,14 +116,16 @@ pub fn Assembly.new(target: Manifest, held: [Manifest], options: Options = Optio
   claim every index in 0..target.chunks.size { not result.has_supplied(index) }
   claim result.history().size == 0 and result.current() is none
 
-  Assembly { inventory: Inventory(target, held), options }
+  inventory = Inventory(target, held)
+  planner = Planner(inventory, options.request_cost)
+  Assembly { inventory, planner, options }
 }
 
 // The plan as it stands, given what has been assembled.
 pub fn Assembly.plan(self) -> Plan {
   claim result.covers(@target().size())
 
-  plan_for(@inventory, @options.request_cost)
+  @planner.plan(@inventory)
 }
 
 // Ends the current read, and returns the next one, or none if the target is complete. If a read
@@ -196,12 +194,6 @@ pub fn Assembly.next(edit self) -> Read? fails Unavailable {
     proof stay_due(@scheduled, before, @inventory, 0, @options.request_cost)
     proof moves_on_fairly(before, @inventory, @history, run.first, @options.max_attempts)
     Read { origin: :server, at, size: chunk.size }
-  }
-
-  if run.source is :server {
-    proof planning.every_rest_is_worth_fetching(
-      @inventory, run.first, run.end, @options.request_cost,
-    )
   }
 
   _ = @scheduled.pop()
@@ -275,6 +267,8 @@ pub fn Assembly.push(edit self, bytes: [u8]) -> List<Piece> fails TooManyBytes {
       @inventory.reject(reading.index, reading.run.source)
     }
 
+    @planner.update(@inventory, @inventory.first_like(reading.index))
+
     // These two keep the proof of `has_taken_good` short.
     prove @inventory.is_assembled(reading.index)
       or not reading.exchange.delivers(
@@ -292,17 +286,11 @@ pub fn Assembly.push(edit self, bytes: [u8]) -> List<Piece> fails TooManyBytes {
 
   proof stays_in_order(before, @inventory, @history, @options.max_attempts, reading.awaited())
   proof stay_due(@scheduled, before, @inventory, reading.run.end, @options.request_cost)
-  if reading.run.source is :server {
-    proof planning.stays_rest_of_request(
-      before, @inventory, start, reading.index, reading.run.end, @options.request_cost,
-    )
-  }
-
   pieces
 }
 
-// Plans again for just the chunks that the read got to, so that many bad pieces or dropped requests
-// don't each cost a pass over the whole target.
+// Plans again for just the read's chunks, so that many bad pieces or dropped requests don't each
+// cost a pass over the whole target.
 fn Assembly.end_read(edit self) {
   claim @hands_over(old self, []) and @reading is none
   claim @history() == (old self).exchanges()
@@ -331,6 +319,7 @@ fn Assembly.end_read(edit self) {
 
     spec unblamed = @inventory
     @inventory.reject(index, run.source)
+    @planner.update(@inventory, index)
     proof stays_fair(unblamed, @inventory, @history, run, index)
   }
 
@@ -340,15 +329,9 @@ fn Assembly.end_read(edit self) {
   @history = proof_only(@history + [reading.exchange])
 
   proof stay_due(@scheduled, before, @inventory, run.end, @options.request_cost)
-  if was_request {
-    proof planning.stays_rest_of_request(
-      before, @inventory, reading.index, blamed, run.end, @options.request_cost,
-    )
-  }
 
   // What a held file has lost waits for `schedule_rest`, so it can share a request with others.
-  unread = if was_request { blamed } else { run.end }
-  retries = runs(@inventory, run.first, run.end, @options.request_cost, unread)
+  retries = @planner.runs(@inventory, run.first, run.end)
   for position, retry in reverse retries {
     invariant are_due(@scheduled, @inventory, @options.request_cost)
     invariant if position == 0 and was_request and retries[0].source is :server {
@@ -375,7 +358,7 @@ fn Assembly.schedule_rest(edit self) {
     @inventory.complete_if_nothing_to_read()
   }
 
-  all = runs(@inventory, 0, @inventory.target.chunks.size, @options.request_cost)
+  all = @planner.runs(@inventory, 0, @inventory.target.chunks.size)
   proof runs_rise(all, 0, @inventory.target.chunks.size)
   @scheduled = all.filter(run => run.source is :held(_, _))
   if @scheduled.is_empty() { @scheduled = all.filter(run => run.source is :server) }

@@ -50,5 +50,6 @@ pub fn plan(target: Manifest, held: [Manifest], request_cost: Size = default_req
 
   claim result.has_requests_apart(request_cost)
 
-  planning.plan_for(inventory.Inventory(target, held), request_cost)
+  fresh = inventory.Inventory(target, held)
+  planning.Planner(fresh, request_cost).plan(fresh)
 }

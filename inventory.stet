@@ -119,6 +119,14 @@ pub fn Inventory.is_assembled(self, index: Size) -> Bool {
   @contents[@content_of[index]].is_assembled
 }
 
+// The position of the first chunk that's like this one, which is the only one that can be missing.
+pub fn Inventory.first_like(self, index: Size) -> Size {
+  require index < @target.chunks.size
+  claim result <= index
+
+  @contents[@content_of[index]].chunks[0]
+}
+
 // Returns the bytes as a piece, if the chunk is still needed and they pass its checksum.
 pub fn Inventory.accept(edit self, index: Size, take bytes: List<u8>) -> Piece? {
   require index < @target.chunks.size

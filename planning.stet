@@ -2,6 +2,7 @@
 
 part proofs/planning
 
+import ./indexes { IndexSet }
 import ./inventory { Inventory, Source, is_missing }
 import ./manifest { Chunk, Manifest, max_file_size }
 
@@ -34,7 +35,61 @@ pub fn Plan.fetched_size(self) -> Size {
   total
 }
 
-pub fn plan_for(inventory: Inventory, request_cost: Size) -> Plan {
+// Keeps track of the missing chunks, so that it can find where a request ends without going through
+// them. A huge request may be dropped again and again, and is planned afresh each time.
+pub type Planner {
+  pub readonly request_cost: Size,
+  missing: IndexSet,
+  lasts: IndexSet,  // These are the missing chunks that aren't soon followed by another.
+}
+
+pub fn Planner.new(inventory: Inventory, request_cost: Size) -> Planner {
+  claim result.matches(inventory) and result.request_cost == request_cost
+
+  chunks = inventory.target.chunks
+  var missing = IndexSet(), lasts = IndexSet(), previous: Size? = none
+  for index, chunk in chunks {
+    if inventory.source(index) is not :server { continue }
+    if previous is some(last) and not is_bridged(chunks[last], chunk, request_cost) {
+      lasts.set(last, true)
+    }
+
+    missing.set(index, true)
+    previous = index
+  }
+
+  if previous is some(last) { lasts.set(last, true) }
+  Planner { request_cost, missing, lasts }
+}
+
+// A request goes on to the next missing chunk whenever the gap costs less than a new request. No
+// gap affects another, so that's the best choice.
+fn is_bridged(before: Chunk, after: Chunk, request_cost: Size) -> Bool {
+  after.at - before.end() < max(request_cost, 1)
+}
+
+// Call this for a chunk that may have gone missing, or been found.
+pub fn Planner.update(edit self, inventory: Inventory, index: Size) {
+  require index < inventory.target.chunks.size
+
+  is_missing_now = inventory.source(index) is :server
+  if is_missing_now == @missing.has(index) { return }
+  @missing.set(index, is_missing_now)
+  @lasts.set(index, is_missing_now and not @goes_on(inventory.target, index))
+  if @missing.last_before(index) is some(previous) {
+    @lasts.set(previous, not @goes_on(inventory.target, previous))
+  }
+}
+
+fn Planner.goes_on(self, target: Manifest, index: Size) -> Bool {
+  require index < target.chunks.size
+
+  @missing.first_from(index + 1) is some(next)
+    and is_bridged(target.chunks[index], target.chunks[next], @request_cost)
+}
+
+pub fn Planner.plan(self, inventory: Inventory) -> Plan {
+  proved require @matches(inventory)
   claim result.covers(inventory.target.size())
   claim if inventory.is_fresh() {
     every step in result.steps { step.has_right_source(inventory.target, inventory.held) }
@@ -43,28 +98,28 @@ pub fn plan_for(inventory: Inventory, request_cost: Size) -> Plan {
   claim if inventory.is_fresh() {
     every step in result.steps {
       if step.source is :server {
-        step.wastes_nothing(inventory.target, inventory.held, request_cost)
+        step.wastes_nothing(inventory.target, inventory.held, @request_cost)
       }
     }
   }
 
-  claim result.has_requests_apart(request_cost)
+  claim result.has_requests_apart(@request_cost)
 
-  all = runs(inventory, 0, inventory.target.chunks.size, request_cost)
+  all = @runs(inventory, 0, inventory.target.chunks.size)
   target = inventory.target
   steps = all.map(run => run.step(target))
   prove every index, step in steps {
     if inventory.is_fresh() { step.has_right_source(target, inventory.held) }
   } by {
-    run_has_right_source(inventory, all[index], step, request_cost)
+    run_has_right_source(inventory, all[index], step, @request_cost)
   }
 
   prove every index, step in steps {
     if inventory.is_fresh() and step.source is :server {
-      step.wastes_nothing(target, inventory.held, request_cost)
+      step.wastes_nothing(target, inventory.held, @request_cost)
     }
   } by {
-    run_wastes_nothing(inventory, all[index], step, request_cost)
+    run_wastes_nothing(inventory, all[index], step, @request_cost)
   }
 
   prove every later in 0..all.size {
@@ -86,19 +141,12 @@ pub fn Run.step(self, target: Manifest) -> Step {
   Step { at, size: target.chunks[@end - 1].end() - at, source: @source }
 }
 
-// Plans the chunks `first..end`. Those from `unread` on are the rest of a request that was dropped,
-// if there was one, and needn't be looked at again to know where that ends.
-pub fn runs(
-  inventory: Inventory,
-  first: Size,
-  end: Size,
-  request_cost: Size,
-  unread: Size? = none,
-) -> List<Run> {
+// Plans the chunks `first..end`.
+pub fn Planner.runs(self, inventory: Inventory, first: Size, end: Size) -> List<Run> {
   require first <= end <= inventory.target.chunks.size
-  proved require is_rest_of_request(inventory, unread else end, end, request_cost)
+  proved require @matches(inventory)
   claim are_adjacent(result, first, end)
-  claim every run in result { run.is_right(inventory, end, request_cost) }
+  claim every run in result { run.is_right(inventory, end, @request_cost) }
   claim every index in first..end {
     if inventory.source(index).needs_read() { result.any(run => run.source.needs_read()) }
   }
@@ -109,58 +157,41 @@ pub fn runs(
     invariant first <= next <= end and are_adjacent(found, first, next)
     decreases end - next
 
-    source = inventory.source(next)
-    run_end = if source is :server {
-      request_end(inventory, next, end, request_cost, unread else end)
-    } else {
-      unbroken_end(inventory, next, end)
-    }
-
-    found.push(Run { first: next, end: run_end, source })
-    next = run_end
+    run = @run_from(inventory, next, end)
+    found.push(run)
+    next = run.end
   }
 
   found
 }
 
-// Finds the end of a request that starts at a missing chunk. It goes on to the next missing chunk
-// whenever the gap costs less than a new request. No gap affects another, so that's the best
-// choice.
-fn request_end(
-  inventory: Inventory,
-  first: Size,
-  limit: Size,
-  request_cost: Size,
-  unread: Size,
-) -> Size {
+// The first run in a plan of the chunks `first..limit`.
+pub fn Planner.run_from(self, inventory: Inventory, first: Size, limit: Size) -> Run {
   require first < limit <= inventory.target.chunks.size
-  proved require inventory.source(first) is :server
-  proved require is_rest_of_request(inventory, unread, limit, request_cost)
-  claim first < result <= limit
-  claim is_worth_fetching(inventory, first, result, request_cost)
-  claim is_far_from_next(inventory, result, limit, request_cost)
+  proved require @matches(inventory)
+  claim result.first == first and result.is_right(inventory, limit, @request_cost)
 
-  var end = first + 1
-  for next in first + 1..limit {
-    invariant first < end <= next and inventory.source(end - 1) is :server
-    invariant is_worth_fetching(inventory, first, end, request_cost)
-
-    // The chunks `end..next` are a gap, which is only taken in if a missing chunk follows in time.
-    invariant every index in end..next { inventory.source(index) is not :server }
-
-    // The request has joined up with the rest of a dropped one.
-    if end > unread { return limit }
-
-    gap = inventory.target.chunks[next].at - inventory.target.chunks[end - 1].end()
-    prove every index in next..limit {
-      inventory.target.chunks[index].at >= inventory.target.chunks[next].at
-    }
-
-    if gap > 0 and gap >= request_cost { break }
-    if inventory.source(next) is :server { end = next + 1 }
+  source = inventory.source(first)
+  end = if source is :server {
+    @request_end(inventory, first, limit)
+  } else {
+    unbroken_end(inventory, first, limit)
   }
 
-  end
+  Run { first, end, source }
+}
+
+// Finds the end of a request that starts at a missing chunk.
+fn Planner.request_end(self, inventory: Inventory, first: Size, limit: Size) -> Size {
+  require first < limit <= inventory.target.chunks.size
+  proved require @matches(inventory) and inventory.source(first) is :server
+  claim first < result <= limit
+  claim is_worth_fetching(inventory, first, result, @request_cost)
+  claim is_far_from_next(inventory, result, limit, @request_cost)
+
+  reach = min((@lasts.first_from(first) else limit) + 1, limit)
+  last = @missing.last_before(reach) else panic("the first chunk is missing")
+  last + 1
 }
 
 // Finds the end of the chunks that lie side by side in the same source as the first.
@@ -208,6 +239,22 @@ pub spec fn Step.contains(self, chunk: Chunk) -> Bool {
   @at <= chunk.at and chunk.end() <= @at + @size
 }
 
+// Whether the planner is up to date.
+pub spec fn Planner.matches(self, inventory: Inventory) -> Bool {
+  chunks = inventory.target.chunks
+  every index: Size {
+    @missing.has(index) == (index < chunks.size and inventory.source(index) is :server)
+      and @lasts.has(index) == @is_last(inventory.target, index)
+  }
+}
+
+spec fn Planner.is_last(self, target: Manifest, index: Size) -> Bool {
+  chunks = target.chunks
+  index < chunks.size and @missing.has(index) and every later in index + 1..chunks.size {
+    not (@missing.has(later) and is_small_gap(chunks[index], chunks[later], @request_cost))
+  }
+}
+
 // Whether the run is one that the inventory calls for, in a plan of the chunks before `limit`.
 pub spec fn Run.is_right(self, inventory: Inventory, limit: Size, request_cost: Size) -> Bool {
   @end <= limit <= inventory.target.chunks.size
@@ -240,18 +287,6 @@ pub spec fn is_worth_fetching(
           and is_small_gap(chunks[before], chunks[after], request_cost)
       }
     }
-  }
-}
-
-// Whether a request that reaches any missing one of these chunks should go on to their end.
-pub spec fn is_rest_of_request(
-  inventory: Inventory,
-  first: Size,
-  end: Size,
-  request_cost: Size,
-) -> Bool {
-  end <= inventory.target.chunks.size and every index in first..end {
-    if inventory.source(index) is :server { is_worth_fetching(inventory, index, end, request_cost) }
   }
 }
 

@@ -69,30 +69,3 @@ pub proof fn Run.stays_right(self, before: Inventory, after: Inventory, request_
   require after.agrees_from(@first, before)
   claim @is_right(after, after.target.chunks.size, request_cost)
 }
-
-// A missing chunk in a small gap leaves smaller ones, so a request is worth making from any of
-// them.
-pub proof fn every_rest_is_worth_fetching(
-  inventory: Inventory,
-  first: Size,
-  end: Size,
-  request_cost: Size,
-) {
-  require is_worth_fetching(inventory, first, end, request_cost)
-  claim is_rest_of_request(inventory, first, end, request_cost)
-
-  inventory.target.all_offsets_rise()
-}
-
-pub proof fn stays_rest_of_request(
-  before: Inventory,
-  after: Inventory,
-  first: Size,
-  later: Size,
-  end: Size,
-  request_cost: Size,
-) {
-  require first <= later and is_rest_of_request(before, first, end, request_cost)
-  require after.agrees_from(later, before)
-  claim is_rest_of_request(after, later, end, request_cost)
-}
