@@ -9,7 +9,8 @@ import ./history {
 }
 import ./inventory { Inventory, Piece, Source, most_tries }
 import ./manifest { Manifest }
-import ./planning { Plan, Planner, Run, default_request_cost, is_far_from_next, runs_rise }
+import ./planning { Plan, Planner, Run, default_request_cost, is_far_from_next }
+import ./schedule { Schedule, Span }
 
 pub data Options {
   request_cost: Size = default_request_cost,  // A gap of fewer bytes than this is bridged.
@@ -62,16 +63,13 @@ pub type Assembly {
   inventory: Inventory,
   planner: Planner,
   options: Options,
-  scheduled: List<Run> = [],  // The last is read next.
+  scheduled: Schedule,
   reading: Reading? = none,
   history: ProofOnly<List<Exchange>> = proof_only([]),
 }
-  // Reads go in the target's order, so what one finds out can't make a later one out of date.
-  claim are_due(@scheduled, @inventory, @options.request_cost)
+  claim every span in @scheduled.spans() { span.end <= @inventory.target.chunks.size }
   claim if @reading is some(reading) {
-    reading.fits(@inventory.target)
-      and reading.is_due(@inventory, @options.request_cost)
-      and every run in @scheduled { reading.run.end <= run.first }
+    reading.fits(@inventory.target) and reading.is_due(@inventory, @options.request_cost)
   }
 
   claim @planner.matches(@inventory) and @planner.request_cost == @options.request_cost
@@ -99,8 +97,13 @@ pub type Assembly {
       reading.is_stalled(@inventory, count_requests(@history), @options.max_attempts)
     } else {
       count_requests(@history) == 0
-        or (@scheduled.last() is some(run)
-          and is_stalled_at(run, @inventory, count_requests(@history), @options.max_attempts))
+        or (@scheduled.spans().first() is some(span)
+          and is_stalled_at(
+            span.first,
+            @inventory,
+            count_requests(@history),
+            @options.max_attempts,
+          ))
     }
   }
 
@@ -118,7 +121,11 @@ pub fn Assembly.new(target: Manifest, held: [Manifest], options: Options = Optio
 
   inventory = Inventory(target, held)
   planner = Planner(inventory, options.request_cost)
-  Assembly { inventory, planner, options }
+
+  // The files go first, so that the requests are chosen knowing which of their pieces are bad.
+  var scheduled = Schedule()
+  scheduled.add(Span { first: 0, end: target.chunks.size, may_request: false })
+  Assembly { inventory, planner, options, scheduled }
 }
 
 // The plan as it stands, given what has been assembled.
@@ -175,9 +182,11 @@ pub fn Assembly.next(edit self) -> Read? fails Unavailable {
   }
 
   @end_read()
-  if @scheduled.is_empty() { @schedule_rest() }
+  var (run, span) = @peek() else {
+    @scheduled.add(Span { first: 0, end: @inventory.target.chunks.size, may_request: true })
+    try @peek()
+  }
 
-  run = try @scheduled.last()
   step = run.step(@inventory.target)
   spec before = @inventory
   proof @inventory.reads_first_place(run.first)
@@ -186,17 +195,18 @@ pub fn Assembly.next(edit self) -> Read? fails Unavailable {
   } else if @inventory.failed_fetches(run.first) < @options.max_attempts {
     Read { origin: :server, at: step.at, size: step.size }
   } else {
-    // Only the run's first chunk is read. The rest is then planned again, as if it were dropped.
+    // Only the run's first chunk is read. The rest is planned again.
     chunk = @inventory.target.chunks[run.first]
     proof has_failed_so_far(@inventory, @history, run.first, @options.max_attempts)
     at = @inventory.take_later_place(run.first, @options.max_attempts)
       else fail Unavailable { at: chunk.at, size: chunk.size }
-    proof stay_due(@scheduled, before, @inventory, 0, @options.request_cost)
+    run = Run { ..run, end: run.first + 1 }
     proof moves_on_fairly(before, @inventory, @history, run.first, @options.max_attempts)
     Read { origin: :server, at, size: chunk.size }
   }
 
   _ = @scheduled.pop()
+  @scheduled.add(Span { ..span, first: run.end })
   exchange: ProofOnly<Exchange> = proof_only(Exchange { read, bytes: [] })
   is_later_place: ProofOnly<Bool> =
     proof_only(run.source is :server and before.failed_fetches(run.first) >= @options.max_attempts)
@@ -285,7 +295,6 @@ pub fn Assembly.push(edit self, bytes: [u8]) -> List<Piece> fails TooManyBytes {
   }
 
   proof stays_in_order(before, @inventory, @history, @options.max_attempts, reading.awaited())
-  proof stay_due(@scheduled, before, @inventory, reading.run.end, @options.request_cost)
   pieces
 }
 
@@ -328,41 +337,20 @@ fn Assembly.end_read(edit self) {
   proof reading.shows_why(@inventory, @history, blamed)
   @history = proof_only(@history + [reading.exchange])
 
-  proof stay_due(@scheduled, before, @inventory, run.end, @options.request_cost)
-
-  // What a held file has lost waits for `schedule_rest`, so it can share a request with others.
-  retries = @planner.runs(@inventory, run.first, run.end)
-  for position, retry in reverse retries {
-    invariant are_due(@scheduled, @inventory, @options.request_cost)
-    invariant if position == 0 and was_request and retries[0].source is :server {
-      @scheduled.last() == retries[0]
-    }
-
-    invariant every later in @scheduled {
-      position == 0 or retries[position - 1].end <= later.first
-    }
-
-    proof @inventory.target.all_offsets_rise()
-    if retry.source is :held(_, _) or (retry.source is :server and was_request) {
-      @scheduled.push(retry)
-    }
-  }
+  // What a held file has lost waits for the other reads, so it can share a request with others.
+  @scheduled.add(Span { first: run.first, end: run.end, may_request: was_request })
 }
 
-// Schedules the plan's reads of held files, or its requests once there are none of those left. The
-// files go first, so that the requests are chosen knowing which of their pieces are bad.
-fn Assembly.schedule_rest(edit self) {
-  proved require @reading is none and @scheduled.is_empty()
-  claim identical(self, Assembly { ..old self, scheduled: @scheduled })
-  claim if @scheduled.is_empty() { @inventory.is_complete() } by {
-    @inventory.complete_if_nothing_to_read()
+// Drops whatever needs no read from the front of the schedule, and returns the read that's then at
+// the front, with its span.
+fn Assembly.peek(edit self) -> (Run, Span)? {
+  while @scheduled.pop() is some(span) {
+    run = @planner.first_read(@inventory, span) else continue
+    @scheduled.add(Span { ..span, first: run.first })
+    return (run, span)
   }
 
-  all = @planner.runs(@inventory, 0, @inventory.target.chunks.size)
-  proof runs_rise(all, 0, @inventory.target.chunks.size)
-  @scheduled = all.filter(run => run.source is :held(_, _))
-  if @scheduled.is_empty() { @scheduled = all.filter(run => run.source is :server) }
-  @scheduled.reverse()
+  none
 }
 
 // The claims above are written in terms of these definitions.
@@ -455,13 +443,4 @@ spec fn Reading.is_due(self, inventory: Inventory, request_cost: Size) -> Bool {
         inventory.source(index).is_further(@run.source, chunks[index].at - chunks[@run.first].at)
       }
     }
-}
-
-// Whether these are reads that the inventory calls for, from the target's end to its start.
-spec fn are_due(scheduled: [Run], inventory: Inventory, request_cost: Size) -> Bool {
-  every position, run in scheduled {
-    run.source.needs_read()
-      and run.is_right(inventory, inventory.target.chunks.size, request_cost)
-      and every later in 0..position { run.end <= scheduled[later].first }
-  }
 }

@@ -5,6 +5,7 @@ part proofs/planning
 import ./indexes { IndexSet }
 import ./inventory { Inventory, Source, is_missing }
 import ./manifest { Chunk, Manifest, max_file_size }
+import ./schedule { Span }
 
 // The time that one more request takes, as the bytes that could be downloaded in that time. This
 // is about right for a round trip of 20 ms at 25 megabits a second.
@@ -105,7 +106,7 @@ pub fn Planner.plan(self, inventory: Inventory) -> Plan {
 
   claim result.has_requests_apart(@request_cost)
 
-  all = @runs(inventory, 0, inventory.target.chunks.size)
+  all = @runs(inventory)
   target = inventory.target
   steps = all.map(run => run.step(target))
   prove every index, step in steps {
@@ -141,20 +142,18 @@ pub fn Run.step(self, target: Manifest) -> Step {
   Step { at, size: target.chunks[@end - 1].end() - at, source: @source }
 }
 
-// Plans the chunks `first..end`.
-pub fn Planner.runs(self, inventory: Inventory, first: Size, end: Size) -> List<Run> {
-  require first <= end <= inventory.target.chunks.size
+fn Planner.runs(self, inventory: Inventory) -> List<Run> {
   proved require @matches(inventory)
-  claim are_adjacent(result, first, end)
-  claim every run in result { run.is_right(inventory, end, @request_cost) }
-  claim every index in first..end {
-    if inventory.source(index).needs_read() { result.any(run => run.source.needs_read()) }
+  claim are_adjacent(result, 0, inventory.target.chunks.size)
+  claim every run in result {
+    run.is_right(inventory, inventory.target.chunks.size, @request_cost)
   }
 
-  var found = List<Run>(), next = first
+  end = inventory.target.chunks.size
+  var found = List<Run>(), next = 0
   while next < end {
     // Each run starts where the last one ended, so no byte is missed or supplied twice.
-    invariant first <= next <= end and are_adjacent(found, first, next)
+    invariant 0 <= next <= end and are_adjacent(found, 0, next)
     decreases end - next
 
     run = @run_from(inventory, next, end)
@@ -165,8 +164,25 @@ pub fn Planner.runs(self, inventory: Inventory, first: Size, end: Size) -> List<
   found
 }
 
+// The first run that calls for a read, in a plan of the span.
+pub fn Planner.first_read(self, inventory: Inventory, span: Span) -> Run? {
+  require span.end <= inventory.target.chunks.size
+  proved require @matches(inventory)
+
+  var next = span.first
+  while next < span.end {
+    decreases span.end - next
+
+    run = @run_from(inventory, next, span.end)
+    if run.source is :held(_, _) or (run.source is :server and span.may_request) { return run }
+    next = run.end
+  }
+
+  none
+}
+
 // The first run in a plan of the chunks `first..limit`.
-pub fn Planner.run_from(self, inventory: Inventory, first: Size, limit: Size) -> Run {
+fn Planner.run_from(self, inventory: Inventory, first: Size, limit: Size) -> Run {
   require first < limit <= inventory.target.chunks.size
   proved require @matches(inventory)
   claim result.first == first and result.is_right(inventory, limit, @request_cost)

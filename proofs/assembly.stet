@@ -2,22 +2,6 @@
 
 part of assembly
 
-proof fn stay_due(
-  scheduled: [Run],
-  before: Inventory,
-  after: Inventory,
-  first: Size,
-  request_cost: Size,
-) {
-  require are_due(scheduled, before, request_cost) and after.agrees_from(first, before)
-  require every run in scheduled { first <= run.first }
-  claim are_due(scheduled, after, request_cost)
-
-  prove every run in scheduled { run.is_right(after, after.target.chunks.size, request_cost) } by {
-    run.stays_right(before, after, request_cost)
-  }
-}
-
 // Whether the exchange is the run's, and the first `taken` of its bytes have been dealt with.
 spec fn Reading.matches_exchange(self, target: Manifest, taken: Int) -> Bool {
   read = @exchange.read
@@ -216,14 +200,18 @@ proof fn Reading.shows_place_failed(
   }
 }
 
-// Whether the run is a request whose first chunk has used up a try for each of this many requests.
-spec fn is_stalled_at(run: Run, inventory: Inventory, requests: Int, max_attempts: Size) -> Bool {
-  run.first < inventory.target.chunks.size
-    and run.source is :server
-    and inventory.source(run.first) is :server
+// Whether the chunk is missing, and has used up a try for each of this many requests.
+spec fn is_stalled_at(
+  index: Size,
+  inventory: Inventory,
+  requests: Int,
+  max_attempts: Size,
+) -> Bool {
+  index < inventory.target.chunks.size
+    and inventory.source(index) is :server
     and requests
-      <= min(inventory.failed_fetches(run.first), max_attempts)
-        + min(inventory.later_tries(run.first), max_attempts)
+      <= min(inventory.failed_fetches(index), max_attempts)
+        + min(inventory.later_tries(index), max_attempts)
 }
 
 // The same for a read that's under way, unless the server has begun to answer it.
@@ -231,7 +219,7 @@ spec fn Reading.is_stalled(self, inventory: Inventory, requests: Int, max_attemp
   if @run.source is not :server { return requests == 0 }
   @exchange.bytes.size > 0
     or (@index == @run.first
-      and is_stalled_at(@run, inventory, requests + Int(@is_later_place), max_attempts)
+      and is_stalled_at(@run.first, inventory, requests + Int(@is_later_place), max_attempts)
       and (@is_later_place or inventory.failed_fetches(@run.first) < max_attempts))
 }
 

@@ -56,16 +56,3 @@ proof fn run_wastes_nothing(inventory: Inventory, run: Run, step: Step, request_
 
   target.all_offsets_rise()
 }
-
-pub proof fn runs_rise(found: [Run], first: Int, end: Int) {
-  require are_adjacent(found, first, end)
-  claim every later in 0..found.size {
-    every earlier in 0..later { found[earlier].end <= found[later].first }
-  }
-}
-
-pub proof fn Run.stays_right(self, before: Inventory, after: Inventory, request_cost: Size) {
-  require @source.needs_read() and @is_right(before, before.target.chunks.size, request_cost)
-  require after.agrees_from(@first, before)
-  claim @is_right(after, after.target.chunks.size, request_cost)
-}
