@@ -9,7 +9,7 @@ import ./history {
 }
 import ./inventory { Inventory, Piece, Source, most_tries }
 import ./manifest { Manifest }
-import ./planning { Plan, Planner, Run, default_request_cost, is_far_from_next }
+import ./planning { Plan, Planner, RequestSize, Run, default_request_cost, is_far_from_next }
 import ./schedule { Schedule, Span }
 
 pub data Options {
@@ -18,6 +18,9 @@ pub data Options {
   // The server gets this many tries at a chunk's first place, and then one try at each of up to
   // this many of its later places.
   max_attempts: Size where it > 0 = 3,
+
+  // No request is larger than this, unless it's for a single chunk.
+  max_request_size: RequestSize? = none,
 }
 
 // One of the held files, by its position in the list of their manifests, or the server's file.
@@ -64,6 +67,7 @@ pub type Assembly {
   planner: Planner,
   options: Options,
   scheduled: Schedule,
+  settled: Size = 0,  // No read of a held file can still change the requests before this chunk.
   reading: Reading? = none,
   history: ProofOnly<List<Exchange>> = proof_only([]),
 }
@@ -120,7 +124,7 @@ pub fn Assembly.new(target: Manifest, held: [Manifest], options: Options = Optio
   claim result.history().size == 0 and result.current() is none
 
   inventory = Inventory(target, held)
-  planner = Planner(inventory, options.request_cost)
+  planner = Planner(inventory, options.request_cost, options.max_request_size)
 
   // The files go first, so that the requests are chosen knowing which of their pieces are bad.
   var scheduled = Schedule()
@@ -183,7 +187,7 @@ pub fn Assembly.next(edit self) -> Read? fails Unavailable {
 
   @end_read()
   var (run, span) = @peek() else {
-    @scheduled.add(Span { first: 0, end: @inventory.target.chunks.size, may_request: true })
+    @schedule_rest()
     try @peek()
   }
 
@@ -341,6 +345,16 @@ fn Assembly.end_read(edit self) {
   @scheduled.add(Span { first: run.first, end: run.end, may_request: was_request })
 }
 
+// Schedules the requests, once the plan has no reads of held files left. With a cap, a bad held
+// piece can move the cuts between requests and uncover more of those, which may be bad in turn. So
+// they're taken a gap at a time, from the left, where a pass over the target for each would be too
+// slow.
+fn Assembly.schedule_rest(edit self) {
+  (last_request, gap) = @planner.find_unread_gap(@inventory, @settled)
+  @settled = last_request
+  @scheduled.add(gap else Span { first: 0, end: @inventory.target.chunks.size, may_request: true })
+}
+
 // Drops whatever needs no read from the front of the schedule, and returns the read that's then at
 // the front, with its span.
 fn Assembly.peek(edit self) -> (Run, Span)? {
@@ -383,7 +397,7 @@ pub spec fn Assembly.must_fetch(self, index: Size) -> Bool {
 pub spec fn Assembly.is_best_request(self, read: Read) -> Bool {
   @reading is some(reading)
     and reading.run.source is :server
-    and reading.run.is_right(@inventory, @target().chunks.size, @options.request_cost)
+    and reading.run.is_right(@inventory, @target().chunks.size, @planner)
     and read.at == @target().chunks[reading.run.first].at
     and read.at + read.size == @target().chunks[reading.run.end - 1].end()
 }

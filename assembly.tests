@@ -1,5 +1,6 @@
+import ./chunksync
 import ./manifest { Chunk }
-import ./samples { Blocks, Cost, Files, file_of, join_blocks, manifest_of, parts_of, small }
+import ./samples { Blocks, Cap, Cost, Files, file_of, join_blocks, manifest_of, parts_of, small }
 
 type Fault =
   | intact
@@ -103,9 +104,10 @@ test "it makes the plan's requests, and writes each byte once" (
   wanted: Blocks,
   files: Files,
   request_cost: Cost,
+  max_request_size: Cap?,
   part_sizes: List<u8>,
 ) {
-  var (world, assembly) = from_blocks(wanted, files, Options { request_cost })
+  var (world, assembly) = from_blocks(wanted, files, Options { request_cost, max_request_size })
   planned = assembly.plan().requests().map(step => (step.at, step.size))
   world.run(edit assembly, part_sizes)
   expect world.has_each_byte_once() and world.requests() == planned
@@ -260,8 +262,10 @@ test "after damage, it makes the requests that it would have planned had it know
   files: Files,
   file_faults: [Fault; 3],
   request_cost: Cost,
+  max_request_size: Cap?,
 ) {
-  var (world, assembly) = from_blocks(wanted, files, Options { request_cost })
+  options = Options { request_cost, max_request_size }
+  var (world, assembly) = from_blocks(wanted, files, options)
   var intact = List<Manifest>()
   for file, blocks in files {
     file_faults[file].apply(edit world.held[file])
@@ -275,8 +279,9 @@ test "after damage, it makes the requests that it would have planned had it know
   }
 
   world.run(edit assembly)
-  informed = Assembly(Manifest.of(world.target, small), intact, Options { request_cost }).plan()
+  informed = Assembly(Manifest.of(world.target, small), intact, options).plan()
   expect world.requests() == informed.requests().map(step => (step.at, step.size))
+  expect world.reads.map(read => read.origin is :server).is_sorted()
 }
 
 test "a retry bridges a gap only if that costs less than another request" {
@@ -571,4 +576,53 @@ test "a server that sends nothing gets no more than twice max_attempts requests"
   }
 
   expect world.requests().size <= 2 * max_attempts
+}
+
+// Checks that the plan and the assembly agree, and returns what the assembly read.
+fn run_capped(target: Str, request_cost: Size, max_request_size: Cap) -> World {
+  var (world, assembly) = from_letters(target, ["ab"], Options { request_cost, max_request_size })
+  world.run(edit assembly)
+  planned = chunksync.plan(manifest_of(target), [manifest_of("ab")], request_cost, max_request_size)
+  expect world.has_each_byte_once()
+  expect world.requests() == planned.requests().map(step => (step.at, step.size))
+  world
+}
+
+test "a cap cuts a request between chunks, and a larger chunk is requested alone" {
+  expect run_capped("UVWXYZ", 0, 250).requests() == [(0, 200), (200, 200), (400, 200)]
+  expect run_capped("UVWXYZ", 0, each(1, 99)).requests()
+    == single_chunks([0, 100, 200, 300, 400, 500])
+}
+
+test "a gap is only bridged if the chunk after it fits the cap" {
+  expect run_capped("XaYbZ", 101, 500).reads == [Read { origin: :server, at: 0, size: 500 }]
+  expect run_capped("XaYbZ", 101, 400).reads == [
+    Read { origin: :held(0), at: 100, size: 100 },
+    Read { origin: :server, at: 0, size: 300 },
+    Read { origin: :server, at: 400, size: 100 },
+  ]
+
+  expect run_capped("XaYbZ", 101, 299).requests() == single_chunks([0, 200, 400])
+}
+
+test "a read of a held file has no cap" {
+  expect run_capped("ab", 0, 100).reads == [Read { origin: :held(0), at: 0, size: 200 }]
+}
+
+test "a retry keeps to the cap, and to the request that it comes from" {
+  var (world, assembly) = from_letters("UVWXYZ", [], Options { max_request_size: 300 })
+  world.server_faults = [:cut_short(150)]
+  world.run(edit assembly)
+  expect world.has_each_byte_once() and world.requests() == [(0, 300), (100, 200), (300, 300)]
+}
+
+test "held chunks that a moved cut uncovers are read before the first request" {
+  options = Options { request_cost: 101, max_request_size: 300 }
+  var (world, assembly) = from_letters("XaYbZcWdVeU", ["abcde"], options)
+  world.held[0] = file_of("a.cde")
+  world.run(edit assembly)
+  expect world.has_each_byte_once()
+  expect world.reads[..4]
+    == [100, 300, 200, 400].map(at => Read { origin: :held(0), at: Size(at), size: 100 })
+  expect world.requests() == [(0, 300), (300, 200), (600, 300), (1000, 100)]
 }

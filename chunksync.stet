@@ -20,6 +20,7 @@ pub type Chunker = manifest.Chunker
 pub type Manifest = manifest.Manifest
 
 pub type Plan = planning.Plan
+pub type RequestSize = planning.RequestSize
 pub type Source = inventory.Source
 pub type Step = planning.Step
 
@@ -38,8 +39,13 @@ pub const default_request_cost: Size = planning.default_request_cost
 
 // Plans how to make the target from the held files and the server. Where several files have a
 // chunk, it uses the first. Missing chunks that are fewer than `request_cost` bytes apart share a
-// request.
-pub fn plan(target: Manifest, held: [Manifest], request_cost: Size = default_request_cost) -> Plan {
+// request, for as long as that fits `max_request_size`. A larger chunk is requested alone.
+pub fn plan(
+  target: Manifest,
+  held: [Manifest],
+  request_cost: Size = default_request_cost,
+  max_request_size: RequestSize? = none,
+) -> Plan {
   claim result.covers(target.size())
   claim every step in result.steps { step.has_right_source(target, held) }
 
@@ -48,8 +54,15 @@ pub fn plan(target: Manifest, held: [Manifest], request_cost: Size = default_req
     if step.source is :server { step.wastes_nothing(target, held, request_cost) }
   }
 
-  claim result.has_requests_apart(request_cost)
+  claim every step in result.steps {
+    if step.source is :server {
+      step.keeps_to(max_request_size, target)
+        and step.takes_all_it_may(target, held, request_cost, max_request_size)
+    }
+  }
+
+  claim if max_request_size is none { result.has_requests_apart(request_cost) }
 
   fresh = inventory.Inventory(target, held)
-  planning.Planner(fresh, request_cost).plan(fresh)
+  planning.Planner(fresh, request_cost, max_request_size).plan(fresh)
 }

@@ -11,6 +11,9 @@ import ./schedule { Span }
 // is about right for a round trip of 20 ms at 25 megabits a second.
 pub const default_request_cost: Size = 65_536
 
+// The most bytes that one request may ask for, unless it's for a single chunk.
+pub type RequestSize = Size where it > 0
+
 // Fills `size` bytes of the target, starting at the offset `at`.
 pub data Step { at: Size, size: Size, source: Source } where at + size <= max_file_size
 
@@ -40,12 +43,18 @@ pub fn Plan.fetched_size(self) -> Size {
 // them. A huge request may be dropped again and again, and is planned afresh each time.
 pub type Planner {
   pub readonly request_cost: Size,
+  pub readonly max_request_size: RequestSize?,
   missing: IndexSet,
   lasts: IndexSet,  // These are the missing chunks that aren't soon followed by another.
 }
 
-pub fn Planner.new(inventory: Inventory, request_cost: Size) -> Planner {
-  claim result.matches(inventory) and result.request_cost == request_cost
+pub fn Planner.new(
+  inventory: Inventory,
+  request_cost: Size,
+  max_request_size: RequestSize?,
+) -> Planner {
+  claim result.matches(inventory)
+  claim result.request_cost == request_cost and result.max_request_size == max_request_size
 
   chunks = inventory.target.chunks
   var missing = IndexSet(), lasts = IndexSet(), previous: Size? = none
@@ -60,11 +69,11 @@ pub fn Planner.new(inventory: Inventory, request_cost: Size) -> Planner {
   }
 
   if previous is some(last) { lasts.set(last, true) }
-  Planner { request_cost, missing, lasts }
+  Planner { request_cost, max_request_size, missing, lasts }
 }
 
-// A request goes on to the next missing chunk whenever the gap costs less than a new request. No
-// gap affects another, so that's the best choice.
+// A request goes on to the next missing chunk whenever the gap costs less than a new request.
+// Without a cap, no gap affects another, so that's the best choice.
 fn is_bridged(before: Chunk, after: Chunk, request_cost: Size) -> Bool {
   after.at - before.end() < max(request_cost, 1)
 }
@@ -104,7 +113,18 @@ pub fn Planner.plan(self, inventory: Inventory) -> Plan {
     }
   }
 
-  claim result.has_requests_apart(@request_cost)
+  claim if inventory.is_fresh() {
+    every step in result.steps {
+      if step.source is :server {
+        step.keeps_to(@max_request_size, inventory.target)
+          and step.takes_all_it_may(
+            inventory.target, inventory.held, @request_cost, @max_request_size,
+          )
+      }
+    }
+  }
+
+  claim if @max_request_size is none { result.has_requests_apart(@request_cost) }
 
   all = @runs(inventory)
   target = inventory.target
@@ -112,7 +132,7 @@ pub fn Planner.plan(self, inventory: Inventory) -> Plan {
   prove every index, step in steps {
     if inventory.is_fresh() { step.has_right_source(target, inventory.held) }
   } by {
-    run_has_right_source(inventory, all[index], step, @request_cost)
+    run_has_right_source(inventory, all[index], step, self)
   }
 
   prove every index, step in steps {
@@ -145,9 +165,7 @@ pub fn Run.step(self, target: Manifest) -> Step {
 fn Planner.runs(self, inventory: Inventory) -> List<Run> {
   proved require @matches(inventory)
   claim are_adjacent(result, 0, inventory.target.chunks.size)
-  claim every run in result {
-    run.is_right(inventory, inventory.target.chunks.size, @request_cost)
-  }
+  claim every run in result { run.is_right(inventory, inventory.target.chunks.size, self) }
 
   end = inventory.target.chunks.size
   var found = List<Run>(), next = 0
@@ -181,11 +199,34 @@ pub fn Planner.first_read(self, inventory: Inventory, span: Span) -> Run? {
   none
 }
 
+// Goes through the plan from `start`, where a request begins, to the first gap that has a held
+// chunk to read. It returns where the last request before that begins, and the gap if there is one.
+pub fn Planner.find_unread_gap(self, inventory: Inventory, start: Size) -> (Size, Span?) {
+  proved require @matches(inventory)
+
+  end = inventory.target.chunks.size
+  var last_request = start, next = start
+  while next < end {
+    decreases end - next
+
+    run = @run_from(inventory, next, end)
+    if run.source is :held(_, _) {
+      gap = Span { first: next, end: @missing.first_from(next) else end, may_request: false }
+      return (last_request, gap)
+    }
+
+    if run.source is :server { last_request = next }
+    next = run.end
+  }
+
+  (last_request, none)
+}
+
 // The first run in a plan of the chunks `first..limit`.
 fn Planner.run_from(self, inventory: Inventory, first: Size, limit: Size) -> Run {
   require first < limit <= inventory.target.chunks.size
   proved require @matches(inventory)
-  claim result.first == first and result.is_right(inventory, limit, @request_cost)
+  claim result.first == first and result.is_right(inventory, limit, self)
 
   source = inventory.source(first)
   end = if source is :server {
@@ -203,9 +244,15 @@ fn Planner.request_end(self, inventory: Inventory, first: Size, limit: Size) -> 
   proved require @matches(inventory) and inventory.source(first) is :server
   claim first < result <= limit
   claim is_worth_fetching(inventory, first, result, @request_cost)
-  claim is_far_from_next(inventory, result, limit, @request_cost)
+  claim @is_full(inventory, first, result, limit)
 
-  reach = min((@lasts.first_from(first) else limit) + 1, limit)
+  chunks = inventory.target.chunks
+  var reach = min((@lasts.first_from(first) else limit) + 1, limit)
+  if @max_request_size is some(most) {
+    fitting = chunks[first..reach].partition_point(chunk => chunk.end() - chunks[first].at <= most)
+    reach = first + max(fitting, 1)
+  }
+
   last = @missing.last_before(reach) else panic("the first chunk is missing")
   last + 1
 }
@@ -272,15 +319,61 @@ spec fn Planner.is_last(self, target: Manifest, index: Size) -> Bool {
 }
 
 // Whether the run is one that the inventory calls for, in a plan of the chunks before `limit`.
-pub spec fn Run.is_right(self, inventory: Inventory, limit: Size, request_cost: Size) -> Bool {
+pub spec fn Run.is_right(self, inventory: Inventory, limit: Size, planner: Planner) -> Bool {
   @end <= limit <= inventory.target.chunks.size
     and @source == inventory.source(@first)
     and if @source is :server {
-      is_worth_fetching(inventory, @first, @end, request_cost)
-        and is_far_from_next(inventory, @end, limit, request_cost)
+      is_worth_fetching(inventory, @first, @end, planner.request_cost)
+        and planner.is_full(inventory, @first, @end, limit)
     } else {
       is_unbroken(inventory, @first, @end)
     }
+}
+
+// Whether a request for `first..end` keeps to the cap, and has no room for any missing chunk before
+// `limit` that's a small gap away.
+pub spec fn Planner.is_full(
+  self,
+  inventory: Inventory,
+  first: Size,
+  end: Size,
+  limit: Size,
+) -> Bool {
+  chunks = inventory.target.chunks
+  first < end <= limit <= chunks.size
+    and (end == first + 1 or fits(chunks[end - 1].end() - chunks[first].at, @max_request_size))
+    and every index in end..limit {
+      if inventory.source(index) is :server {
+        not is_small_gap(chunks[end - 1], chunks[index], @request_cost)
+          or not fits(chunks[index].end() - chunks[first].at, @max_request_size)
+      }
+    }
+}
+
+pub spec fn fits(size: Int, max_request_size: RequestSize?) -> Bool {
+  if max_request_size is some(most) { size <= most } else { true }
+}
+
+// Whether the step fits the cap, or is just one chunk.
+pub spec fn Step.keeps_to(self, max_request_size: RequestSize?, target: Manifest) -> Bool {
+  fits(@size, max_request_size)
+    or any chunk in target.chunks { chunk.at == @at and chunk.size == @size }
+}
+
+// Whether each later missing chunk is too far away to share the request, or wouldn't fit in it.
+pub spec fn Step.takes_all_it_may(
+  self,
+  target: Manifest,
+  held: [Manifest],
+  request_cost: Size,
+  max_request_size: RequestSize?,
+) -> Bool {
+  every chunk in target.chunks {
+    if chunk.at >= @at + @size and is_missing(chunk, target, held) {
+      chunk.at - (@at + @size) >= max(request_cost, 1)
+        or not fits(chunk.end() - @at, max_request_size)
+    }
+  }
 }
 
 // Whether it's better to download a gap than to make another request.

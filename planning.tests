@@ -1,5 +1,5 @@
 import ./chunksync { Assembly, Manifest, Sizes, plan }
-import ./samples { Blocks, Cost, Files, join_blocks, manifest_of, noise, small }
+import ./samples { Blocks, Cap, Cost, Files, join_blocks, manifest_of, noise, small }
 
 test "it reuses chunks from several files, and fetches the rest" {
   expect plan(manifest_of("abXYcde"), [manifest_of("zab"), manifest_of("decab")], 0).steps == [
@@ -22,13 +22,18 @@ test "an empty target needs no steps" {
   expect plan(manifest_of(""), [manifest_of("a")]).steps.is_empty()
 }
 
-test "following the plan makes the target" (wanted: Blocks, files: Files, request_cost: Cost) {
+test "following the plan makes the target" (
+  wanted: Blocks,
+  files: Files,
+  request_cost: Cost,
+  cap: Cap?,
+) {
   target = join_blocks(wanted)
   held = files.map(blocks => join_blocks(blocks))
   manifests = held.map(data => Manifest.of(data, small))
 
   var made = List<u8>()
-  for step in plan(Manifest.of(target, small), manifests, request_cost).steps {
+  for step in plan(Manifest.of(target, small), manifests, request_cost, cap).steps {
     expect step.at == made.size and step.size > 0
     made.append(match step.source {
       :held(file, at) => copy held[file][at..at + step.size]
@@ -75,6 +80,30 @@ test "by default, a gap is bridged only if it's under 64 KiB" {
 test "a request starts and ends at a missing chunk, however much requests cost" {
   expect requests("aXbcYd", 1 << 56) == [(100, 400)]
   expect requests("abc", 1 << 56).is_empty()
+}
+
+test "a request takes in the next missing chunk while that's near and fits the cap" (
+  wanted: Blocks,
+  files: Files,
+  request_cost: Cost,
+  cap: Cap,
+) {
+  var expected = List<(Int, Int)>()
+  for index, block in wanted {
+    if wanted[..index].has(block) or files.any(blocks => blocks.has(block)) { continue }
+    (at, end) = (join_blocks(wanted[..index]).size, join_blocks(wanted[..index + 1]).size)
+    if expected.last() is some((start, size))
+        and (at == start + size or at - (start + size) < request_cost)
+        and end - start <= cap {
+      expected[expected.size - 1] = (start, end - start)
+    } else {
+      expected.push((at, end - at))
+    }
+  }
+
+  held = files.map(blocks => Manifest.of(join_blocks(blocks), small))
+  chosen = plan(Manifest.of(join_blocks(wanted), small), held, request_cost, cap)
+  expect chosen.requests().map(step => (Int(step.at), Int(step.size))) == expected
 }
 
 // Tries every set of chunks that has the first of each missing block.

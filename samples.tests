@@ -62,6 +62,9 @@ pub type Files = List<Blocks> where it.size <= 3
 // The cost of a request, from nothing to several blocks.
 pub type Cost = Int where 0 <= it <= 1000
 
+// A cap on a request's size, from less than any block to several.
+pub type Cap = Int where 1 <= it <= 1500
+
 // Makes a file whose chunks differ in size, if it's cut with the `small` limits.
 pub fn join_blocks(blocks: [Block]) -> List<u8> {
   blocks.flat_map(block => {

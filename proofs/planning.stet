@@ -21,9 +21,9 @@ proof fn chunk_is_in_or_out(target: Manifest, run: Run, step: Step, index: Int) 
   }
 }
 
-proof fn run_has_right_source(inventory: Inventory, run: Run, step: Step, request_cost: Size) {
+proof fn run_has_right_source(inventory: Inventory, run: Run, step: Step, planner: Planner) {
   require inventory.is_fresh() and step.spans(run, inventory.target)
-  require run.is_right(inventory, inventory.target.chunks.size, request_cost)
+  require run.is_right(inventory, inventory.target.chunks.size, planner)
   claim step.has_right_source(inventory.target, inventory.held)
 
   prove every index, chunk in inventory.target.chunks {
