@@ -12,6 +12,9 @@ import ./history
 import ./inventory
 import ./manifest
 import ./planning
+import ./reads
+
+pub type ReadId = reads.ReadId
 
 pub type Sizes = cutting.Sizes
 

@@ -2,9 +2,10 @@
 
 import ./manifest { Chunk, Manifest }
 import ./assembly { Read }
+import ./reads { ReadId }
 
-// A read that `next` returned, and all the bytes that were pushed for it.
-pub spec data Exchange { read: Read, bytes: List<u8> }
+// A read that was started, and all the bytes that have been pushed for it.
+pub spec data Exchange { id: ReadId, read: Read, bytes: List<u8>, has_ended: Bool }
 
 // Whether the bytes from this offset in the origin have come, and pass the chunk's checksum.
 pub spec fn Exchange.delivers(self, at: Int, chunk: Chunk) -> Bool {
@@ -14,9 +15,13 @@ pub spec fn Exchange.delivers(self, at: Int, chunk: Chunk) -> Bool {
     and chunk.is_checksum_of(@bytes[start..start + chunk.size])
 }
 
-// Whether the read took in the chunk at this offset in the origin, but didn't deliver it.
+// Whether the read took in the chunk at this offset in the origin, and didn't deliver it: either it
+// came spoiled, or the read ended without it.
 pub spec fn Exchange.misses(self, at: Int, chunk: Chunk) -> Bool {
-  @read.at <= at and at + chunk.size <= @read.at + @read.size and not @delivers(at, chunk)
+  @read.at <= at
+    and at + chunk.size <= @read.at + @read.size
+    and (@has_ended or at + chunk.size <= @read.at + @bytes.size)
+    and not @delivers(at, chunk)
 }
 
 // Whether the chunk came whole but spoiled, or a request that began with it didn't deliver it. A
@@ -66,5 +71,31 @@ pub spec fn count_requests(history: [Exchange]) -> Int {
 pub spec fn server_sent_nothing(history: [Exchange]) -> Bool {
   every exchange in history {
     if exchange.read.origin is :server { exchange.bytes.size == 0 }
+  }
+}
+
+pub spec fn is_under_way(history: [Exchange], id: ReadId) -> Bool {
+  history.get(id.number) is some(exchange) and exchange.id == id and not exchange.has_ended
+}
+
+pub spec fn have_all_ended(history: [Exchange]) -> Bool {
+  every exchange in history { exchange.has_ended }
+}
+
+// Whether the histories differ only in that this read has had these bytes, and may have ended.
+pub spec fn has_advanced(
+  history: [Exchange],
+  before: [Exchange],
+  id: ReadId,
+  bytes: [u8],
+  has_ended: Bool,
+) -> Bool {
+  history.size == before.size and every number, earlier in before {
+    history[number]
+      == if number == id.number {
+        Exchange { ..earlier, bytes: earlier.bytes + bytes, has_ended }
+      } else {
+        earlier
+      }
   }
 }

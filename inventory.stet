@@ -136,14 +136,7 @@ pub fn Inventory.accept(edit self, index: Size, take bytes: List<u8>) -> Piece? 
     @hands_over(old self, [])
   }
 
-  claim @agrees_from(index + 1, old self) and @keeps_later_tries(old self)
-  claim every source: Source { @blames_at_most(old self, index, source) }
-  claim if result is not none {
-    every source: Source {
-      every max_attempts: Size { @uses_try(old self, index, source, max_attempts) }
-    }
-  }
-
+  claim @has_only_assembled(old self, @first_like(index))
   claim if result is none { identical(self, old self) }
 
   // A good piece is never turned away.
@@ -166,21 +159,33 @@ pub fn Inventory.accept(edit self, index: Size, take bytes: List<u8>) -> Piece? 
   Piece { bytes, offsets }
 }
 
-// Records that a source didn't deliver a chunk, so that it isn't counted on again and again.
-pub fn Inventory.reject(edit self, index: Size, source: Source) {
+// Records that a source didn't deliver the chunk at this distance into it, so that it isn't counted
+// on again and again.
+pub fn Inventory.reject(edit self, index: Size, source: Source, distance: Int) {
   require index < @target.chunks.size
-  claim @hands_over(old self, []) and @agrees_from(index + 1, old self)
-  claim @blames_at_most(old self, index, source) and @keeps_later_tries(old self)
-  claim every max_attempts: Size { @uses_try(old self, index, source, max_attempts) }
-  claim if source is :server and (old self).source(index) is :server {
-    @source(index) is :server and @failed_fetches(index) == (old self).failed_fetches(index) + 1
+  claim @hands_over(old self, []) and @has_same_contents(old self)
+  claim every other in 0..@target.chunks.size {
+    @source(other).needs_read() == (old self).source(other).needs_read()
+      and if @source(other).needs_read() {
+        if other == index {
+          @has_rejected(old self, index, source, distance)
+        } else {
+          @is_unchanged(old self, other)
+        }
+      }
   }
 
   edit content = @contents[@content_of[index]]
 
   // A request may pass over a chunk's repeats too, but it only counts as one attempt.
   if content.is_assembled or content.chunks[0] != index { return }
-  if source is :server { content.failed_fetches += 1 } else { _ = content.copies.pop() }
+  if source is :held(file, at) {
+    if content.copies.last() is some(place) and place.file == file and place.at - at == distance {
+      _ = content.copies.pop()
+    }
+  } else {
+    content.failed_fetches += 1
+  }
 }
 
 pub fn Inventory.failed_fetches(self, index: Size) -> Size {
@@ -189,31 +194,34 @@ pub fn Inventory.failed_fetches(self, index: Size) -> Size {
   @contents[@content_of[index]].failed_fetches
 }
 
-// Returns the offset of the chunk's next later place in the target, which then counts as tried. It
-// returns none once `max_attempts` of them have been, or all that there are.
-pub fn Inventory.take_later_place(edit self, index: Size, max_attempts: Size) -> Size? {
+// Returns the offset of the chunk's next later place in the target. It returns none once
+// `max_attempts` of them have been tried, or all that there are.
+pub fn Inventory.next_later_place(self, index: Size, max_attempts: Size) -> Size? {
   require index < @target.chunks.size
-  proved require @source(index) is :server
 
-  spec places = (old @target).places_of((old @target).chunks[index])
-  spec tried = (old self).later_tries(index)
+  spec places = @target.places_of(@target.chunks[index])
+  spec tried = @later_tries(index)
 
-  claim @hands_over(old self, []) and @takes_later_place(old self, index, Int(result is not none))
   claim if result is some(at) {
-    tried < max_attempts
-      and tried + 1 < places.size
-      and at == places[tried + 1].at
-      and @tries_left(max_attempts) < (old self).tries_left(max_attempts)
+    tried < max_attempts and tried + 1 < places.size and at == places[tried + 1].at
   } else {
-    identical(self, old self) and (tried >= max_attempts or tried + 1 >= places.size)
+    tried >= max_attempts or tried + 1 >= places.size
   }
 
-  proof lists_places(@target.chunks, @contents[@content_of[index]].chunks, @target.chunks[index])
-  edit content = @contents[@content_of[index]]
+  content = @contents[@content_of[index]]
+  proof lists_places(@target.chunks, content.chunks, @target.chunks[index])
   if content.later_tries >= max_attempts { return none }
   later = try content.chunks.get(content.later_tries + 1)
-  content.later_tries += 1
   @target.chunks[later].at
+}
+
+// Counts that place as tried.
+pub fn Inventory.take_later_place(edit self, index: Size) {
+  require index < @target.chunks.size
+  proved require @source(index) is :server
+  claim @hands_over(old self, []) and @takes_later_place(old self, index, 1)
+
+  @contents[@content_of[index]].later_tries += 1
 }
 
 // The claims above are written in terms of these definitions.
@@ -247,43 +255,56 @@ pub spec fn Source.has_chunk(
   }
 }
 
-// Whether the same chunks need a read as before, and from the same sources, from `first` on.
-pub spec fn Inventory.agrees_from(self, first: Size, before: Inventory) -> Bool {
-  @target == before.target and every index in first..@target.chunks.size {
-    @source(index) == before.source(index)
-      or not (@source(index).needs_read() or before.source(index).needs_read())
+// Whether the chunks are still grouped as they were.
+pub spec fn Inventory.has_same_contents(self, before: Inventory) -> Bool {
+  @target == before.target and @held == before.held and @content_of == before.content_of
+}
+
+// Whether just as much is held against the chunk's sources as before.
+pub spec fn Inventory.is_unchanged(self, before: Inventory, index: Size) -> Bool {
+  @copies(index) == before.copies(index)
+    and @failed_fetches(index) == before.failed_fetches(index)
+    and @later_tries(index) == before.later_tries(index)
+}
+
+// Whether one more failure is held against the chunk: an attempt if the source is the server, or
+// else the copy that was to be tried next, if that's the one at this distance into the source.
+pub spec fn Inventory.has_rejected(
+  self,
+  before: Inventory,
+  index: Size,
+  source: Source,
+  distance: Int,
+) -> Bool {
+  copies = before.copies(index)
+  is_dropped = source is :held(file, at)
+    and copies.last() is some(place)
+    and place.file == file
+    and place.at == at + distance
+  @copies(index) == copies[..copies.size - Int(is_dropped)]
+    and @failed_fetches(index) == before.failed_fetches(index) + Int(source is not :held(_, _))
+    and @later_tries(index) == before.later_tries(index)
+}
+
+// Whether all that may have changed is that this chunk no longer needs a read.
+pub spec fn Inventory.has_only_assembled(self, before: Inventory, index: Size) -> Bool {
+  @has_same_contents(before) and every other in 0..@target.chunks.size {
+    @is_unchanged(before, other)
+      and if @source(other).needs_read() {
+        before.source(other).needs_read()
+      } else {
+        other == index or not before.source(other).needs_read()
+      }
   }
 }
 
-// Whether no more has been held against the chunks still to be read than one failure of this one:
-// an attempt if the source is the server, or else the copy that was to be tried next.
-pub spec fn Inventory.blames_at_most(self, before: Inventory, index: Size, source: Source) -> Bool {
-  @target == before.target and @held == before.held and every other in 0..@target.chunks.size {
-    if @source(other).needs_read() {
-      before.source(other).needs_read()
-        and @failed_fetches(other)
-          <= before.failed_fetches(other) + Int(other == index and source is :server)
-        and every place in before.contents[before.content_of[other]].copies {
-          @counts_on(other, place.file, place.at)
-            or (other == index
-              and source is not :server
-              and before.source(other) == :held(place.file, place.at))
-        }
-    }
-  }
+spec fn Inventory.copies(self, index: Size) -> [Place] {
+  if index < @target.chunks.size { @contents[@content_of[index]].copies } else { [] }
 }
 
 // How many of the chunk's later places have had a request of their own.
 pub spec fn Inventory.later_tries(self, index: Size) -> Int {
   if index < @target.chunks.size { @contents[@content_of[index]].later_tries } else { 0 }
-}
-
-// Whether no later place has been tried since `before`, and no more chunks need a read.
-pub spec fn Inventory.keeps_later_tries(self, before: Inventory) -> Bool {
-  @target == before.target and every index in 0..@target.chunks.size {
-    @later_tries(index) == before.later_tries(index)
-      and (before.source(index).needs_read() or not @source(index).needs_read())
-  }
 }
 
 // Whether all that has changed is that this many more of one chunk's later places count as tried.
@@ -317,18 +338,6 @@ pub spec fn Inventory.may_try(self, index: Size, source: Source, max_attempts: S
   index < @target.chunks.size
     and source == @source(index)
     and (source is :held(_, _) or (source is :server and @failed_fetches(index) < max_attempts))
-}
-
-// Whether no try has been given back, and one has been used if the source had one for the chunk.
-pub spec fn Inventory.uses_try(
-  self,
-  before: Inventory,
-  index: Size,
-  source: Source,
-  max_attempts: Size,
-) -> Bool {
-  @tries_left(max_attempts) + Int(before.may_try(index, source, max_attempts))
-    <= before.tries_left(max_attempts)
 }
 
 // A try for each chunk of each held file, and the server's attempts at each chunk of the target.

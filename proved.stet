@@ -150,12 +150,12 @@ pub fn download(target: Manifest, held: [Manifest], options: Options, contents: 
 
     read = assembly.next() catch lost {
       prove every chunk in target.chunks {
-        if places_have_failed(assembly.history(), target, chunk, 1 + options.max_attempts)
-            and every_copy_has_failed(assembly.history(), held, chunk) {
+        if places_have_failed(assembly.exchanges(), target, chunk, 1 + options.max_attempts)
+            and every_copy_has_failed(assembly.exchanges(), held, chunk) {
           contents.have_lost(chunk, target, held, options.max_attempts)
         }
       } by {
-        contents.failures_are_real(assembly.history(), chunk, target, held, options.max_attempts)
+        contents.failures_are_real(assembly.exchanges(), chunk, target, held, options.max_attempts)
       }
 
       fail lost
