@@ -31,6 +31,9 @@ pub data Read { origin: Origin, at: Size, size: Size } where size > 0
 // The value for an HTTP Range header, in which the last offset is inclusive.
 pub fn Read.range_header(self) -> Text { "bytes={@at}-{@at + @size - 1}" }
 
+// What the caller should do next. It's only `wait` while some read is under way.
+pub type Turn = read(id: ReadId, read: Read) | wait | complete
+
 // No held file has a good copy of this chunk of the target, and the server has had all its
 // attempts.
 pub data Unavailable { at: Size, size: Size }
@@ -50,14 +53,24 @@ TooManyBytes is Shown {
   }
 }
 
-// Call `next` for a read, `push` its bytes, and write the pieces that come back.
+// Bytes came for a read that had been ended, as they may from a connection that timed out.
+pub data ReadEnded {}
+
+ReadEnded is Shown {
+  fn text(self) -> Text { "bytes came for a read that had already ended" }
+}
+
+// Call `next` for a read, `push` its bytes, and write the pieces that come back. For several reads
+// at once, call `start_read`, `push_to` and `end_read` instead.
 pub type Assembly {
   reads: Reads,
   options: Options,
   scheduled: Schedule,
   settled: Size = 0,  // No read of a held file can still change the requests before this chunk.
+  given_up: Size? = none,  // No read starts until this chunk has come.
   latest: ReadId? = none,  // This is the read that `next` last returned.
 }
+  claim if @given_up is some(index) { index < @reads.inventory.target.chunks.size }
 
 pub fn Assembly.new(target: Manifest, held: [Manifest], options: Options = Options {}) -> Assembly {
   claim result.target() == target and result.held() == held and result.options() == options
@@ -78,7 +91,8 @@ pub fn Assembly.plan(self) -> Plan {
 }
 
 // Ends the current read, and returns the next one, or none if the target is complete. If a read
-// can't be finished, just call this, and whatever didn't come is sought again.
+// can't be finished, just call this, and whatever didn't come is sought again. It can't say to
+// wait, so it also ends any reads that came from `start_read`.
 pub fn Assembly.next(edit self) -> Read? fails Unavailable {
   claim @hands_over(old self, [])
   claim if succeeds and result is none {
@@ -122,20 +136,9 @@ pub fn Assembly.next(edit self) -> Read? fails Unavailable {
     @current() is none and have_all_ended(@exchanges())
   }
 
-  if @latest is some(id) { @end_read(id) }
-  (planned, span) = @scheduled.pop_read(@reads.planner, @reads.inventory) else {
-    @schedule_rest()
-    try @scheduled.pop_read(@reads.planner, @reads.inventory)
-  }
-
-  (run, read) = @reads.read_for(planned) else {
-    @scheduled.add(span)
-    chunk = @reads.inventory.target.chunks[planned.first]
-    fail Unavailable { at: chunk.at, size: chunk.size }
-  }
-
-  @scheduled.add(Span { ..span, first: run.end })
-  @latest = @reads.start(run, read)
+  while not @reads.under_way.is_empty() { @end_read(@reads.under_way.value_at(0).id) }
+  :read(id, read) = @start_read() else return none
+  @latest = id
   read
 }
 
@@ -158,12 +161,57 @@ pub fn Assembly.push(edit self, bytes: [u8]) -> List<Piece> fails TooManyBytes {
   []
 }
 
-// Plans again for just the read's chunks, so that many bad pieces or dropped requests don't each
-// cost a pass over the whole target.
-fn Assembly.end_read(edit self, id: ReadId) {
+// Starts another read, without ending those under way. After `wait`, ask again once one of them has
+// had bytes or has ended. It only says `complete`, or fails, when none is under way.
+pub fn Assembly.start_read(edit self) -> Turn fails Unavailable {
+  if @reads.await_first_byte() { return :wait }
+  if @given_up is some(index) and @reads.have_exhausted(index) { return @give_up(index) }
+
+  (planned, span) = @scheduled.pop_read(@reads.planner, @reads.inventory) else {
+    if not @reads.under_way.is_empty() { return :wait }
+    @schedule_rest()
+    @scheduled.pop_read(@reads.planner, @reads.inventory) else return :complete
+  }
+
+  (run, read) = @reads.read_for(planned) else {
+    @scheduled.add(span)
+    @given_up = planned.first
+    return @give_up(planned.first)
+  }
+
+  if @reads.hold_up(run, read) {
+    @scheduled.add(span)
+    return :wait
+  }
+
+  @scheduled.add(Span { ..span, first: run.end })
+  :read(@reads.start(run, read), read)
+}
+
+// A request that's under way may yet pass over a good copy of the chunk.
+fn Assembly.give_up(self, index: Size) -> Turn fails Unavailable {
+  require index < @reads.inventory.target.chunks.size
+
+  if not @reads.under_way.is_empty() { return :wait }
+  chunk = @reads.inventory.target.chunks[index]
+  fail Unavailable { at: chunk.at, size: chunk.size }
+}
+
+// The same as `push`, for a read that came from `start_read`.
+pub fn Assembly.push_to(edit self, id: ReadId, bytes: [u8]) -> List<Piece>
+    fails TooManyBytes | ReadEnded {
+  if not @reads.has(id) { fail ReadEnded {} }
+  @reads.push(id, bytes)
+}
+
+// Every read has to be ended, even if all its bytes have come. Whatever it spoiled or didn't bring
+// is then sought again. Ending it a second time does nothing.
+pub fn Assembly.end_read(edit self, id: ReadId) {
   run = @reads.end(id) else return
 
-  // What a held file has lost waits for `schedule_rest`, so it can share a request with others.
+  // Only the read's own chunks are planned again, so that failures don't each cost a pass over the
+  // target. What a held file has lost waits for `schedule_rest`, so it can share a request with
+  // others.
   @scheduled.add(Span { first: run.first, end: run.end, may_request: run.source is :server })
 }
 

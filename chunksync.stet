@@ -14,8 +14,6 @@ import ./manifest
 import ./planning
 import ./reads
 
-pub type ReadId = reads.ReadId
-
 pub type Sizes = cutting.Sizes
 
 pub type Chunk = manifest.Chunk
@@ -32,7 +30,10 @@ pub type Options = assembly.Options
 pub type Origin = assembly.Origin
 pub type Piece = inventory.Piece
 pub type Read = assembly.Read
+pub type ReadEnded = assembly.ReadEnded
+pub type ReadId = reads.ReadId
 pub type TooManyBytes = assembly.TooManyBytes
+pub type Turn = assembly.Turn
 pub type Unavailable = assembly.Unavailable
 
 // Only claims use this.

@@ -82,6 +82,21 @@ pub spec fn have_all_ended(history: [Exchange]) -> Bool {
   every exchange in history { exchange.has_ended }
 }
 
+// Whether no byte of the server's file is in two requests that are under way.
+pub spec fn are_requests_disjoint(history: [Exchange]) -> Bool {
+  every later, one in history {
+    every earlier in 0..later {
+      other = history[earlier]
+      if one.is_open_request() and other.is_open_request() {
+        one.read.at + one.read.size <= other.read.at
+          or other.read.at + other.read.size <= one.read.at
+      }
+    }
+  }
+}
+
+pub spec fn Exchange.is_open_request(self) -> Bool { @read.origin is :server and not @has_ended }
+
 // Whether the histories differ only in that this read has had these bytes, and may have ended.
 pub spec fn has_advanced(
   history: [Exchange],

@@ -2,6 +2,7 @@
 // about each chunk's sources.
 
 import ./assembly { Options, Read, TooManyBytes }
+import ./extents { Extents }
 import ./history { Exchange }
 import ./inventory { Inventory, Piece }
 import ./manifest { Manifest }
@@ -9,6 +10,8 @@ import ./planning { Planner, Run }
 
 // Stands for one read of one assembly. A retry gets a new one, even if it has the same range.
 pub type ReadId { internal first: Size, internal number: Size }
+
+pub ReadId is Equal
 
 // `partial` has what has come so far of the chunk at `index`. If the read is of a later place, its
 // run is the chunk's first place.
@@ -27,7 +30,9 @@ pub type Reads {
   pub readonly planner: Planner,
   pub readonly max_attempts: Size,
   pub readonly under_way: Map<Size, Reading> = Map(),  // The key is the read's first chunk.
+  requests: Extents,  // These are the parts of the server's file that those reads ask for.
   started: Size = 0,
+  has_server_sent: Bool = false,
   pub readonly history: ProofOnly<List<Exchange>> = proof_only([]),
 }
   claim @planner.matches(@inventory)
@@ -38,7 +43,16 @@ pub type Reads {
 pub fn Reads.new(target: Manifest, held: [Manifest], options: Options) -> Reads {
   inventory = Inventory(target, held)
   planner = Planner(inventory, options.request_cost, options.max_request_size)
-  Reads { inventory, planner, max_attempts: options.max_attempts }
+  Reads { inventory, planner, max_attempts: options.max_attempts, requests: Extents() }
+}
+
+// Whether only the server is left for the chunk, and that has had all its tries.
+pub fn Reads.have_exhausted(self, index: Size) -> Bool {
+  require index < @inventory.target.chunks.size
+
+  @inventory.source(index) is :server
+    and @inventory.failed_fetches(index) >= @max_attempts
+    and @inventory.next_later_place(index, @max_attempts) is none
 }
 
 // Returns the read to make for a planned run, and as much of the run as it's for. It returns none
@@ -58,6 +72,16 @@ pub fn Reads.read_for(self, run: Run) -> (Run, Read)? {
   }
 }
 
+// A server that may be down gets one request at a time.
+pub fn Reads.await_first_byte(self) -> Bool { not @has_server_sent and not @requests.is_empty() }
+
+// Whether the read can't start until some that's under way has ended.
+pub fn Reads.hold_up(self, run: Run, read: Read) -> Bool {
+  if @under_way.has(run.first) { return true }
+  if read.origin is not :server { return false }
+  if @has_server_sent { @requests.overlaps(read.at, read.size) } else { not @under_way.is_empty() }
+}
+
 pub fn Reads.start(edit self, run: Run, read: Read) -> ReadId {
   require run.end <= @inventory.target.chunks.size
 
@@ -65,6 +89,7 @@ pub fn Reads.start(edit self, run: Run, read: Read) -> ReadId {
     @inventory.take_later_place(run.first)
   }
 
+  if read.origin is :server { @requests.add(read.at, read.size) }
   id = ReadId { first: run.first, number: @started }
   @started += 1
   @under_way[run.first] = Reading {
@@ -91,6 +116,7 @@ pub fn Reads.push(edit self, id: ReadId, bytes: [u8]) -> List<Piece> fails TooMa
     fail TooManyBytes { pushed: bytes.size, expected: reading.remaining }
   }
 
+  if reading.read.origin is :server and bytes.size > 0 { @has_server_sent = true }
   pieces = reading.push(bytes, edit @inventory, edit @planner)
   @history = proof_only(@history.with_item_at(id.number, reading.exchange(false)))
   pieces
@@ -100,6 +126,7 @@ pub fn Reads.push(edit self, id: ReadId, bytes: [u8]) -> List<Piece> fails TooMa
 pub fn Reads.end(edit self, id: ReadId) -> Run? {
   if not @has(id) { return none }
   var reading = try @under_way.swap_remove(id.first)
+  if reading.read.origin is :server { @requests.remove(reading.read.at) }
 
   // A file that ends early has lost the rest too. A dropped connection says nothing of the rest,
   // and only counts as an attempt if it didn't get past its first chunk.

@@ -1,0 +1,175 @@
+// Several reads at once.
+
+import ./assembly { Assembly, Options, Read, ReadEnded, TooManyBytes, Turn, Unavailable }
+import ./inventory { Piece }
+import ./samples { file_of, manifest_of, noise }
+
+// The target's small letters are held, in one file.
+fn assembly_of(target: Str, options: Options = Options { request_cost: 0 }) -> Assembly {
+  held =
+    "abc".chars.filter(letter => target.contains("{letter}")).map(letter => "{letter}").join("")
+  Assembly(manifest_of(target), [manifest_of(held)], options)
+}
+
+fn start(edit assembly: Assembly, expected: Read) -> ReadId {
+  :read(id, read) = assembly.start_read() else panic("it gave no read, and not {expected}")
+  expect read == expected
+  id
+}
+
+fn request(edit assembly: Assembly, at: Size, size: Size) -> ReadId {
+  start(edit assembly, Read { origin: :server, at, size })
+}
+
+fn read_held(edit assembly: Assembly, at: Size, size: Size) -> ReadId {
+  start(edit assembly, Read { origin: :held(0), at, size })
+}
+
+// Pushes these letters' bytes, and returns the offsets of each piece that's handed over.
+fn send(edit assembly: Assembly, id: ReadId, letters: Str) -> List<List<Size>> {
+  assembly.push_to(id, file_of(letters)).map(piece => piece.offsets)
+}
+
+fn finish(edit assembly: Assembly, id: ReadId, letters: Str) {
+  _ = send(edit assembly, id, letters)
+  assembly.end_read(id)
+}
+
+test "held reads run together, then one request, and then all of them" {
+  var assembly = assembly_of("WaXbYcZ")
+  held = List.filled_by(3, index => read_held(edit assembly, 100 * index, 100))
+  for index, letter in ["a", "b", "c"] {
+    expect assembly.start_read() == :wait
+    expect send(edit assembly, held[index], letter) == [[100 + 200 * index]]
+  }
+
+  for id in held {
+    expect assembly.start_read() == :wait
+    assembly.end_read(id)
+  }
+
+  var requests: List<ReadId> = [request(edit assembly, 0, 100)]
+  expect assembly.start_read() == :wait
+  expect assembly.push_to(requests[0], []).is_empty() and assembly.start_read() == :wait
+  expect assembly.push_to(requests[0], file_of("W")[..1]).is_empty()
+  for at in [200, 400, 600] { requests.push(request(edit assembly, at, 100)) }
+
+  answers = [copy file_of("W")[1..], file_of("X"), file_of("Y"), file_of("Z")]
+  var pieces = List<Piece>()
+  for at in 0..100 by 7 {
+    for index, id in requests {
+      pieces.append(assembly.push_to(id, answers[index][at..].first_items(7)))
+    }
+  }
+
+  expect pieces.map(piece => piece.offsets) == [[0], [200], [400], [600]]
+  expect pieces.flat_map(piece => piece.bytes) == file_of("WXYZ")
+  for id in reverse requests {
+    expect assembly.start_read() == :wait
+    assembly.end_read(id)
+  }
+
+  expect assembly.start_read() == :complete
+}
+
+test "a spoiled piece is sought once its read has ended, ahead of requests not yet started" {
+  var assembly = assembly_of("STUVWXYZ", Options { request_cost: 0, max_request_size: 200 })
+  first = request(edit assembly, 0, 200)
+  expect send(edit assembly, first, ".T") == [[100]]
+  _ = request(edit assembly, 200, 200)
+  assembly.end_read(first)
+  _ = request(edit assembly, 0, 100)
+  _ = request(edit assembly, 400, 200)
+}
+
+test "bytes for an ended read are refused, even if its retry has the same range" {
+  var assembly = assembly_of("X")
+  first = request(edit assembly, 0, 100)
+  assembly.end_read(first)
+  second = request(edit assembly, 0, 100)
+  expect send(edit assembly, first, "X") fails ReadEnded {}
+  assembly.end_read(first)
+
+  expect assembly.push_to(second, file_of("XX")[..101]) fails TooManyBytes {
+    pushed: 101,
+    expected: 100,
+  }
+
+  expect send(edit assembly, second, "X") == [[0]]
+  assembly.end_read(second)
+  expect assembly.start_read() == :complete
+}
+
+test "a server that sends nothing never has two requests at once" {
+  var assembly = assembly_of("XYZXXX", Options { request_cost: 0, max_request_size: 100 })
+  for at in [0, 0, 0, 300, 400, 500] {
+    id = request(edit assembly, at, 100)
+    expect assembly.start_read() == :wait
+    assembly.end_read(id)
+  }
+
+  expect assembly.start_read() fails Unavailable { at: 0, size: 100 }
+}
+
+const one_attempt = Options { request_cost: 0, max_attempts: 1, max_request_size: 100 }
+
+test "once a chunk is given up no read starts, but those under way hand over their pieces" {
+  var assembly = assembly_of("XYZ", one_attempt)
+  first = request(edit assembly, 0, 100)
+  expect send(edit assembly, first, ".").is_empty()
+  second = request(edit assembly, 100, 100)
+  assembly.end_read(first)
+  expect assembly.start_read() == :wait
+
+  expect send(edit assembly, second, "Y") == [[100]]
+  expect assembly.start_read() == :wait
+  assembly.end_read(second)
+  for _ in 0..2 {
+    expect assembly.start_read() fails Unavailable { at: 0, size: 100 }
+  }
+}
+
+test "a later place waits for the request that passes over it, which may bring the chunk" {
+  is_good = each(true, false)
+  var assembly = assembly_of("XabYXZ", Options { request_cost: 101, max_attempts: 1 })
+  finish(edit assembly, read_held(edit assembly, 0, 200), "ab")
+  first = request(edit assembly, 0, 100)
+  expect send(edit assembly, first, ".").is_empty()
+  second = request(edit assembly, 300, 300)
+  assembly.end_read(first)
+  expect assembly.start_read() == :wait
+
+  if is_good {
+    expect send(edit assembly, second, "YXZ") == [[300], [0, 400], [500]]
+    assembly.end_read(second)
+  } else {
+    finish(edit assembly, second, "Y.Z")
+    finish(edit assembly, request(edit assembly, 400, 100), "X")
+  }
+
+  expect assembly.start_read() == :complete
+}
+
+test "326 requests take 42 rounds, eight at a time" {
+  sizes = manifest_of("").sizes
+  data = noise(1, 326 * 200)
+  held = data.chunks(200).map(pair => copy pair[100..]).join([])
+  var assembly =
+    Assembly(Manifest.of(data, sizes), [Manifest.of(held, sizes)], Options { request_cost: 0 })
+
+  var rounds = List<Int>(), written = 0
+  loop {
+    var reads = List<(ReadId, Read)>()
+    while reads.size < 8 and assembly.start_read() is :read(id, read) { reads.push((id, read)) }
+    (_, first) = reads.first() else break
+    if first.origin is :server { rounds.push(reads.size) }
+    for (id, read) in reads {
+      file = if read.origin is :server { data[..] } else { held[..] }
+      written += assembly.push_to(id, file[read.at..read.at + read.size]).size
+      assembly.end_read(id)
+    }
+  }
+
+  expect rounds.size == 42 and rounds[0] == 1 and rounds.sum() == 326
+  expect written == 652 and assembly.start_read() == :complete
+}
