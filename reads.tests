@@ -173,3 +173,75 @@ test "326 requests take 42 rounds, eight at a time" {
   expect rounds.size == 42 and rounds[0] == 1 and rounds.sum() == 326
   expect written == 652 and assembly.start_read() == :complete
 }
+
+test "retries start in the target's order, whatever order their reads ended in" {
+  var assembly = assembly_of("WXYZ", Options { request_cost: 0, max_request_size: 100 })
+  var requests: List<ReadId> = [request(edit assembly, 0, 100)]
+  expect send(edit assembly, requests[0], ".").is_empty()
+  for at in [100, 200] { requests.push(request(edit assembly, at, 100)) }
+  for index in [1, 0, 2] { assembly.end_read(requests[index]) }
+  for at in [0, 100, 200, 300] { _ = request(edit assembly, at, 100) }
+}
+
+test "a retry leaves out what another request has brought" {
+  var assembly = assembly_of("STUVWYSZUX", Options { request_cost: 101, max_request_size: 500 })
+  first = request(edit assembly, 0, 500)
+  expect send(edit assembly, first, ".T").size == 1
+  second = request(edit assembly, 500, 500)
+  assembly.end_read(first)
+  finish(edit assembly, second, "YSZUX")
+  finish(edit assembly, request(edit assembly, 300, 200), "VW")
+  expect assembly.start_read() == :complete
+}
+
+test "a chunk that's given up holds back the retry of an earlier one" {
+  var assembly = assembly_of("XYX", one_attempt)
+  first = request(edit assembly, 0, 100)
+  expect send(edit assembly, first, ".").is_empty()
+  finish(edit assembly, request(edit assembly, 100, 100), ".")
+  expect assembly.start_read() == :wait
+  assembly.end_read(first)
+  expect assembly.start_read() fails Unavailable { at: 100, size: 100 }
+}
+
+test "reads start again once a request has brought the chunk that was given up" {
+  var assembly =
+    assembly_of("XXabYXZcW", Options { request_cost: 101, max_attempts: 1, max_request_size: 300 })
+  finish(edit assembly, read_held(edit assembly, 0, 200), "ab")
+  finish(edit assembly, read_held(edit assembly, 200, 100), "c")
+  first = request(edit assembly, 0, 100)
+  expect send(edit assembly, first, ".").is_empty()
+  second = request(edit assembly, 400, 300)
+  assembly.end_read(first)
+  finish(edit assembly, request(edit assembly, 100, 100), ".")
+  expect assembly.start_read() == :wait
+
+  expect send(edit assembly, second, "YX") == [[400], [0, 100, 500]]
+  _ = request(edit assembly, 800, 100)
+}
+
+test "a chunk's later places are tried one at a time, while the rest of its request goes on" {
+  var assembly = assembly_of("XYZXX", Options { request_cost: 0, max_attempts: 2 })
+  for _ in 0..2 {
+    id = request(edit assembly, 0, 300)
+    _ = assembly.push_to(id, [0])
+    assembly.end_read(id)
+  }
+
+  later = request(edit assembly, 300, 100)
+  _ = request(edit assembly, 100, 200)
+  expect assembly.start_read() == :wait
+  assembly.end_read(later)
+  _ = request(edit assembly, 400, 100)
+}
+
+test "next ends every read that's under way, and push only feeds the one that it returned" {
+  var assembly = assembly_of("aXb")
+  (first, second) = (read_held(edit assembly, 0, 100), read_held(edit assembly, 100, 100))
+  expect assembly.push([0]) fails TooManyBytes { pushed: 1, expected: 0 }
+  expect send(edit assembly, first, "a") == [[0]]
+
+  expect assembly.next() == Read { origin: :server, at: 100, size: 200 }
+  expect send(edit assembly, second, "b") fails ReadEnded {}
+  expect assembly.push(file_of("Xb")).size == 2 and assembly.next() is none
+}
