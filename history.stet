@@ -7,6 +7,10 @@ import ./reads { ReadId }
 // A read that was started, and all the bytes that have been pushed for it.
 pub spec data Exchange { id: ReadId, read: Read, bytes: List<u8>, has_ended: Bool }
 
+pub spec fn Exchange.is_overfilled_by(self, more: [u8]) -> Bool {
+  @bytes.size + more.size > @read.size
+}
+
 // Whether the bytes from this offset in the origin have come, and pass the chunk's checksum.
 pub spec fn Exchange.delivers(self, at: Int, chunk: Chunk) -> Bool {
   start = at - @read.at
@@ -112,5 +116,12 @@ pub spec fn has_advanced(
       } else {
         earlier
       }
+  }
+}
+
+// Whether the history starts with the earlier one's reads, each with the bytes that it had then.
+pub spec fn keeps_reads(history: [Exchange], before: [Exchange]) -> Bool {
+  history.size >= before.size and every number, earlier in before {
+    history[number].read == earlier.read and history[number].bytes == earlier.bytes
   }
 }

@@ -41,7 +41,7 @@ pub fn Inventory.new(take target: Manifest, held: [Manifest]) -> Inventory {
   claim result.target == old target and result.held == held
   claim result.is_fresh()
   claim every max_attempts: Size {
-    result.tries_left(max_attempts) <= most_tries(result.target, held, max_attempts)
+    result.tries_by_content(max_attempts).sum() <= most_tries(result.target, held, max_attempts)
   } by {
     bound_tries(result.contents, max_attempts)
   }
@@ -122,7 +122,7 @@ pub fn Inventory.is_assembled(self, index: Size) -> Bool {
 // The position of the first chunk that's like this one, which is the only one that can be missing.
 pub fn Inventory.first_like(self, index: Size) -> Size {
   require index < @target.chunks.size
-  claim result <= index
+  claim result <= index and (result == index or not @source(index).needs_read())
 
   @contents[@content_of[index]].chunks[0]
 }
@@ -219,7 +219,7 @@ pub fn Inventory.next_later_place(self, index: Size, max_attempts: Size) -> Size
 pub fn Inventory.take_later_place(edit self, index: Size) {
   require index < @target.chunks.size
   proved require @source(index) is :server
-  claim @hands_over(old self, []) and @takes_later_place(old self, index, 1)
+  claim @hands_over(old self, []) and @takes_later_place(old self, index)
 
   @contents[@content_of[index]].later_tries += 1
 }
@@ -307,23 +307,48 @@ pub spec fn Inventory.later_tries(self, index: Size) -> Int {
   if index < @target.chunks.size { @contents[@content_of[index]].later_tries } else { 0 }
 }
 
-// Whether all that has changed is that this many more of one chunk's later places count as tried.
-pub spec fn Inventory.takes_later_place(self, before: Inventory, index: Size, count: Int) -> Bool {
-  @target == before.target and @held == before.held and every other in 0..@target.chunks.size {
+// Whether all that has changed is that one more of this chunk's later places counts as tried.
+pub spec fn Inventory.takes_later_place(self, before: Inventory, index: Size) -> Bool {
+  @has_same_contents(before) and every other in 0..@target.chunks.size {
     @source(other) == before.source(other)
       and @failed_fetches(other) == before.failed_fetches(other)
-      and @contents[@content_of[other]].copies == before.contents[before.content_of[other]].copies
+      and @copies(other) == before.copies(other)
       and if @source(other).needs_read() {
-        @later_tries(other) == before.later_tries(other) + if other == index { count } else { 0 }
+        @later_tries(other) == before.later_tries(other) + Int(other == index)
       }
   }
 }
 
-// How many more times a source can be tried, over all the chunks that are still needed.
-pub spec fn Inventory.tries_left(self, max_attempts: Size) -> Int {
-  claim result >= 0
+// How many more times a source can be tried, for each set of chunks that are alike.
+pub spec fn Inventory.tries_by_content(self, max_attempts: Size) -> [Int] {
+  @contents.map(content => content.tries_left(max_attempts))
+}
 
-  @contents.sum(content => content.tries_left(max_attempts))
+// The chunk's position in that list.
+pub spec fn Inventory.content_id(self, index: Size) -> Int {
+  if index < @target.chunks.size { @content_of[index] } else { 0 }
+}
+
+pub spec fn Inventory.tries_left(self, index: Size, max_attempts: Size) -> Int {
+  if index >= @target.chunks.size { return 0 }
+  places = @target.places_of(@target.chunks[index])
+  @copies(index).size
+    + max(max_attempts - @failed_fetches(index), 0)
+    + max(min(max_attempts, places.size - 1) - @later_tries(index), 0)
+}
+
+pub proof fn Inventory.counts_tries(self, max_attempts: Size) {
+  spec tries = @tries_by_content(max_attempts)
+
+  claim every count in tries { count >= 0 }
+  claim every index in 0..@target.chunks.size {
+    if @source(index).needs_read() {
+      @content_id(index) < tries.size
+        and tries[@content_id(index)] == @tries_left(index, max_attempts)
+    }
+  } by {
+    lists_places(@target.chunks, @contents[@content_of[index]].chunks, @target.chunks[index])
+  }
 }
 
 spec fn Content.tries_left(self, max_attempts: Size) -> Int {
@@ -336,8 +361,11 @@ spec fn Content.tries_left(self, max_attempts: Size) -> Int {
 // Whether this source is the one to try for the chunk, and hasn't had all its tries.
 pub spec fn Inventory.may_try(self, index: Size, source: Source, max_attempts: Size) -> Bool {
   index < @target.chunks.size
-    and source == @source(index)
-    and (source is :held(_, _) or (source is :server and @failed_fetches(index) < max_attempts))
+    and if source is :server {
+      @failed_fetches(index) < max_attempts
+    } else {
+      source is :held(_, _) and source == @source(index)
+    }
 }
 
 // A try for each chunk of each held file, and the server's attempts at each chunk of the target.

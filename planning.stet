@@ -59,6 +59,21 @@ pub fn Planner.new(
   chunks = inventory.target.chunks
   var missing = IndexSet(), lasts = IndexSet(), previous: Size? = none
   for index, chunk in chunks {
+    invariant every other: Size {
+      missing.has(other) == (other < index and inventory.source(other) is :server)
+    }
+
+    invariant if previous is some(last) { missing.has(last) }
+    invariant every other: Size {
+      if missing.has(other) { previous is some(last) and other <= last }
+    }
+
+    invariant every other: Size {
+      lasts.has(other)
+        == (previous != other and is_last(missing, other, inventory.target, request_cost))
+    }
+
+    proof inventory.target.all_offsets_rise()
     if inventory.source(index) is not :server { continue }
     if previous is some(last) and not is_bridged(chunks[last], chunk, request_cost) {
       lasts.set(last, true)
@@ -81,9 +96,12 @@ fn is_bridged(before: Chunk, after: Chunk, request_cost: Size) -> Bool {
 // Call this for a chunk that may have gone missing, or been found.
 pub fn Planner.update(edit self, inventory: Inventory, index: Size) {
   require index < inventory.target.chunks.size
+  proved require @matches_except(inventory, index)
+  claim @matches(inventory) and @has_same_options(old self)
 
   is_missing_now = inventory.source(index) is :server
   if is_missing_now == @missing.has(index) { return }
+  proof inventory.target.all_offsets_rise()
   @missing.set(index, is_missing_now)
   @lasts.set(index, is_missing_now and not @goes_on(inventory.target, index))
   if @missing.last_before(index) is some(previous) {
@@ -93,7 +111,12 @@ pub fn Planner.update(edit self, inventory: Inventory, index: Size) {
 
 fn Planner.goes_on(self, target: Manifest, index: Size) -> Bool {
   require index < target.chunks.size
+  proved require every other: Size { other < target.chunks.size or not @missing.has(other) }
+  claim if @missing.has(index) {
+    result == not is_last(@missing, index, target, @request_cost)
+  }
 
+  proof target.all_offsets_rise()
   @missing.first_from(index + 1) is some(next)
     and is_bridged(target.chunks[index], target.chunks[next], @request_cost)
 }
@@ -143,6 +166,15 @@ pub fn Planner.plan(self, inventory: Inventory) -> Plan {
     run_wastes_nothing(inventory, all[index], step, @request_cost)
   }
 
+  prove every index, step in steps {
+    if inventory.is_fresh() and step.source is :server {
+      step.keeps_to(@max_request_size, target)
+        and step.takes_all_it_may(target, inventory.held, @request_cost, @max_request_size)
+    }
+  } by {
+    run_is_full(inventory, all[index], step, self)
+  }
+
   prove every later in 0..all.size {
     every earlier in 0..later { all[earlier].end <= all[later].first }
   }
@@ -186,9 +218,23 @@ fn Planner.runs(self, inventory: Inventory) -> List<Run> {
 pub fn Planner.first_read(self, inventory: Inventory, span: Span) -> Run? {
   require span.end <= inventory.target.chunks.size
   proved require @matches(inventory)
+  claim terminates
+  claim if result is some(run) {
+    span.first <= run.first
+      and run.is_right(inventory, span.end, self)
+      and Span { ..span, first: run.first }.starts_with_read(inventory)
+      and (run.first == span.first or not span.starts_with_read(inventory))
+  } else {
+    span.has_no_read(inventory)
+  }
 
   var next = span.first
   while next < span.end {
+    invariant span.first <= next and (next == span.first or not span.starts_with_read(inventory))
+    invariant every index in span.first..next {
+      index < span.end and not (span.may_request and inventory.source(index).needs_read())
+    }
+
     decreases span.end - next
 
     run = @run_from(inventory, next, span.end)
@@ -203,6 +249,8 @@ pub fn Planner.first_read(self, inventory: Inventory, span: Span) -> Run? {
 // chunk to read. It returns where the last request before that begins, and the gap if there is one.
 pub fn Planner.find_unread_gap(self, inventory: Inventory, start: Size) -> (Size, Span?) {
   proved require @matches(inventory)
+  claim terminates
+  claim if result.1 is some(gap) { gap.starts_with_read(inventory) and not gap.may_request }
 
   end = inventory.target.chunks.size
   var last_request = start, next = start
@@ -246,6 +294,7 @@ fn Planner.request_end(self, inventory: Inventory, first: Size, limit: Size) -> 
   claim is_worth_fetching(inventory, first, result, @request_cost)
   claim @is_full(inventory, first, result, limit)
 
+  proof inventory.target.all_offsets_rise()
   chunks = inventory.target.chunks
   var reach = min((@lasts.first_from(first) else limit) + 1, limit)
   if @max_request_size is some(most) {
@@ -254,6 +303,13 @@ fn Planner.request_end(self, inventory: Inventory, first: Size, limit: Size) -> 
   }
 
   last = @missing.last_before(reach) else panic("the first chunk is missing")
+  prove every index in first..last + 1 {
+    inventory.source(index) is :server
+      or is_in_small_gap(inventory, index, first, last + 1, @request_cost)
+  } by {
+    @bridges(inventory, index, first, last)
+  }
+
   last + 1
 }
 
@@ -303,19 +359,27 @@ pub spec fn Step.contains(self, chunk: Chunk) -> Bool {
 }
 
 // Whether the planner is up to date.
-pub spec fn Planner.matches(self, inventory: Inventory) -> Bool {
+pub spec fn Planner.matches(self, inventory: Inventory) -> Bool { @matches_except(inventory, -1) }
+
+pub spec fn Planner.matches_except(self, inventory: Inventory, changed: Int) -> Bool {
   chunks = inventory.target.chunks
   every index: Size {
-    @missing.has(index) == (index < chunks.size and inventory.source(index) is :server)
-      and @lasts.has(index) == @is_last(inventory.target, index)
+    (index == changed
+        or @missing.has(index) == (index < chunks.size and inventory.source(index) is :server))
+      and @lasts.has(index) == is_last(@missing, index, inventory.target, @request_cost)
   }
 }
 
-spec fn Planner.is_last(self, target: Manifest, index: Size) -> Bool {
+// Whether the chunk is missing, and no later one that is lies a small gap away.
+spec fn is_last(missing: IndexSet, index: Size, target: Manifest, request_cost: Size) -> Bool {
   chunks = target.chunks
-  index < chunks.size and @missing.has(index) and every later in index + 1..chunks.size {
-    not (@missing.has(later) and is_small_gap(chunks[index], chunks[later], @request_cost))
+  index < chunks.size and missing.has(index) and every later in index + 1..chunks.size {
+    not (missing.has(later) and is_small_gap(chunks[index], chunks[later], request_cost))
   }
+}
+
+pub spec fn Planner.has_same_options(self, other: Planner) -> Bool {
+  @request_cost == other.request_cost and @max_request_size == other.max_request_size
 }
 
 // Whether the run is one that the inventory calls for, in a plan of the chunks before `limit`.
@@ -388,13 +452,24 @@ pub spec fn is_worth_fetching(
   end: Size,
   request_cost: Size,
 ) -> Bool {
+  end <= inventory.target.chunks.size and every index in first..end {
+    inventory.source(index) is :server
+      or is_in_small_gap(inventory, index, first, end, request_cost)
+  }
+}
+
+spec fn is_in_small_gap(
+  inventory: Inventory,
+  index: Size,
+  first: Size,
+  end: Size,
+  request_cost: Size,
+) -> Bool {
   chunks = inventory.target.chunks
-  end <= chunks.size and every index in first..end {
-    inventory.source(index) is :server or any before in first..index {
-      inventory.source(before) is :server and any after in index + 1..end {
-        inventory.source(after) is :server
-          and is_small_gap(chunks[before], chunks[after], request_cost)
-      }
+  index < end <= chunks.size and any before in first..index {
+    inventory.source(before) is :server and any after in index + 1..end {
+      inventory.source(after) is :server
+        and is_small_gap(chunks[before], chunks[after], request_cost)
     }
   }
 }

@@ -1,12 +1,13 @@
 // Laws about several calls. This file is only here for its proofs, and users can't import it.
 
-import ./assembly { Assembly, Options, Origin, TooManyBytes, Unavailable }
+import ./assembly { Assembly, Options, Origin, Read, ReadEnded, TooManyBytes, Unavailable }
 import ./chunksync { plan }
 import ./cutting { Sizes, scan_keeps_earlier, scan_starts_afresh }
-import ./history { Exchange, every_copy_has_failed, places_have_failed }
+import ./history { Exchange, every_copy_has_failed, is_under_way, places_have_failed }
 import ./inventory { Piece, most_tries, times_supplied }
 import ./manifest { Chunk, Chunker, Manifest }
 import ./planning { suppliers }
+import ./reads { ReadId }
 
 // The manifest is the same however the data is fed in.
 pub fn feed_in_parts(data: [u8], part_sizes: [Size], sizes: Sizes) -> Manifest {
@@ -92,11 +93,25 @@ pub proof fn each_byte_once(target: Manifest, held: [Manifest], request_cost: Si
   }
 }
 
-pub type Call = next | push(List<u8>)
+// No byte of the server's file is in two requests that are under way at once.
+pub proof fn no_byte_is_asked_for_twice(assembly: Assembly, offset: Int) {
+  claim every number, one in assembly.exchanges() {
+    every other_number, other in assembly.exchanges() {
+      if is_asking_for(one, offset) and is_asking_for(other, offset) { number == other_number }
+    }
+  }
+}
+
+pub spec fn is_asking_for(exchange: Exchange, offset: Int) -> Bool {
+  read = exchange.read
+  read.origin is :server and not exchange.has_ended and read.at <= offset < read.at + read.size
+}
+
+pub type Call = next | push(List<u8>) | start_read | push_to(ReadId, List<u8>) | end_read(ReadId)
 
 // Whatever bytes are pushed, in whatever order of calls, every piece passes the checksum of each
-// place where it's to be written, and none is supplied twice. If the last `next` says that the
-// target is complete, then every chunk has been supplied.
+// place where it's to be written, and none is supplied twice. If `start_read` or the last `next`
+// says that the target is complete, then every chunk has been supplied.
 pub fn assemble(
   target: Manifest,
   held: [Manifest],
@@ -117,6 +132,11 @@ pub fn assemble(
     match call {
       :next => _ = assembly.next() catch _ { continue }
       :push(bytes) => pieces.append(assembly.push(bytes) catch _ { continue })
+      :start_read => if (assembly.start_read() catch _ { continue }) is :complete {
+        return (pieces, true)
+      }
+      :push_to(id, bytes) => pieces.append(assembly.push_to(id, bytes) catch _ { continue })
+      :end_read(id) => assembly.end_read(id)
     }
   }
 
@@ -149,21 +169,81 @@ pub fn download(target: Manifest, held: [Manifest], options: Options, contents: 
     decreases most_tries(target, held, options.max_attempts) - assembly.exchanges().size
 
     read = assembly.next() catch lost {
-      prove every chunk in target.chunks {
-        if places_have_failed(assembly.exchanges(), target, chunk, 1 + options.max_attempts)
-            and every_copy_has_failed(assembly.exchanges(), held, chunk) {
-          contents.have_lost(chunk, target, held, options.max_attempts)
-        }
-      } by {
-        contents.failures_are_real(assembly.exchanges(), chunk, target, held, options.max_attempts)
-      }
-
+      proof contents.loss_is_real(assembly, lost)
       fail lost
     } else return
 
     data = contents.of(read.origin)
     bytes = data[min(read.at, data.size)..min(read.at + read.size, data.size)]
     _ = assembly.push(bytes)
+  }
+}
+
+// What a caller with several connections does next: start a read, or answer and end one.
+pub type Move = start | finish(Size)
+
+// The same goes for any number of reads at once, ended in any order. Once the moves run out, it
+// starts all that it can. It's never told to wait with nothing to wait for.
+pub fn download_at_once(
+  target: Manifest,
+  held: [Manifest],
+  options: Options,
+  contents: Contents,
+  take moves: List<Move>,
+) fails Unavailable | TooManyBytes | ReadEnded {
+  claim terminates
+  claim if fails {
+    any chunk in target.chunks {
+      contents.have_lost(chunk, target, held, options.max_attempts)
+    }
+  }
+
+  var assembly = Assembly(target, held, options), open = Map<ReadId, Read>()
+  loop {
+    invariant assembly.target() == target
+      and assembly.held() == held
+      and assembly.options() == options
+
+    invariant assembly.exchanges().size <= most_tries(target, held, options.max_attempts)
+    invariant every id, read in open {
+      is_under_way(assembly.exchanges(), id) and assembly.exchanges()[id.number].read == read
+    }
+
+    invariant every number, exchange in assembly.exchanges() {
+      if exchange.has_ended {
+        contents.gave(exchange)
+      } else {
+        exchange.bytes.size == 0 and exchange.id.number == number and open.has(exchange.id)
+      }
+    }
+
+    decreases (
+      most_tries(target, held, options.max_attempts) - assembly.exchanges().size,
+      open.size,
+    )
+
+    var choice = 0
+    if not open.is_empty() and moves.pop() is some(:finish(chosen)) {
+      choice = chosen % open.size
+    } else {
+      turn = assembly.start_read() catch lost {
+        proof contents.loss_is_real(assembly, lost)
+        fail lost
+      }
+
+      if turn is :complete { return }
+      if turn is :read(id, read) {
+        open[id] = read
+        continue
+      }
+    }
+
+    prove not open.is_empty()
+    (id, read) = (copy open.key_at(choice), copy open.value_at(choice))
+    data = contents.of(read.origin)
+    _ = assembly.push_to(id, data[min(read.at, data.size)..min(read.at + read.size, data.size)])
+    assembly.end_read(id)
+    _ = open.swap_remove(id)
   }
 }
 
@@ -201,6 +281,24 @@ pub spec fn Contents.have_lost(
 spec fn Contents.gave(self, exchange: Exchange) -> Bool {
   (read, data) = (exchange.read, @of(exchange.read.origin))
   exchange.bytes == data[min(read.at, data.size)..min(read.at + read.size, data.size)]
+}
+
+proof fn Contents.loss_is_real(self, assembly: Assembly, lost: Unavailable) {
+  spec (history, target, held) = (assembly.exchanges(), assembly.target(), assembly.held())
+  spec max_attempts = assembly.options().max_attempts
+
+  require assembly.has_tried_everywhere(lost) and every exchange in history { @gave(exchange) }
+
+  claim any chunk in target.chunks { @have_lost(chunk, target, held, max_attempts) }
+
+  prove every chunk in target.chunks {
+    if places_have_failed(history, target, chunk, 1 + max_attempts)
+        and every_copy_has_failed(history, held, chunk) {
+      @have_lost(chunk, target, held, max_attempts)
+    }
+  } by {
+    @failures_are_real(history, chunk, target, held, max_attempts)
+  }
 }
 
 proof fn Contents.failures_are_real(

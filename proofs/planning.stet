@@ -56,3 +56,43 @@ proof fn run_wastes_nothing(inventory: Inventory, run: Run, step: Step, request_
 
   target.all_offsets_rise()
 }
+
+proof fn run_is_full(inventory: Inventory, run: Run, step: Step, planner: Planner) {
+  spec target = inventory.target
+
+  require inventory.is_fresh() and step.spans(run, target)
+  require planner.is_full(inventory, run.first, run.end, target.chunks.size)
+
+  claim step.keeps_to(planner.max_request_size, target)
+  claim step.takes_all_it_may(
+    target, inventory.held, planner.request_cost, planner.max_request_size,
+  )
+
+  prove every index, chunk in target.chunks {
+    (inventory.source(index) is :server) == is_missing(chunk, target, inventory.held)
+  } by {
+    inventory.fetches_what_is_missing(index)
+  }
+
+  target.all_offsets_rise()
+}
+
+// Between two missing chunks with no last one before the second, every gap is small.
+proof fn Planner.bridges(self, inventory: Inventory, index: Size, first: Size, last: Size) {
+  require @matches(inventory)
+    and first <= index <= last
+    and @missing.has(first)
+    and @missing.has(last)
+  require every other in first..last { not @lasts.has(other) }
+  claim inventory.source(index) is :server
+    or is_in_small_gap(inventory, index, first, last + 1, @request_cost)
+
+  inventory.target.all_offsets_rise()
+  spec chunks = inventory.target.chunks
+  if not @missing.has(index)
+      and @missing.last_before(index) is some(before)
+      and @missing.first_from(index) is some(after) {
+    prove not is_last(@missing, before, inventory.target, @request_cost)
+    prove is_small_gap(chunks[before], chunks[after], @request_cost)
+  }
+}
