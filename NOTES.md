@@ -51,8 +51,9 @@
 - A retry is planned when it starts, so it leaves out what another request has brought by then.
 - A chunk is given up when I ask for a read and its turn has come with no try left. If a read under
   way then brings it, reads start again at once.
-- Only a byte that's accepted counts as sent by the server. Even an empty push to an ended read is
-  refused.
+- Only a byte that's accepted counts as sent by the server. While a request awaits the first, no read
+  of a held file starts either.
+- Even an empty push to an ended read is refused.
 - A held chunk in a bridged gap is only read from its file if the server doesn't deliver it. If it
   came spoiled, that counts as one of the server's attempts. If it's bad in the file too, it's
   requested once the requests already planned have ended, even if it could have shared one of them.

@@ -51,10 +51,13 @@ fn main() {
 | `Sizes { min, average, max }`, `Sizes.around(average)` | Limits on a chunk's size. The default is 4, 16 and 64 KiB, and `around` keeps those proportions. |
 | `sizes.normalized()` | The same limits as a manifest has them, with `may_drift` only if they need it. |
 | `manifest.encode()`, `Manifest.decode(bytes)` | Writes and reads a manifest, at about 43 bytes a chunk. |
-| `plan(target, held, request_cost)` | Returns the `steps` that make the target, with their `requests()` and `fetched_size()`. |
-| `Assembly(target, held, Options { request_cost, max_attempts })` | Starts to carry out that plan. |
+| `plan(target, held, request_cost, max_request_size)` | Returns the `steps` that make the target, with their `requests()` and `fetched_size()`. |
+| `Assembly(target, held, Options { request_cost, max_attempts, max_request_size })` | Starts to carry out that plan. |
 | `assembly.next()` | Ends the current read and returns the next, or none once the target is complete. |
 | `assembly.push(bytes)` | Takes the read's bytes, in parts of any size, and returns the checked pieces to write. |
+| `assembly.start_read()` | Starts a read without ending any. Returns `:read(id, read)`, `:wait` or `:complete`. |
+| `assembly.push_to(id, bytes)` | The same as `push`, for that read. |
+| `assembly.end_read(id)` | Ends that read, however much of it came. |
 | `assembly.plan()` | Returns the plan as it stands. |
 
 - **Limits.** Keep `min` at half of `average` or less. Above that, one insertion can shift every
@@ -75,6 +78,11 @@ fn main() {
 
 - **Gaps.** `request_cost` is what one more request costs you, in bytes: about your round-trip time
   times your bandwidth. A smaller gap between missing chunks is downloaded. The default is 64 KiB.
+- **Large requests.** `max_request_size` caps a request, in bytes, so that several connections can
+  share a download. It's at least 1, and by default there's no cap. A request starts at a missing
+  chunk, and takes in the next one for as long as the gap is small and the whole still fits. So no
+  chunk is split, and one that's larger than the cap is requested alone. This simple rule isn't
+  always the cheapest: other cuts might cost a little less. Reads of held files have no cap.
 - **Bad pieces.** If a read fails or ends early, just call `next`. A bad piece of a held file comes
   from another copy, or else from the server. One from the server is requested again, for
   `max_attempts` tries in all (3 by default). A request that's dropped after its first chunk isn't
@@ -89,6 +97,66 @@ fn main() {
   its holes are sought elsewhere. Cutting it again works too, but loses a chunk or so at each hole.
 - **Trust.** The checksums are only as good as the target's manifest, so get that over a channel
   that you trust.
+
+## Several reads at once
+You decide how many reads to have under way. Here there are up to eight, which take turns to bring
+some bytes, as connections would.
+
+```stet
+import random
+
+import local/chunksync { Assembly, Manifest, Options, Read, ReadId }
+
+data Connection { id: ReadId, read: Read, received: Int = 0 }
+
+fn main() {
+  var rng = random.new(1)
+  old_file = rng.bytes(1_000_000)
+  new_file = concat([old_file[..500_000], rng.bytes(3_000_000), old_file[500_000..]])
+
+  target = Manifest.of(new_file)
+  options = Options { max_request_size: 256 * 1024 }
+  var assembly = Assembly(target, [Manifest.of(old_file, target.sizes)], options)
+
+  var output = List.filled(target.size(), u8(0)), connections = Deque<Connection>()
+  loop {
+    while connections.size < 8 and assembly.start_read() is :read(id, read) {
+      if read.origin is :server { Console.print("{connections.size + 1} open: {read.range_header()}") }
+      connections.push_back(Connection { id, read })
+    }
+
+    // It only says to wait while a read is under way, so with none, the file is complete.
+    Connection { id, read, received } = connections.pop_front() else break
+
+    file = if read.origin is :server { new_file[..] } else { old_file[..] }
+    bytes = file[read.at + received..read.at + read.size].first_items(16 * 1024)
+    for piece in assembly.push_to(id, bytes) {
+      for at in piece.offsets { output[at..at + piece.bytes.size].copy_from(piece.bytes) }
+    }
+
+    // End a read that fails or times out in just the same way.
+    if received + bytes.size == read.size {
+      assembly.end_read(id)
+    } else {
+      connections.push_back(Connection { id, read, received: received + bytes.size })
+    }
+  }
+
+  Console.print("identical: {output == new_file}")
+}
+```
+
+- **End every read,** even if all its bytes have come. What it spoiled or didn't bring is only sought
+  again after that, the earliest in the target first. `push_to` fails with `ReadEnded` for a read
+  that has ended, and ending it again does nothing. An id only means something to the assembly that
+  gave it.
+- **After `:wait`,** ask again once a read has had bytes or has ended. The planned reads of held
+  files all end before the first request starts. Until the server has sent a byte, there's only one
+  request. A request that would overlap one under way waits for that to end, as do those behind it.
+- **Giving up.** When a chunk has no try left, no more reads start. Those under way still hand over
+  their pieces. Once they've all ended, `start_read` fails with `Unavailable`, unless one of them
+  brought that chunk.
+- **Don't mix in `next`.** It can't say to wait, so it ends every read that's under way.
 
 ## The demo
 demo/main.stet updates real files, with a local file standing in for the server. Given the files
@@ -122,14 +190,21 @@ version in 21 s and 160 MB of memory, cutting the old file included, and fetched
 - A step that reuses bytes points at chunks with the target's checksums, in a held file's manifest
   or earlier in the target.
 - It only fetches the first occurrence of each chunk that isn't held, and gaps of under
-  `request_cost` bytes between those. No two requests touch, or are closer than that.
+  `request_cost` bytes between those. With no cap, no two requests touch, or are closer than that.
+- A request fits the cap or is for one chunk. It only stops short of a missing chunk that's that
+  near if the chunk wouldn't fit.
 
-**An assembly,** whatever bytes are pushed and in whatever order the calls come
+**An assembly,** whatever bytes are pushed, in whatever order the calls come, and however many reads
+are under way. What's said of `next` and `push` goes for `start_read` and `push_to` too.
+- No byte of the server's file is in two requests that are under way at once.
+- `start_read` only says to wait while a read is under way, and only says that it's complete, or
+  fails, when none is.
 - A piece is only handed over if it passes the checksum for each of its offsets. No chunk is handed
   over twice, and `next` only returns none once they all have been.
 - A planned request, or a retry of one, only has chunks that are still needed and have no held copy
-  left to try, and gaps of under `request_cost` bytes between them. It doesn't stop at such a gap.
-  But it may start just after a chunk that's found to be bad later, which then gets another request.
+  left to try, and gaps of under `request_cost` bytes between them. It fits the cap or is for one
+  chunk. With no cap and one read at a time, it doesn't stop at such a gap. But it may start just
+  after a chunk that's found to be bad later, which then gets another request.
 - The only other kind of request is for one such chunk, at one of its first `max_attempts` later
   places. It's only made once the chunk has had its attempts, and has failed at every earlier place.
 - `next` only fails with `Unavailable`, which gives a chunk's first offset, if every held copy of
@@ -139,9 +214,11 @@ version in 21 s and 160 MB of memory, cutting the old file included, and fetched
   answer each read in full, from files that don't change, it only fails if some chunk is intact
   neither at any of those places on the server nor where a held manifest lists it.
 - It makes no more reads than one for each chunk of the held files, and `max_attempts` for each
-  chunk of the target. Every call of `next` and `push` ends.
-- A server that sends nothing gets no more than twice `max_attempts` requests in all.
-- `push` only fails if it's given more than the read has left, and then it changes nothing.
+  chunk of the target. Each of these calls ends, so the download does if you end each read that you start.
+- Until the server has sent a byte, a request only starts when no other read is under way. A server
+  that sends nothing gets no more than twice `max_attempts` requests in all.
+- `push` only fails if it's given more than the read has left, and `push_to` also if the read has
+  ended. Then they change nothing, and nor does ending a read again.
 
 No manifest or response can put an index out of range, or overflow an offset or a size.
 
@@ -160,13 +237,16 @@ cover writing those to a file.
   a few chunks of an insertion or a deletion. Chunks are near the average size.
 - The boundaries and the hash's table match a separate implementation's, a manifest from the first
   version still reads and matches its data, and the defaults are as they're given above.
-- No other way of fetching the first occurrence of each missing chunk costs less than the plan's.
+- With no cap, no other way of fetching the first occurrence of each missing chunk costs less than the plan's.
   That's compared with trying every way, on small files.
 - A `repeat` step's source ends before the step begins, so it can be copied in one go.
 - An assembly makes the plan's requests, reads held files first and in the order given, and starts
   no request at a chunk's first place once that has had its attempts. No later place gets two
   requests of its own.
-- Damaged files, spoiled pieces and dropped requests don't make an assembly's time grow faster than
-  its target.
+- With a cap or several reads at once, it makes the same reads as a plain model, in the same order,
+  and says to wait at the same times. That covers where a request stops, the order of retries, and
+  that no read starts once a chunk is given up.
+- Damaged files, spoiled pieces, dropped requests, a cap and up to 100,000 reads under way don't make
+  an assembly's time grow noticeably faster than its target.
 - `assembly.plan()` is proved to cover the target, but its sources are only tested. So are
   `range_header` and the demo.
