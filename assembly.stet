@@ -136,8 +136,6 @@ pub fn Assembly.next(edit self) -> Read? fails Unavailable {
   }
 
   while @reads.any_under_way() is some(open) {
-    invariant @hands_over(old self, []) and @has_overlapped == old @has_overlapped
-    invariant @exchanges().size == count and keeps_reads(@exchanges(), (old self).exchanges())
     decreases @reads.under_way.size
 
     @end_read(open)

@@ -21,7 +21,6 @@ pub fn Extents.new() -> Extents {
 pub fn Extents.is_empty(self) -> Bool {
   claim result == every at: Size { @end_of(at) is none }
 
-  prove if @ends.first() is some(entry) { @end_of(entry.key) is not none }
   @ends.is_empty()
 }
 

@@ -116,7 +116,6 @@ fn Planner.goes_on(self, target: Manifest, index: Size) -> Bool {
     result == not is_last(@missing, index, target, @request_cost)
   }
 
-  proof target.all_offsets_rise()
   @missing.first_from(index + 1) is some(next)
     and is_bridged(target.chunks[index], target.chunks[next], @request_cost)
 }

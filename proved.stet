@@ -160,10 +160,6 @@ pub fn download(target: Manifest, held: [Manifest], options: Options, contents: 
 
   var assembly = Assembly(target, held, options)
   loop {
-    invariant assembly.target() == target
-      and assembly.held() == held
-      and assembly.options() == options
-
     // Each read was answered truthfully, so whatever failed really is damaged.
     invariant every exchange in assembly.exchanges() { contents.gave(exchange) }
     decreases most_tries(target, held, options.max_attempts) - assembly.exchanges().size

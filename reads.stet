@@ -238,13 +238,8 @@ fn Reading.push(
   @bytes = proof_only(@bytes + bytes)
   var pieces = List<Piece>(), at = 0
   while at < bytes.size {
-    invariant 0 <= at <= bytes.size and @continues(old self) and @bytes == old @bytes + bytes
-    invariant planner.matches(inventory) and planner.has_same_options(old planner)
     invariant inventory.hands_over(old inventory, pieces)
     invariant @fits(inventory.target) and @has_taken(old @bytes.size + at)
-    invariant has_blamed(inventory, old inventory, @run, old @index, @index)
-    invariant @shows_spoiled(inventory, old @index)
-    invariant bytes.size > 0 or identical(inventory, old inventory)
     decreases bytes.size - at
 
     size = inventory.target.chunks[@index].size
@@ -254,14 +249,11 @@ fn Reading.push(
     at += part.size
     if @partial.size < size { break }
 
-    spec unchecked = inventory
     whole = replace(edit @partial, [])
-    prove whole == @bytes[old @bytes.size + at - size..old @bytes.size + at]
     if check(@run, @index, whole, edit inventory, edit planner) is some(piece) {
       pieces.push(piece)
     }
 
-    proof blames_next(inventory, old inventory, unchecked, @run, old @index, @index)
     @index += 1
   }
 
@@ -282,18 +274,7 @@ fn Reading.blame_rest(self, edit inventory: Inventory, edit planner: Planner) ->
   // A file that ends early has lost the rest too. A dropped connection says nothing of the rest,
   // and only counts as an attempt if it didn't get past its first chunk.
   blamed = if @run.source is :server { max(@index, @run.first + 1) } else { @run.end }
-  for index in @index..blamed {
-    invariant planner.matches(inventory) and planner.has_same_options(old planner)
-    invariant inventory.hands_over(old inventory, [])
-    invariant has_blamed(inventory, old inventory, @run, @index, index)
-    invariant every other in 0..inventory.target.chunks.size {
-      inventory.source(other).needs_read() == (old inventory).source(other).needs_read()
-    }
-
-    spec unblamed = inventory
-    reject(@run, index, edit inventory, edit planner)
-    proof blames_next(inventory, old inventory, unblamed, @run, @index, index)
-  }
+  for index in @index..blamed { reject(@run, index, edit inventory, edit planner) }
 
   blamed
 }

@@ -68,12 +68,6 @@ proof fn run_is_full(inventory: Inventory, run: Run, step: Step, planner: Planne
     target, inventory.held, planner.request_cost, planner.max_request_size,
   )
 
-  prove every index, chunk in target.chunks {
-    (inventory.source(index) is :server) == is_missing(chunk, target, inventory.held)
-  } by {
-    inventory.fetches_what_is_missing(index)
-  }
-
   target.all_offsets_rise()
 }
 
@@ -88,11 +82,9 @@ proof fn Planner.bridges(self, inventory: Inventory, index: Size, first: Size, l
     or is_in_small_gap(inventory, index, first, last + 1, @request_cost)
 
   inventory.target.all_offsets_rise()
-  spec chunks = inventory.target.chunks
   if not @missing.has(index)
       and @missing.last_before(index) is some(before)
       and @missing.first_from(index) is some(after) {
     prove not is_last(@missing, before, inventory.target, @request_cost)
-    prove is_small_gap(chunks[before], chunks[after], @request_cost)
   }
 }

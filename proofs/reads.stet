@@ -86,19 +86,6 @@ spec fn has_blamed(after: Inventory, before: Inventory, run: Run, first: Size, e
   }
 }
 
-proof fn blames_next(
-  after: Inventory,
-  start: Inventory,
-  before: Inventory,
-  run: Run,
-  first: Size,
-  index: Size,
-) {
-  require first <= index < after.target.chunks.size and has_blamed(before, start, run, first, index)
-  require has_blamed(after, before, run, index, index + 1)
-  claim has_blamed(after, start, run, first, index + 1)
-}
-
 // Whether each chunk that the read has got past since `first` came spoiled, if it still needs a
 // read.
 spec fn Reading.shows_spoiled(self, inventory: Inventory, first: Size) -> Bool {
@@ -233,10 +220,6 @@ proof fn Reads.finds_no_overlap(self, read: Read) {
     if exchange.is_open_request() and read.origin is :server {
       exchange.read.at + exchange.read.size <= read.at or read.at + read.size <= exchange.read.at
     }
-  } by {
-    if @under_way.get(exchange.id.first) is some(reading) {
-      prove @requests.end_of(reading.read.at) == exchange.read.at + exchange.read.size
-    }
   }
 }
 
@@ -252,7 +235,6 @@ proof fn Reads.keeps_requests_apart(self, id: ReadId) {
   } by {
     spec number = @under_way[id.first].id.number
     prove @history[number].is_open_request() and @history[other.id.number].is_open_request()
-    cases number < other.id.number
   }
 }
 
@@ -309,8 +291,6 @@ proof fn Reading.shows_why(self, earlier: Reading, inventory: Inventory) {
     and @has_taken(@bytes.size)
     and @shows_spoiled(inventory, earlier.index)
   claim earlier.leads_to(@exchange(false), inventory, @index)
-
-  inventory.target.all_offsets_rise()
 }
 
 proof fn Reading.shows_rest_lost(self, inventory: Inventory, blamed: Size) {
@@ -455,8 +435,6 @@ proof fn Reading.keeps_order(
   keeps_failures(history, @id.number, later, chunk)
   prove every place in places {
     failed_attempts(now, place) >= failed_attempts(history, place)
-  } by {
-    keeps_failures(history, @id.number, later, place)
   }
 
   if awaited is not none and still_awaited is none {
