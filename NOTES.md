@@ -1,12 +1,14 @@
 # Notes
 
 ## Open questions about the spec
+- **May going on lift rule 8, for a server that has never sent a byte?** It doesn't: `go_on` says no
+  if the fresh tries wouldn't all fit within that rule. So with such a server I can go on once at
+  most, and not at all if the target repeats the chunk. Counting rule 8 afresh each time that I go
+  on would let it always say yes.
 - **Who does the reading and writing?** The spec names a server but no protocol. The package does
   no input or output: it says which range to read next, and the caller passes in the bytes.
 - **How does the client learn the new version's chunk list?** The package can encode one as bytes,
   to be published beside the file. It's trusted as given, so signing it is up to the caller.
-- **May other reads pass a request that waits for an overlapping one?** They don't, since retries
-  go ahead of requests not yet started. So one slow connection can leave others idle until it ends.
 
 ## Rules that must always hold
 1. I get the same chunks however I feed my data in.
@@ -17,13 +19,14 @@
 5. I don't download what I already hold in files cut with the target's limits, unless another
    request would cost me more.
 6. A piece that fails its checksum never reaches my new file, wherever it came from, and no chunk is
-   handed over twice, however my reads interleave or fail.
+   handed over twice, however my reads interleave or fail, and however often I go on.
 7. A bad piece doesn't stop me while there's a good copy to be had, and when I'm told that the file
    is complete, it is. I'm only told that a chunk is unavailable once every held copy, its first
-   place on the server, and its later places up to `max_attempts` of them have all failed.
+   place on the server, and its later places up to `max_attempts` of them have all failed. Once I've
+   gone on, only its fresh tries at the server count.
 8. A server that sends nothing gets no more than twice `max_attempts` requests in all.
 9. No byte of the server's file is in two requests that are under way at once.
-10. If I end every read that I start, the download ends.
+10. If I end every read that I start, the download ends, and so it does each time that I go on.
 11. No request is larger than `max_request_size`, unless it's for a single chunk.
 
 ## Other rules
@@ -48,6 +51,7 @@
 - A retry stays within the request that it comes from, even if the cap has room for more.
 - With a cap, a bad held piece can move the cuts between requests, and so uncover held chunks that
   were to be bridged. Those are read before the first request too, one gap at a time.
+- No read passes a request that waits for an overlapping one, even if that leaves connections idle.
 - A retry is planned when it starts, so it leaves out what another request has brought by then.
 - A chunk is given up when I ask for a read and its turn has come with no try left. If a read under
   way then brings it, reads start again at once.
@@ -61,4 +65,9 @@
   an attempt if it stops in its first chunk, so drops never end a download while each request gets
   a chunk through.
 - A chunk that has had its attempts is still requested if it shares a request with an earlier one.
-- Once `next` or `start_read` has failed with `Unavailable`, it keeps failing.
+- Once `next` or `start_read` has failed with `Unavailable`, it keeps failing until I go on.
+- I can't go on until one of them has failed, even if a chunk is given up and every read has ended.
+- Going on plans all that's left as one, in the target's order, reads of held files included. So its
+  requests aren't retries, and needn't stay within earlier ones. A bridged chunk that was bad in its
+  file no longer waits for the others.
+- A byte that the server sent before I went on still counts, so several requests can start at once.
