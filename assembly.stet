@@ -72,7 +72,8 @@ pub type Assembly {
   options: Options,
   scheduled: Schedule,
   settled: Size = 0,  // No read of a held file can still change the requests before this chunk.
-  given_up: Size? = none,  // No read starts until this chunk has come.
+  given_up: Size? = none,  // No read starts until this chunk has come, or the caller goes on.
+  reported: Size? = none,  // The caller has been told that this chunk is unavailable.
   latest: ReadId? = none,  // This is the read that `next` last returned.
   has_overlapped: ProofOnly<Bool> = proof_only(false),
 }
@@ -257,7 +258,7 @@ fn Assembly.launch(edit self, planned: Run, span: Span, run: Run, read: Read) ->
 }
 
 // A request that's under way may yet pass over a good copy of the chunk.
-fn Assembly.give_up(self, index: Size) -> Turn fails Unavailable {
+fn Assembly.give_up(edit self, index: Size) -> Turn fails Unavailable {
   require index < @reads.inventory.target.chunks.size
   proved require @reads.have_exhausted(index)
   claim if fails Unavailable(lost) {
@@ -270,8 +271,26 @@ fn Assembly.give_up(self, index: Size) -> Turn fails Unavailable {
   proof @reads.are_sound()
   proof @reads.have_failed_so_far(index)
   proof @reads.inventory.reads_first_place(index)
+  @reported = index
   chunk = @reads.inventory.target.chunks[index]
   fail Unavailable { at: chunk.at, size: chunk.size }
+}
+
+// After `Unavailable`, gives every chunk that hasn't been handed over its tries at the server
+// afresh, and returns true. At any other time it changes nothing, and returns false. So it does if
+// the server has never sent a byte, and would get over twice `max_attempts` requests in all.
+pub fn Assembly.go_on(edit self) -> Bool {
+  lost = @reported else return false
+  if not @reads.can_afford_fresh_tries(lost) { return false }
+  @reads.renew_tries()
+  @given_up = none
+  @reported = none
+
+  // The old spans won't do, since a chunk that went on to its later places was cut off from the
+  // rest of its request, and one that a held file has lost may be in none of them.
+  @scheduled = Schedule()
+  @scheduled.put(Span { first: 0, end: @reads.inventory.target.chunks.size, may_request: true })
+  true
 }
 
 // The same as `push`, for a read that came from `start_read`.

@@ -224,6 +224,21 @@ pub fn Inventory.take_later_place(edit self, index: Size) {
   @contents[@content_of[index]].later_tries += 1
 }
 
+// How many requests the chunk can have before it's given up, counting from its first.
+pub fn Inventory.server_tries(self, index: Size, max_attempts: Size) -> Int {
+  require index < @target.chunks.size
+
+  max_attempts + min(max_attempts, @contents[@content_of[index]].chunks.size - 1)
+}
+
+// Gives every chunk its tries at the server afresh. A held copy that failed stays dropped.
+pub fn Inventory.renew_tries(edit self) {
+  for edit content in @contents {
+    content.failed_fetches = 0
+    content.later_tries = 0
+  }
+}
+
 // The claims above are written in terms of these definitions.
 
 pub spec fn Source.needs_read(self) -> Bool { self is :held(_, _) | :server }

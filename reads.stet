@@ -38,7 +38,8 @@ pub type Reads {
   pub readonly under_way: Map<Size, Reading> = Map(),  // The key is the read's first chunk.
   requests: Extents,  // These are the parts of the server's file that those reads ask for.
   started: Size = 0,
-  has_server_sent: Bool = false,
+  requests_started: Size = 0,
+  pub readonly has_server_sent: Bool = false,
   pub readonly history: ProofOnly<List<Exchange>> = proof_only([]),
   budget: ProofOnly<Budget>,
 }
@@ -105,6 +106,21 @@ pub fn Reads.await_first_byte(self) -> Bool {
   not @has_server_sent and not @requests.is_empty()
 }
 
+// A server that sends nothing gets no more than twice `max_attempts` requests in all, and a chunk
+// can't be given up part of the way through its tries. So they all have to fit.
+pub fn Reads.can_afford_fresh_tries(self, index: Size) -> Bool {
+  require index < @inventory.target.chunks.size
+
+  @has_server_sent
+    or @inventory.server_tries(index, @max_attempts) <= 2 * @max_attempts - @requests_started
+}
+
+pub fn Reads.renew_tries(edit self) {
+  proved require @under_way.is_empty()
+
+  @inventory.renew_tries()
+}
+
 // Whether the read can't start until some that's under way has ended.
 pub fn Reads.hold_up(self, run: Run, read: Read) -> Bool {
   proved require @is_next_try(run, read)
@@ -124,7 +140,10 @@ pub fn Reads.start(edit self, run: Run, read: Read) -> ReadId {
   proof @finds_no_overlap(read)
   is_later_place = run.source is :server and @inventory.failed_fetches(run.first) >= @max_attempts
   if is_later_place { @inventory.take_later_place(run.first) }
-  if read.origin is :server { @requests.add(read.at, read.size) }
+  if read.origin is :server {
+    @requests.add(read.at, read.size)
+    @requests_started += 1
+  }
 
   id = ReadId { first: run.first, number: @started }
   @started += 1

@@ -245,3 +245,54 @@ test "next ends every read that's under way, and push only feeds the one that it
   expect send(edit assembly, second, "b") fails ReadEnded {}
   expect assembly.push(file_of("Xb")).size == 2 and assembly.next() is none
 }
+
+test "going on renews the tries of every chunk, and not just the one that was reported" {
+  var assembly = assembly_of("XYZ", Options { ..one_attempt, max_attempts: 2 })
+  first = request(edit assembly, 0, 100)
+  expect send(edit assembly, first, ".").is_empty()
+  second = request(edit assembly, 100, 100)
+  assembly.end_read(first)
+  finish(edit assembly, request(edit assembly, 0, 100), ".")
+  finish(edit assembly, second, ".")
+  expect assembly.start_read() fails Unavailable { at: 0, size: 100 }
+
+  expect assembly.go_on()
+  finish(edit assembly, request(edit assembly, 0, 100), "X")
+  for _ in 0..2 { finish(edit assembly, request(edit assembly, 100, 100), ".") }
+  expect assembly.start_read() fails Unavailable { at: 100, size: 100 }
+}
+
+test "it only goes on once it has said Unavailable, and an ended read stays ended" {
+  var assembly = assembly_of("XY", one_attempt)
+  first = request(edit assembly, 0, 100)
+  expect send(edit assembly, first, ".").is_empty()
+  second = request(edit assembly, 100, 100)
+  assembly.end_read(first)
+  expect assembly.start_read() == :wait
+  expect not assembly.go_on() and assembly.start_read() == :wait
+  finish(edit assembly, second, "Y")
+  expect not assembly.go_on()
+  expect assembly.start_read() fails Unavailable { at: 0, size: 100 }
+
+  expect assembly.go_on()
+  expect send(edit assembly, first, "X") fails ReadEnded {}
+  third = request(edit assembly, 0, 100)
+  expect send(edit assembly, first, "X") fails ReadEnded {}
+  expect send(edit assembly, third, "X") == [[0]]
+  assembly.end_read(third)
+  expect assembly.start_read() == :complete
+  expect not assembly.go_on() and assembly.start_read() == :complete
+}
+
+test "after going on, requests start together, and the earliest comes before the reported one" {
+  var assembly = assembly_of("XYX", one_attempt)
+  first = request(edit assembly, 0, 100)
+  expect send(edit assembly, first, ".").is_empty()
+  finish(edit assembly, request(edit assembly, 100, 100), ".")
+  expect assembly.start_read() == :wait
+  assembly.end_read(first)
+  expect assembly.start_read() fails Unavailable { at: 100, size: 100 }
+
+  expect assembly.go_on()
+  for at in [0, 100] { _ = request(edit assembly, at, 100) }
+}
