@@ -1,5 +1,5 @@
-// Compares an assembly with a slow, plain model, as its reads interleave and fail at random. Every
-// chunk is a letter's 100 bytes, so the model counts in chunks.
+// Compares an assembly with a slow, plain model, as its reads interleave and fail at random, and
+// it goes on. Every chunk is a letter's 100 bytes, so the model counts in chunks.
 
 import random
 
@@ -32,7 +32,9 @@ type Model {
   queue: List<Queued?>,
   open: List<Open> = [],
   has_server_sent: Bool = false,
+  request_count: Int = 0,
   lost: Int? = none,
+  has_told: Bool = false,
 }
 
 fn positions(file: [u8], letter: u8) -> List<Int> {
@@ -119,7 +121,9 @@ fn Model.ask(edit self) -> Answer {
   is_busy = not @open.is_empty()
   requests = @open.filter(open => open.origin is :server)
   if @lost is some(index) and not @letter(index).is_done {
-    return if is_busy { :wait } else { :unavailable(index) }
+    if is_busy { return :wait }
+    @has_told = true
+    return :unavailable(index)
   }
 
   if not @has_server_sent and not requests.is_empty() { return :wait }
@@ -139,11 +143,31 @@ fn Model.ask(edit self) -> Answer {
 
     if requests.any(other => other.overlaps(read)) { return :wait }
     if read.at != read.first { @letter(read.first).later += 1 }
+    @request_count += 1
   }
 
   @queue[read.first..read.end].fill(none)
   @open.push(read)
   :read(read)
+}
+
+fn Model.go_on(edit self) -> Bool {
+  if not @has_told { return false }
+  if not @has_server_sent and @lost is some(index) {
+    most = @options.max_attempts
+    fresh_tries = most + @letter(index).places[1..].first_items(most).size
+    if @request_count + fresh_tries > 2 * most { return false }
+  }
+
+  for index in 0..@target.size {
+    @letter(index).attempts = 0
+    @letter(index).later = 0
+  }
+
+  @lost = none
+  @has_told = false
+  @enqueue(0, @target.size, true)
+  true
 }
 
 fn Open.size(self) -> Int { @end - @first }
@@ -208,12 +232,20 @@ fn run_download(seed: Int) {
   var model = Model(target, held, options)
   var open = List<(ReadId, List<u8>)>(), ended = List<ReadId>(), written = Set<Int>()
   wanted = file_of(spelled(target))
+
+  // Some servers send nothing for their first few requests.
+  silent_requests = if rng.below(4) == 0 { rng.below(8) } else { 0 }
   loop {
+    if rng.below(8) == 0 { expect assembly.go_on() == model.go_on() }
+
     if open.is_empty() or (open.size < connections and rng.below(2) == 0) {
       expected = model.ask()
       turn = assembly.start_read() catch lost {
         expect expected == :unavailable(lost.at / 100) and open.is_empty()
-        return
+        if rng.below(4) == 0 { continue }
+        goes_on = assembly.go_on()
+        expect goes_on == model.go_on()
+        if goes_on { continue } else { return }
       }
 
       match turn {
@@ -240,7 +272,8 @@ fn run_download(seed: Int) {
     position = rng.below(open.size)
     (id, answer) = copy open[position]
     rest = copy file_of(spelled(answer))[model.open[position].sent..]
-    if rest.is_empty() or rng.below(100) < drop_rate {
+    is_down = model.open[position].origin is :server and model.request_count <= silent_requests
+    if rest.is_empty() or is_down or rng.below(100) < drop_rate {
       assembly.end_read(id)
       model.end(position)
       ended.push(open.remove(position).0)
