@@ -72,6 +72,7 @@ pub type Assembly {
   options: Options,
   scheduled: Schedule,
   settled: Size = 0,  // No read of a held file can still change the requests before this chunk.
+  supplied: Size = 0,  // Every chunk before this has been handed over, so going on can skip them.
   given_up: Size? = none,  // No read starts until this chunk has come, or the caller goes on.
   reported: Size? = none,  // The caller has been told that this chunk is unavailable.
   latest: ReadId? = none,  // This is the read that `next` last returned.
@@ -286,10 +287,17 @@ pub fn Assembly.go_on(edit self) -> Bool {
   @given_up = none
   @reported = none
 
+  while @supplied < lost and @reads.inventory.is_assembled(@supplied) { @supplied += 1 }
+
   // The old spans won't do, since a chunk that went on to its later places was cut off from the
   // rest of its request, and one that a held file has lost may be in none of them.
   @scheduled = Schedule()
-  @scheduled.put(Span { first: 0, end: @reads.inventory.target.chunks.size, may_request: true })
+  @scheduled.put(Span {
+    first: @supplied,
+    end: @reads.inventory.target.chunks.size,
+    may_request: true,
+  })
+
   true
 }
 

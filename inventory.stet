@@ -29,7 +29,8 @@ pub type Inventory {
   pub readonly target: Manifest,
   pub readonly held: ProofOnly<List<Manifest>>,
   contents: List<Content>,
-  content_of: List<Size>,  // For each chunk of the target, this has a position in `contents`.
+  content_of: List<Size>,    // For each chunk of the target, this has a position in `contents`.
+  tried: Set<Size> = Set(),  // These contents have used up some of their tries at the server.
 }
   claim @content_of.size == @target.chunks.size
     and are_grouped(@target.chunks, @contents, @content_of)
@@ -185,6 +186,7 @@ pub fn Inventory.reject(edit self, index: Size, source: Source, distance: Int) {
     }
   } else {
     content.failed_fetches += 1
+    _ = @tried.add(@content_of[index])
   }
 }
 
@@ -222,6 +224,7 @@ pub fn Inventory.take_later_place(edit self, index: Size) {
   claim @hands_over(old self, []) and @takes_later_place(old self, index)
 
   @contents[@content_of[index]].later_tries += 1
+  _ = @tried.add(@content_of[index])
 }
 
 // How many requests the chunk can have before it's given up, counting from its first.
@@ -233,10 +236,12 @@ pub fn Inventory.server_tries(self, index: Size, max_attempts: Size) -> Int {
 
 // Gives every chunk its tries at the server afresh. A held copy that failed stays dropped.
 pub fn Inventory.renew_tries(edit self) {
-  for edit content in @contents {
-    content.failed_fetches = 0
-    content.later_tries = 0
+  for id in @tried {
+    @contents[id].failed_fetches = 0
+    @contents[id].later_tries = 0
   }
+
+  @tried = Set()
 }
 
 // The claims above are written in terms of these definitions.

@@ -16,14 +16,17 @@ const most_slowdown = 50
 type Disk = no_file | half_held | half_held_but_lost | half_damaged
 
 // A spoiled chunk is good the next time that it's sent. A damaged server has lost the first half of
-// its file for good, so it's given a target whose second half repeats the first.
-table Server         | most_bytes: Size         | spoils: Bool | is_damaged: Bool {
-  sound              | chunk_size * chunk_count | false        | false
-  short              | 200                      | false        | false
-  spoiling           | chunk_size * chunk_count | true         | false
-  short_and_spoiling | 400                      | true         | false
-  damaged            | chunk_size * chunk_count | false        | true
-  short_and_damaged  | 200                      | false        | true
+// its file for good, so it's given a target whose second half repeats the first. One that
+// flickers sends nothing for every other request and only gets one attempt, so the assembly has to
+// go on after each of those.
+table Server         | most_bytes: Size         | spoils: Bool | is_damaged: Bool | flickers: Bool {
+  sound              | chunk_size * chunk_count | false        | false            | false
+  short              | 200                      | false        | false            | false
+  spoiling           | chunk_size * chunk_count | true         | false            | false
+  short_and_spoiling | 400                      | true         | false            | false
+  damaged            | chunk_size * chunk_count | false        | true             | false
+  short_and_damaged  | 200                      | false        | true             | false
+  flickering         | 200                      | true         | false            | true
 }
 
 fn main() {
@@ -62,11 +65,18 @@ fn time_assembly(
   if server.is_damaged { served[..data.size / 2].fill(0) }
 
   start = Clock.monotonic()
-  var assembly = Assembly(target, [held], Options { request_cost })
-  while assembly.next() is some(read) {
+  options = Options { request_cost, max_attempts: if server.flickers { 1 } else { 3 } }
+  var assembly = Assembly(target, [held], options), requests = 0
+  loop {
     if Clock.monotonic() - start > limit { panic("it took over {limit}") }
+    read = assembly.next() catch lost {
+      if server.flickers and assembly.go_on() { continue }
+      fail lost
+    } else break
 
     if read.origin is :server {
+      requests += 1
+      if server.flickers and requests % 2 == 0 { continue }
       end = read.at + min(read.size, server.most_bytes)
       _ = assembly.push(served[read.at..end])
       if server.spoils { served[read.at..end].copy_from(data[read.at..end]) }
