@@ -9,7 +9,7 @@ import ./history {
   server_sent_nothing,
 }
 import ./inventory { Piece, most_tries }
-import ./manifest { Manifest }
+import ./manifest { Chunk, Manifest }
 import ./planning {
   Plan, RequestSize, Run, default_request_cost, fits, is_far_from_next, is_worth_fetching,
 }
@@ -80,6 +80,9 @@ pub type Assembly {
 }
   claim @reads.has_options(@options) and @scheduled.is_within(@reads.inventory.target.chunks.size)
   claim if @given_up is some(index) { index < @reads.inventory.target.chunks.size }
+  claim if @reported is some(index) {
+    @given_up == index and @reads.have_exhausted(index) and @reads.under_way.is_empty()
+  }
 
   // Until the server sends something, every request is for one chunk, and uses up one of its tries.
   claim stays_at_one_chunk(@reads, @scheduled)
@@ -94,6 +97,8 @@ pub fn Assembly.new(target: Manifest, held: [Manifest], options: Options = Optio
   claim every index in 0..target.chunks.size { not result.has_supplied(index) }
   claim result.exchanges().size == 0 and result.current() is none
   claim result.has_read_one_at_a_time()
+    and result.went_on_at() == 0
+    and result.unavailable() is none
 
   // The files go first, so that the requests are chosen knowing which of their pieces are bad.
   var scheduled = Schedule()
@@ -115,7 +120,10 @@ pub fn Assembly.next(edit self) -> Read? fails Unavailable {
   claim terminates
   claim @hands_over(old self, []) and @keeps_its_rules()
   claim if succeeds and result is none { @has_supplied_all() }
-  claim if fails Unavailable(lost) { @has_tried_everywhere(lost) }
+  claim if fails Unavailable(lost) { @gives_up_on(lost) } else { @unavailable() is none }
+  claim if (old self).unavailable() is not none {
+    fails and @unavailable() == (old self).unavailable()
+  }
 
   // It doesn't download what's held, except across a small gap.
   claim if succeeds and result is some(read) and read.origin is :server {
@@ -188,7 +196,11 @@ pub fn Assembly.start_read(edit self) -> Turn fails Unavailable {
   }
 
   claim if succeeds and result is :complete { @has_supplied_all() }
-  claim if fails Unavailable(lost) { @has_tried_everywhere(lost) }
+  claim if fails Unavailable(lost) { @gives_up_on(lost) } else { @unavailable() is none }
+  claim if (old self).unavailable() is not none {
+    fails and @unavailable() == (old self).unavailable()
+  }
+
   claim if succeeds and result is :read(_, read) and read.origin is :server {
     (@is_best_request(read) or @is_last_resort(read))
       and (have_all_ended(earlier) or not server_sent_nothing(earlier))
@@ -235,7 +247,8 @@ fn Assembly.front(edit self) -> (Run, Span)? {
 fn Assembly.launch(edit self, planned: Run, span: Span, run: Run, read: Read) -> ReadId {
   proved require @is_at_front(planned, span) and @reads.is_part_to_try(run, planned)
   proved require @reads.is_next_try(run, read) and @reads.have_room_for(run, read)
-  proved require not @reads.are_stalled()
+  proved require not @reads.are_stalled() and @reported is none
+  claim @reported is none
   claim @hands_over(old self, []) and result.number == (old self).exchanges().size
   claim @exchanges()
     == (old self).exchanges() + [Exchange { id: result, read, bytes: [], has_ended: false }]
@@ -261,11 +274,12 @@ fn Assembly.launch(edit self, planned: Run, span: Span, run: Run, read: Read) ->
 // A request that's under way may yet pass over a good copy of the chunk.
 fn Assembly.give_up(edit self, index: Size) -> Turn fails Unavailable {
   require index < @reads.inventory.target.chunks.size
-  proved require @reads.have_exhausted(index)
+  proved require @reads.have_exhausted(index) and @given_up == index
+  claim identical(self, Assembly { ..old self, reported: @reported })
   claim if fails Unavailable(lost) {
-    @reads.under_way.is_empty() and @has_tried_everywhere(lost)
+    @reads.under_way.is_empty() and @gives_up_on(lost) and @reported == index
   } else {
-    succeeds and result is :wait and not @reads.under_way.is_empty()
+    succeeds and result is :wait and not @reads.under_way.is_empty() and @reported is none
   }
 
   if not @reads.under_way.is_empty() { return :wait }
@@ -278,26 +292,49 @@ fn Assembly.give_up(edit self, index: Size) -> Turn fails Unavailable {
 }
 
 // After `Unavailable`, gives every chunk that hasn't been handed over its tries at the server
-// afresh, and returns true. At any other time it changes nothing, and returns false. So it does if
-// the server has never sent a byte, and would get over twice `max_attempts` requests in all.
+// afresh, and returns true. At any other time it changes nothing, and returns false. It also
+// refuses if the server has never sent a byte, and could get over twice `max_attempts` requests.
 pub fn Assembly.go_on(edit self) -> Bool {
+  spec earlier = (old self).exchanges()
+  spec most = (old @options).max_attempts
+
+  claim terminates
+  claim result
+    == ((old self).unavailable() is some(chunk)
+      and (not server_sent_nothing(earlier)
+        or count_requests(earlier) + most + min(most, @target().places_of(chunk).size - 1)
+          <= 2 * most))
+  claim if result {
+    @went_on_at() == earlier.size and @unavailable() is none and have_all_ended(earlier)
+  } else {
+    identical(self, old self)
+  }
+
+  claim @supplies(old self, []) and @exchanges() == earlier
+  claim @keeps_its_rules() by { @follows_rules() }
+  claim @has_read_one_at_a_time() == (old self).has_read_one_at_a_time()
+  claim every index: Size { @must_fetch(index) == (old self).must_fetch(index) }
+
+  proof @reads.are_sound()
   lost = @reported else return false
   if not @reads.can_afford_fresh_tries(lost) { return false }
   @reads.renew_tries()
   @given_up = none
   @reported = none
 
-  while @supplied < lost and @reads.inventory.is_assembled(@supplied) { @supplied += 1 }
+  while @supplied < lost and @reads.inventory.is_assembled(@supplied) {
+    decreases lost - @supplied
+
+    @supplied += 1
+  }
+
+  // A server that has sent nothing is only asked for the chunk whose tries were just counted.
+  first = if @reads.has_server_sent { @supplied } else { lost }
 
   // The old spans won't do, since a chunk that went on to its later places was cut off from the
   // rest of its request, and one that a held file has lost may be in none of them.
   @scheduled = Schedule()
-  @scheduled.put(Span {
-    first: @supplied,
-    end: @reads.inventory.target.chunks.size,
-    may_request: true,
-  })
-
+  @scheduled.put(Span { first, end: @reads.inventory.target.chunks.size, may_request: true })
   true
 }
 
@@ -336,6 +373,7 @@ pub fn Assembly.end_read(edit self, id: ReadId) {
     @hands_over(old self, [])
       and has_advanced(@exchanges(), (old self).exchanges(), id, [], true)
       and @count_under_way() == (old self).count_under_way() - 1
+      and @unavailable() is none
       and @has_read_one_at_a_time() == (old self).has_read_one_at_a_time()
   } else {
     identical(self, old self)
@@ -391,6 +429,15 @@ pub spec fn Assembly.exchanges(self) -> [Exchange] { @reads.history }
 // Those that have ended.
 pub spec fn Assembly.history(self) -> [Exchange] { @exchanges().filter(read => read.has_ended) }
 
+// How many reads had been started when it last went on, or 0 if it never has.
+pub spec fn Assembly.went_on_at(self) -> Int { @reads.renewed_at }
+
+// The reads since then.
+pub spec fn Assembly.fresh_exchanges(self) -> [Exchange] { @exchanges()[@went_on_at()..] }
+
+// The chunk that the caller has been told is unavailable, until it goes on.
+pub spec fn Assembly.unavailable(self) -> Chunk? { @target().chunks.get(try @reported) }
+
 // The read that `next` returned, while it's under way.
 pub spec fn Assembly.current(self) -> Exchange? {
   if @latest is some(id) and is_under_way(@exchanges(), id) {
@@ -412,8 +459,8 @@ pub spec fn Assembly.has_read_one_at_a_time(self) -> Bool { not @has_overlapped 
 
 pub spec fn Assembly.keeps_its_rules(self) -> Bool {
   are_requests_disjoint(@exchanges())
-    // It can't go on asking for ever.
-    and @exchanges().size <= most_tries(@target(), @held(), @options.max_attempts)
+    // It can't keep asking for ever, unless it's told to go on.
+    and @fresh_exchanges().size <= most_tries(@target(), @held(), @options.max_attempts)
     and (if server_sent_nothing(@exchanges()) {
       count_requests(@exchanges()) <= 2 * @options.max_attempts
     })
@@ -425,7 +472,16 @@ pub spec fn Assembly.keeps_its_rules(self) -> Bool {
     }
 }
 
-// Whether this is a chunk that no source has delivered when it was asked to.
+// Whether the caller has been told that this chunk is unavailable, and rightly.
+pub spec fn Assembly.gives_up_on(self, lost: Unavailable) -> Bool {
+  @has_tried_everywhere(lost)
+    and @unavailable() is some(chunk)
+    and chunk.at == lost.at
+    and chunk.size == lost.size
+}
+
+// Whether this is a chunk that no source has delivered when it was asked to. The server's failures
+// only count since it last went on.
 pub spec fn Assembly.has_tried_everywhere(self, lost: Unavailable) -> Bool {
   any index, chunk in @target().chunks {
     chunk.at == lost.at
@@ -433,8 +489,8 @@ pub spec fn Assembly.has_tried_everywhere(self, lost: Unavailable) -> Bool {
       and @target().places_of(chunk).first() == chunk
       and not @has_supplied(index)
       and every_copy_has_failed(@exchanges(), @held(), chunk)
-      and failed_attempts(@exchanges(), chunk) >= @options.max_attempts
-      and places_have_failed(@exchanges(), @target(), chunk, 1 + @options.max_attempts)
+      and failed_attempts(@fresh_exchanges(), chunk) >= @options.max_attempts
+      and places_have_failed(@fresh_exchanges(), @target(), chunk, 1 + @options.max_attempts)
   }
 }
 
@@ -459,12 +515,12 @@ pub spec fn Assembly.is_best_request(self, read: Read) -> Bool {
 pub spec fn Assembly.is_last_resort(self, read: Read) -> Bool {
   any index, chunk in @target().chunks {
     @must_fetch(index)
-      and failed_attempts(@exchanges(), chunk) >= @options.max_attempts
+      and failed_attempts(@fresh_exchanges(), chunk) >= @options.max_attempts
       and any position, place in @target().places_of(chunk) {
         0 < position <= @options.max_attempts
           and read.at == place.at
           and read.size == chunk.size
-          and places_have_failed(@exchanges(), @target(), chunk, position)
+          and places_have_failed(@fresh_exchanges(), @target(), chunk, position)
       }
   }
 }
@@ -491,9 +547,15 @@ pub spec fn Assembly.has_taken(
     and @count_under_way() == before.count_under_way()
     and @has_overlapped == before.has_overlapped
     and @latest == before.latest
+    and @unavailable() is none
 }
 
 // Whether getting here from `before` gave out just these pieces, each of them right and new.
-pub spec fn Assembly.hands_over(self, before: Assembly, pieces: [Piece]) -> Bool {
+pub spec fn Assembly.supplies(self, before: Assembly, pieces: [Piece]) -> Bool {
   @options == before.options and @reads.inventory.hands_over(before.reads.inventory, pieces)
+}
+
+// The same, and without going on.
+pub spec fn Assembly.hands_over(self, before: Assembly, pieces: [Piece]) -> Bool {
+  @supplies(before, pieces) and @went_on_at() == before.went_on_at()
 }

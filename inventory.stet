@@ -37,15 +37,14 @@ pub type Inventory {
     and are_merged(@target.chunks, @content_of)
     and are_in_order(@contents)
     and have_real_copies(@target.chunks, @contents, @held)
+  claim count_places(@contents) == @target.chunks.size
+    and count_copies(@contents) <= @held.sum(manifest => manifest.chunks.size)
+  claim every id in @tried { id < @contents.size }
+  claim every id, content in @contents { content.is_untried() or @tried.has(id) }
 
 pub fn Inventory.new(take target: Manifest, held: [Manifest]) -> Inventory {
   claim result.target == old target and result.held == held
   claim result.is_fresh()
-  claim every max_attempts: Size {
-    result.tries_by_content(max_attempts).sum() <= most_tries(result.target, held, max_attempts)
-  } by {
-    bound_tries(result.contents, max_attempts)
-  }
 
   var contents = List<Content>(), content_of = List<Size>()
   var ids = Map<(Size, Digest), Size>()
@@ -230,13 +229,31 @@ pub fn Inventory.take_later_place(edit self, index: Size) {
 // How many requests the chunk can have before it's given up, counting from its first.
 pub fn Inventory.server_tries(self, index: Size, max_attempts: Size) -> Int {
   require index < @target.chunks.size
+  claim result
+    == max_attempts + min(max_attempts, @target.places_of(@target.chunks[index]).size - 1)
 
-  max_attempts + min(max_attempts, @contents[@content_of[index]].chunks.size - 1)
+  content = @contents[@content_of[index]]
+  proof lists_places(@target.chunks, content.chunks, @target.chunks[index])
+  max_attempts + min(max_attempts, content.chunks.size - 1)
 }
 
 // Gives every chunk its tries at the server afresh. A held copy that failed stays dropped.
 pub fn Inventory.renew_tries(edit self) {
+  claim terminates
+  claim @hands_over(old self, []) and @has_renewed(old self)
+
   for id in @tried {
+    invariant @contents.size == old @contents.size and every other, content in @contents {
+      before = (old @contents)[other]
+      content.chunks == before.chunks
+        and content.copies == before.copies
+        and content.is_assembled == before.is_assembled
+        and (content.is_untried() or _rest.has(other))
+    }
+
+    invariant count_places(@contents) == count_places(old @contents)
+    invariant count_copies(@contents) == count_copies(old @contents)
+
     @contents[id].failed_fetches = 0
     @contents[id].later_tries = 0
   }
@@ -339,6 +356,18 @@ pub spec fn Inventory.takes_later_place(self, before: Inventory, index: Size) ->
   }
 }
 
+// Whether all that has changed is that nothing is held against the server.
+pub spec fn Inventory.has_renewed(self, before: Inventory) -> Bool {
+  @has_same_contents(before) and every index in 0..@target.chunks.size {
+    @source(index) == before.source(index)
+      and @copies(index) == before.copies(index)
+      and @failed_fetches(index) == 0
+      and @later_tries(index) == 0
+  }
+}
+
+spec fn Content.is_untried(self) -> Bool { @failed_fetches == 0 and @later_tries == 0 }
+
 // How many more times a source can be tried, for each set of chunks that are alike.
 pub spec fn Inventory.tries_by_content(self, max_attempts: Size) -> [Int] {
   @contents.map(content => content.tries_left(max_attempts))
@@ -361,6 +390,10 @@ pub proof fn Inventory.counts_tries(self, max_attempts: Size) {
   spec tries = @tries_by_content(max_attempts)
 
   claim every count in tries { count >= 0 }
+  claim tries.sum() <= most_tries(@target, @held, max_attempts) by {
+    bound_tries(@contents, max_attempts)
+  }
+
   claim every index in 0..@target.chunks.size {
     if @source(index).needs_read() {
       @content_id(index) < tries.size

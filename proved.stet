@@ -107,7 +107,13 @@ pub spec fn is_asking_for(exchange: Exchange, offset: Int) -> Bool {
   read.origin is :server and not exchange.has_ended and read.at <= offset < read.at + read.size
 }
 
-pub type Call = next | push(List<u8>) | start_read | push_to(ReadId, List<u8>) | end_read(ReadId)
+pub type Call =
+  | next
+  | push(List<u8>)
+  | start_read
+  | push_to(ReadId, List<u8>)
+  | end_read(ReadId)
+  | go_on
 
 // Whatever bytes are pushed, in whatever order of calls, every piece passes the checksum of each
 // place where it's to be written, and none is supplied twice. If `start_read` or the last `next`
@@ -127,7 +133,7 @@ pub fn assemble(
   var assembly = Assembly(target, held, options), pieces = List<Piece>()
   spec start = assembly
   for call in calls {
-    invariant assembly.hands_over(start, pieces)
+    invariant assembly.supplies(start, pieces)
 
     match call {
       :next => _ = assembly.next() catch _ { continue }
@@ -137,6 +143,7 @@ pub fn assemble(
       }
       :push_to(id, bytes) => pieces.append(assembly.push_to(id, bytes) catch _ { continue })
       :end_read(id) => assembly.end_read(id)
+      :go_on => _ = assembly.go_on()
     }
   }
 
@@ -162,6 +169,7 @@ pub fn download(target: Manifest, held: [Manifest], options: Options, contents: 
   loop {
     // Each read was answered truthfully, so whatever failed really is damaged.
     invariant every exchange in assembly.exchanges() { contents.gave(exchange) }
+    invariant assembly.went_on_at() == 0
     decreases most_tries(target, held, options.max_attempts) - assembly.exchanges().size
 
     read = assembly.next() catch lost {
@@ -199,6 +207,7 @@ pub fn download_at_once(
     invariant assembly.target() == target
       and assembly.held() == held
       and assembly.options() == options
+      and assembly.went_on_at() == 0
 
     invariant assembly.exchanges().size <= most_tries(target, held, options.max_attempts)
     invariant every id, read in open {
@@ -283,6 +292,7 @@ proof fn Contents.loss_is_real(self, assembly: Assembly, lost: Unavailable) {
   spec (history, target, held) = (assembly.exchanges(), assembly.target(), assembly.held())
   spec max_attempts = assembly.options().max_attempts
 
+  require assembly.went_on_at() == 0
   require assembly.has_tried_everywhere(lost) and every exchange in history { @gave(exchange) }
 
   claim any chunk in target.chunks { @have_lost(chunk, target, held, max_attempts) }

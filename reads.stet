@@ -6,8 +6,8 @@ part proofs/reads
 import ./assembly { Options, Read, TooManyBytes }
 import ./extents { Extents }
 import ./history {
-  Exchange, are_requests_disjoint, every_copy_has_failed, failed_attempts, has_advanced, has_failed,
-  have_all_ended, is_under_way, places_have_failed, server_sent_nothing,
+  Exchange, are_requests_disjoint, count_requests, every_copy_has_failed, failed_attempts,
+  has_advanced, has_failed, have_all_ended, is_under_way, places_have_failed, server_sent_nothing,
 }
 import ./inventory { Inventory, Piece, most_tries }
 import ./manifest { Chunk, Manifest }
@@ -42,25 +42,31 @@ pub type Reads {
   pub readonly has_server_sent: Bool = false,
   pub readonly history: ProofOnly<List<Exchange>> = proof_only([]),
   budget: ProofOnly<Budget>,
+
+  // The server's failures in this many of the first reads no longer count.
+  pub readonly renewed_at: ProofOnly<Size> = proof_only(0),
 }
   claim @planner.matches(@inventory) and @max_attempts > 0
   claim @started == @history.size and is_recorded(@under_way, @history, @inventory.target)
   claim @has_server_sent == not server_sent_nothing(@history)
+  claim @requests_started == count_requests(@history)
+  claim @renewed_at <= @started
+    and every _, reading in @under_way { reading.id.number >= @renewed_at }
 
   // No byte of the server's file is in two requests that are under way.
   claim are_requests_disjoint(@history) and are_listed(@requests, @under_way)
 
   // No copy is given up, and no attempt is counted, without a read that shows why. A later place is
   // only tried once those before it have failed.
-  claim is_fair(@inventory, @history, @under_way, @max_attempts)
+  claim is_fair(@inventory, @history, @renewed_at, @under_way, @max_attempts)
 
   // Each read uses up a try, at its first chunk.
-  claim @budget.pays_for(@started, @inventory, @under_way, @max_attempts)
+  claim @budget.pays_for(@started - @renewed_at, @inventory, @under_way, @max_attempts)
 
 pub fn Reads.new(target: Manifest, held: [Manifest], options: Options) -> Reads {
   claim result.inventory.target == target and result.inventory.held == held
   claim result.inventory.is_fresh() and result.history.size == 0 and result.under_way.is_empty()
-  claim result.has_options(options)
+  claim result.has_options(options) and result.renewed_at == 0
 
   inventory = Inventory(target, held)
   proof inventory.counts_tries(options.max_attempts)
@@ -117,8 +123,21 @@ pub fn Reads.can_afford_fresh_tries(self, index: Size) -> Bool {
 
 pub fn Reads.renew_tries(edit self) {
   proved require @under_way.is_empty()
+  claim terminates
+  claim identical(self, Reads {
+    ..old self,
+    inventory: @inventory,
+    renewed_at: @renewed_at,
+    budget: @budget,
+  })
+
+  claim @inventory.hands_over(old @inventory, []) and @inventory.has_renewed(old @inventory)
+  claim @renewed_at == @history.size
 
   @inventory.renew_tries()
+  proof @inventory.counts_tries(@max_attempts)
+  @renewed_at = proof_only(@started)
+  @budget = proof_only(Budget { tries: @inventory.tries_by_content(@max_attempts) })
 }
 
 // Whether the read can't start until some that's under way has ended.
@@ -358,9 +377,13 @@ pub spec fn Reads.has_options(self, options: Options) -> Bool {
 // Whether getting here from `before` gave out just these pieces, each of them right and new.
 pub spec fn Reads.hand_over(self, before: Reads, pieces: [Piece]) -> Bool {
   @max_attempts == before.max_attempts
+    and @renewed_at == before.renewed_at
     and @planner.has_same_options(before.planner)
     and @inventory.hands_over(before.inventory, pieces)
 }
+
+// The reads since the tries were last renewed.
+pub spec fn Reads.fresh_history(self) -> [Exchange] { @history[@renewed_at..] }
 
 // The run of the read under way that begins with this chunk.
 pub spec fn Reads.run_from(self, first: Size) -> Run? { @under_way.get(first)?.run }
@@ -465,7 +488,7 @@ pub proof fn Reads.are_sound(self) {
   spec (target, held) = (@inventory.target, @inventory.held)
 
   claim @under_way.is_empty() == have_all_ended(@history) and are_requests_disjoint(@history)
-  claim @history.size <= most_tries(target, held, @max_attempts)
+  claim @fresh_history().size <= most_tries(target, held, @max_attempts)
   claim every index, chunk in target.chunks {
     if @inventory.source(index) is :server {
       every_copy_has_failed(@history, held, chunk) and 0 <= @allowance(index) <= 2 * @max_attempts
@@ -490,8 +513,13 @@ pub proof fn Reads.have_failed_so_far(self, index: Size) {
 
   spec chunk = @inventory.target.chunks[index]
 
-  claim failed_attempts(@history, chunk) >= @max_attempts
-  claim places_have_failed(@history, @inventory.target, chunk, 1 + @inventory.later_tries(index))
+  claim failed_attempts(@fresh_history(), chunk) >= @max_attempts
+  claim places_have_failed(
+    @fresh_history(),
+    @inventory.target,
+    chunk,
+    1 + @inventory.later_tries(index),
+  )
 
   @inventory.reads_first_place(index)
 }

@@ -103,8 +103,10 @@ proof fn Assembly.shows_last_resort(self, before: Reads, run: Run, read: Read) {
     spec chunk = @target().chunks[run.first]
     spec position = before.inventory.later_tries(run.first) + 1
     before.have_failed_so_far(run.first)
-    prove @must_fetch(run.first) and failed_attempts(@exchanges(), chunk) >= @options.max_attempts
-    prove places_have_failed(@exchanges(), @target(), chunk, position)
+    prove @fresh_exchanges() == before.fresh_history() + [@exchanges()[before.history.size]]
+    prove @must_fetch(run.first)
+      and failed_attempts(@fresh_exchanges(), chunk) >= @options.max_attempts
+    prove places_have_failed(@fresh_exchanges(), @target(), chunk, position)
     prove read.at == @target().places_of(chunk)[position].at and read.size == chunk.size
   }
 }
@@ -145,6 +147,13 @@ proof fn Assembly.ends_soundly(self, reads: Reads, scheduled: Schedule, id: Read
 
   @reads.are_sound()
   counts_same_requests(reads.history, @exchanges(), id, [], true)
+  if count_requests(reads.history) > 0 and server_sent_nothing(reads.history) {
+    prove run.first == id.first and not @reads.under_way.is_empty()
+    prove run.source is :server and is_stalled_at(@reads, id.first) and @scheduled.is_from(run.end)
+    prove is_stalled_at(reads, id.first)
+    prove scheduled.span_to(run.end) is not none and scheduled.is_from(run.end)
+    prove scheduled.first() == scheduled.span_to(run.end)
+  }
 }
 
 proof fn counts_same_requests(

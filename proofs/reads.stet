@@ -101,15 +101,16 @@ spec fn Reading.shows_spoiled(self, inventory: Inventory, first: Size) -> Bool {
 spec fn is_fair(
   inventory: Inventory,
   history: [Exchange],
+  renewed_at: Size,
   under_way: Map<Size, Reading>,
   max_attempts: Size,
 ) -> Bool {
-  every index in 0..inventory.target.chunks.size {
+  renewed_at <= history.size and every index in 0..inventory.target.chunks.size {
     if inventory.source(index).needs_read() {
       keeps_untried_copies(inventory, history, index)
         and has_gone_in_order(
           inventory,
-          history,
+          history[renewed_at..],
           index,
           awaited_place(under_way, index),
           max_attempts,
@@ -258,11 +259,12 @@ proof fn starts_soundly(
     identical(inventory, before.inventory)
   }
 
-  claim is_fair(inventory, history, under_way, max_attempts)
+  claim is_fair(inventory, history, before.renewed_at, under_way, max_attempts)
   claim 0 <= allowance(inventory, under_way, first, max_attempts) < before.allowance(first)
   claim before.budget.spend(inventory.content_id(first))
-    .pays_for(before.started + 1, inventory, under_way, max_attempts)
+    .pays_for(before.started + 1 - before.renewed_at, inventory, under_way, max_attempts)
 
+  prove history[before.renewed_at..] == before.fresh_history() + [reading.exchange(false)]
   if reading.is_later_place { before.have_failed_so_far(first) }
 }
 
@@ -342,7 +344,7 @@ proof fn advances_soundly(
     reached > first
   }
 
-  claim is_fair(inventory, history, under_way, max_attempts)
+  claim is_fair(inventory, history, before.renewed_at, under_way, max_attempts)
   claim every index in 0..inventory.target.chunks.size {
     if inventory.source(index).needs_read() {
       allowance(inventory, under_way, index, max_attempts) <= before.allowance(index)
@@ -355,15 +357,19 @@ proof fn advances_soundly(
     reading.keeps_copies(before.inventory, inventory, before.history, later, reached, index)
   }
 
+  spec position = reading.id.number - before.renewed_at
+  spec fresh = before.fresh_history().with_item_at(position, later)
+  prove history[before.renewed_at..] == fresh
   prove every index in 0..inventory.target.chunks.size {
     if inventory.source(index).needs_read() {
-      has_gone_in_order(inventory, history, index, awaited_place(under_way, index), max_attempts)
+      has_gone_in_order(inventory, fresh, index, awaited_place(under_way, index), max_attempts)
     }
   } by {
     reading.keeps_order(
       before.inventory,
       inventory,
-      before.history,
+      before.fresh_history(),
+      position,
       later,
       reached,
       index,
@@ -378,11 +384,12 @@ spec fn Reading.advances(
   before: Inventory,
   after: Inventory,
   history: [Exchange],
+  position: Size,
   later: Exchange,
   reached: Size,
 ) -> Bool {
-  @id.number < history.size
-    and history[@id.number] == @exchange(false)
+  position < history.size
+    and history[position] == @exchange(false)
     and @fits(before.target)
     and @has_taken(@bytes.size)
     and has_blamed(after, before, @run, @index, reached)
@@ -398,7 +405,7 @@ proof fn Reading.keeps_copies(
   reached: Size,
   index: Size,
 ) {
-  require @advances(before, after, history, later, reached)
+  require @advances(before, after, history, @id.number, later, reached)
   require index < after.target.chunks.size and after.source(index).needs_read()
   require keeps_untried_copies(before, history, index)
   claim keeps_untried_copies(after, history.with_item_at(@id.number, later), index)
@@ -411,13 +418,14 @@ proof fn Reading.keeps_order(
   before: Inventory,
   after: Inventory,
   history: [Exchange],
+  position: Size,
   later: Exchange,
   reached: Size,
   index: Size,
   awaited: Size?,
   max_attempts: Size,
 ) {
-  require @advances(before, after, history, later, reached)
+  require @advances(before, after, history, position, later, reached)
   require index < after.target.chunks.size and after.source(index).needs_read()
   require has_gone_in_order(before, history, index, awaited, max_attempts)
   require if index == @run.first {
@@ -425,14 +433,14 @@ proof fn Reading.keeps_order(
   }
 
   spec still_awaited = if index == @run.first and reached > index { none } else { awaited }
-  spec now = history.with_item_at(@id.number, later)
+  spec now = history.with_item_at(position, later)
 
   claim has_gone_in_order(after, now, index, still_awaited, max_attempts)
 
   spec chunk = after.target.chunks[index]
   spec places = after.target.places_of(chunk)
   after.target.all_offsets_rise()
-  keeps_failures(history, @id.number, later, chunk)
+  keeps_failures(history, position, later, chunk)
   prove every place in places {
     failed_attempts(now, place) >= failed_attempts(history, place)
   }
@@ -441,6 +449,6 @@ proof fn Reading.keeps_order(
     spec place = places[after.later_tries(index)]
     prove place.is_like(chunk)
     prove later.is_failed_attempt(place)
-    keeps_failures(history, @id.number, later, place)
+    keeps_failures(history, position, later, place)
   }
 }
