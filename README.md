@@ -58,6 +58,7 @@ fn main() {
 | `assembly.start_read()` | Starts a read without ending any. Returns `:read(id, read)`, `:wait` or `:complete`. |
 | `assembly.push_to(id, bytes)` | The same as `push`, for that read. |
 | `assembly.end_read(id)` | Ends that read, however much of it came. |
+| `assembly.go_on()` | After `Unavailable`, gives what's left fresh tries. Returns whether the download will go on. |
 | `assembly.plan()` | Returns the plan as it stands. |
 
 - **Limits.** Keep `min` at half of `average` or less. Above that, one insertion can shift every
@@ -92,11 +93,57 @@ fn main() {
   fails with `TooManyBytes` if it's given more than the read asked for.
 - **Writing.** Pieces come in any order, and a repeated chunk comes once, with all of its offsets.
   Write to a new file, and rename it when `next` returns none.
-- **Resuming.** After a failure, start another assembly, write to another new file, and list the
-  partial output first among the held files. Give the target's manifest as its manifest, and only
-  its holes are sought elsewhere. Cutting it again works too, but loses a chunk or so at each hole.
 - **Trust.** The checksums are only as good as the target's manifest, so get that over a channel
   that you trust.
+
+## Resuming
+After `Unavailable`, call `go_on`, and keep writing to the same file. Here the connection goes down
+part of the way through.
+
+```stet
+import random
+
+import local/chunksync { Assembly, Manifest, Options }
+
+fn main() {
+  var rng = random.new(1)
+  new_file = rng.bytes(1_000_000)
+  var assembly = Assembly(Manifest.of(new_file), [], Options { max_request_size: 100_000 })
+
+  var output = List.filled(new_file.size, u8(0)), outages = 0
+  loop {
+    read = assembly.next() catch lost {
+      // The server's copy may be bad for good, so don't go on for ever.
+      outages += 1
+      if outages > 5 or not assembly.go_on() { fail lost }
+      Console.print("This is the place to wait for the connection: {lost}")
+      continue
+    } else break
+
+    is_down = outages == 0 and read.at > 800_000
+    if is_down { continue }
+    for piece in assembly.push(new_file[read.at..read.at + read.size]) {
+      for at in piece.offsets { output[at..at + piece.bytes.size].copy_from(piece.bytes) }
+    }
+  }
+
+  Console.print("identical: {output == new_file}")
+}
+```
+
+- **What it does.** Every chunk that hasn't been handed over gets its tries at the server afresh:
+  `max_attempts` at its first place, and then its later places. What's left is planned again, and
+  read from the earliest on. A held copy that failed isn't read again, and an ended read stays ended.
+  If a chunk uses up its tries again, you get `Unavailable` again, and can go on again.
+- **When it says no.** It only acts once `next` or `start_read` has failed with `Unavailable`. At any
+  other time it returns false, and changes nothing.
+- **A server that has never sent a byte** still gets no more than twice `max_attempts` requests in
+  all, so `go_on` also says no if the fresh tries wouldn't fit in that. You can then go on only once,
+  and not at all if the target repeats the chunk. Nothing has been downloaded, so start another
+  assembly, which can write to the same file.
+- **If you no longer have the assembly,** start another, write to another new file, and list the
+  partial output first among the held files. Give the target's manifest as its manifest, and only
+  its holes are sought elsewhere. Cutting it again works too, but loses a chunk or so at each hole.
 
 ## Several reads at once
 You decide how many reads to have under way. Here there are up to eight, which take turns to bring
@@ -194,8 +241,9 @@ version in 21 s and 160 MB of memory, cutting the old file included, and fetched
 - A request fits the cap or is for one chunk. It only stops short of a missing chunk that's that
   near if the chunk wouldn't fit.
 
-**An assembly,** whatever bytes are pushed, in whatever order the calls come, and however many reads
-are under way. What's said of `next` and `push` goes for `start_read` and `push_to` too.
+**An assembly,** whatever bytes are pushed, in whatever order the calls come, however many reads are
+under way, and however often it goes on. What's said of `next` and `push` goes for `start_read` and
+`push_to` too.
 - No byte of the server's file is in two requests that are under way at once.
 - `start_read` only says to wait while a read is under way, and only says that it's complete, or
   fails, when none is.
@@ -213,8 +261,15 @@ are under way. What's said of `next` and `push` goes for `start_read` and `push_
   when a request either brings it whole but spoiled, or begins with it and stops short. So if you
   answer each read in full, from files that don't change, it only fails if some chunk is intact
   neither at any of those places on the server nor where a held manifest lists it.
-- It makes no more reads than one for each chunk of the held files, and `max_attempts` for each
-  chunk of the target. Each of these calls ends, so the download does if you end each read that you start.
+- Once it has gone on, the server's failures only count toward `Unavailable`, or toward trying a
+  later place, if they're in reads that started since then.
+- After `Unavailable`, `next` keeps failing for that chunk until it goes on. `go_on` says yes just
+  when that's so, unless the server has sent nothing and the chunk's fresh tries wouldn't fit the
+  limit below. A no changes nothing. After a yes, the same chunks have been handed over, and every
+  earlier read has still ended.
+- From the start, or from going on, it makes no more reads than one for each chunk of the held files,
+  and `max_attempts` for each chunk of the target. Each of these calls ends, so the download does if
+  you end each read that you start, and don't go on for ever.
 - Until the server has sent a byte, a request only starts when no other read is under way. A server
   that sends nothing gets no more than twice `max_attempts` requests in all.
 - `push` only fails if it's given more than the read has left, and `push_to` also if the read has
@@ -242,11 +297,13 @@ cover writing those to a file.
 - A `repeat` step's source ends before the step begins, so it can be copied in one go.
 - An assembly makes the plan's requests, reads held files first and in the order given, and starts
   no request at a chunk's first place once that has had its attempts. No later place gets two
-  requests of its own.
+  requests of its own, unless it has gone on in between.
 - With a cap or several reads at once, it makes the same reads as a plain model, in the same order,
   and says to wait at the same times. That covers where a request stops, the order of retries, and
-  that no read starts once a chunk is given up.
+  that no read starts once a chunk is given up. It also covers the reads after going on: their
+  order, and that none is of a held copy that has failed.
 - Damaged files, spoiled pieces, dropped requests, a cap and up to 100,000 reads under way don't make
-  an assembly's time grow noticeably faster than its target.
+  an assembly's time grow noticeably faster than its target. Nor does going on again and again, with
+  one read at a time. With several, each `go_on` can cost a pass over the target's chunks.
 - `assembly.plan()` is proved to cover the target, but its sources are only tested. So are
   `range_header` and the demo.
