@@ -154,10 +154,16 @@ pub fn assemble(
 // What's really on the disk and on the server, which may be nothing like the manifests.
 pub type Contents { files: List<List<u8>>, served: List<u8> }
 
-// The usual loop always ends. It only fails if some chunk is intact nowhere: not at its first place
-// on the server or its next `max_attempts`, and not where any held file is listed as having it.
-pub fn download(target: Manifest, held: [Manifest], options: Options, contents: Contents)
-    fails Unavailable | TooManyBytes {
+// The usual loop always ends, if there's a limit on how often it goes on. It only fails if some
+// chunk is intact nowhere: not at its first place on the server or its next `max_attempts`, and not
+// where any held file is listed as having it.
+pub fn download(
+  target: Manifest,
+  held: [Manifest],
+  options: Options,
+  contents: Contents,
+  most_outages: Size,
+) fails Unavailable | TooManyBytes {
   claim terminates
   claim if fails {
     any chunk in target.chunks {
@@ -165,16 +171,20 @@ pub fn download(target: Manifest, held: [Manifest], options: Options, contents: 
     }
   }
 
-  var assembly = Assembly(target, held, options)
+  var assembly = Assembly(target, held, options), outages_left = most_outages
   loop {
     // Each read was answered truthfully, so whatever failed really is damaged.
     invariant every exchange in assembly.exchanges() { contents.gave(exchange) }
-    invariant assembly.went_on_at() == 0
-    decreases most_tries(target, held, options.max_attempts) - assembly.exchanges().size
+    decreases (
+      outages_left,
+      most_tries(target, held, options.max_attempts) - assembly.fresh_exchanges().size,
+    )
 
     read = assembly.next() catch lost {
       proof contents.loss_is_real(assembly, lost)
-      fail lost
+      if outages_left == 0 or not assembly.go_on() { fail lost }
+      outages_left -= 1
+      continue
     } else return
 
     data = contents.of(read.origin)
@@ -290,33 +300,34 @@ spec fn Contents.gave(self, exchange: Exchange) -> Bool {
 
 proof fn Contents.loss_is_real(self, assembly: Assembly, lost: Unavailable) {
   spec (history, target, held) = (assembly.exchanges(), assembly.target(), assembly.held())
-  spec max_attempts = assembly.options().max_attempts
+  spec (fresh, max_attempts) = (assembly.fresh_exchanges(), assembly.options().max_attempts)
 
-  require assembly.went_on_at() == 0
   require assembly.has_tried_everywhere(lost) and every exchange in history { @gave(exchange) }
 
   claim any chunk in target.chunks { @have_lost(chunk, target, held, max_attempts) }
 
   prove every chunk in target.chunks {
-    if places_have_failed(history, target, chunk, 1 + max_attempts)
+    if places_have_failed(fresh, target, chunk, 1 + max_attempts)
         and every_copy_has_failed(history, held, chunk) {
       @have_lost(chunk, target, held, max_attempts)
     }
   } by {
-    @failures_are_real(history, chunk, target, held, max_attempts)
+    @failures_are_real(history, fresh, chunk, target, held, max_attempts)
   }
 }
 
 proof fn Contents.failures_are_real(
   self,
   history: [Exchange],
+  fresh: [Exchange],
   chunk: Chunk,
   target: Manifest,
   held: [Manifest],
   max_attempts: Size,
 ) {
   require every exchange in history { @gave(exchange) }
-  require places_have_failed(history, target, chunk, 1 + max_attempts)
+  require every exchange in fresh { @gave(exchange) }
+  require places_have_failed(fresh, target, chunk, 1 + max_attempts)
   require every_copy_has_failed(history, held, chunk)
   claim @have_lost(chunk, target, held, max_attempts)
 }
