@@ -230,70 +230,91 @@ version in 21 s and 160 MB of memory, cutting the old file included, and fetched
   The same data and the same three numbers give equal manifests, whether or not it was said. A
   manifest's `sizes.may_drift` is true just when its minimum is over half its average.
 - An edit moves no boundary before it. Once the old and the new file have a boundary in common after
-  the edit, all of their later ones match. How soon that happens is only tested.
+  the edit, all of their later ones match. **It isn't proved that they ever have one again.** That's
+  only tested, on random data. In a file of records that share some text and have about the same
+  length, one new record can shift every later boundary, even with the default limits.
 
 **The result of `plan`**
 - It supplies every byte of the target exactly once.
 - A step that reuses bytes points at chunks with the target's checksums, in a held file's manifest
   or earlier in the target.
-- It only fetches the first occurrence of each chunk that isn't held, and gaps of under
-  `request_cost` bytes between those. With no cap, no two requests touch, or are closer than that.
-- A request fits the cap or is for one chunk. It only stops short of a missing chunk that's that
-  near if the chunk wouldn't fit.
+- It only fetches missing chunks, each where it first occurs, and small gaps between them. A small
+  gap is one of under `request_cost` bytes.
+- A request fits the cap, or is for one chunk. If the next missing chunk touches it or is a small
+  gap away, the request takes that in too, unless it wouldn't fit.
 
-**An assembly,** whatever bytes are pushed, in whatever order the calls come, however many reads are
-under way, and however often it goes on. What's said of `next` and `push` goes for `start_read` and
-`push_to` too.
-- No byte of the server's file is in two requests that are under way at once.
-- `start_read` only says to wait while a read is under way, and only says that it's complete, or
-  fails, when none is.
+**An assembly**
+
+These hold whatever bytes you push, in whatever order you make the calls, however many reads are
+under way, and however often you go on. What's said of `next` and `push` goes for `start_read` and
+`push_to` too. A chunk's *places* are the offsets at which the target has it.
+
+*Pieces*
 - A piece is only handed over if it passes the checksum for each of its offsets. No chunk is handed
   over twice, and `next` only returns none once they all have been.
-- A planned request, or a retry of one, only has chunks that are still needed and have no held copy
-  left to try, and gaps of under `request_cost` bytes between them. It fits the cap or is for one
-  chunk. With no cap and one read at a time, it doesn't stop at such a gap. But it may start just
-  after a chunk that's found to be bad later, which then gets another request.
-- The only other kind of request is for one such chunk, at one of its first `max_attempts` later
-  places. It's only made once the chunk has had its attempts, and has failed at every earlier place.
-- `next` only fails with `Unavailable`, which gives a chunk's first offset, if every held copy of
-  that chunk was asked for and didn't come intact, its first place on the server failed
-  `max_attempts` times, and each of its first `max_attempts` later places failed too. A place fails
-  when a request either brings it whole but spoiled, or begins with it and stops short. So if you
-  answer each read in full, from files that don't change, it only fails if some chunk is intact
-  neither at any of those places on the server nor where a held manifest lists it.
-- Once it has gone on, the server's failures only count toward `Unavailable`, or toward trying a
-  later place, if they're in reads that started since then.
-- After `Unavailable`, `next` keeps failing for that chunk until it goes on. `go_on` says yes just
-  when that's so, unless the server has sent nothing and the chunk's fresh tries wouldn't fit the
-  limit below. A no changes nothing. After a yes, the same chunks have been handed over, and every
-  earlier read has still ended.
-- From the start, or from going on, it makes no more reads than one for each chunk of the held files,
-  and `max_attempts` for each chunk of the target. Each of these calls ends, so the download does if
-  you end each read that you start, and don't go on for ever.
-- Until the server has sent a byte, a request only starts when no other read is under way. A server
-  that sends nothing gets no more than twice `max_attempts` requests in all.
 - `push` only fails if it's given more than the read has left, and `push_to` also if the read has
   ended. Then they change nothing, and nor does ending a read again.
 
-No manifest or response can put an index out of range, or overflow an offset or a size.
+*Requests*
+- No byte of the server's file is in two requests that are under way at once.
+- An ordinary request, or its retry, only has chunks that are still needed and have no held copy
+  left to try, and small gaps between them. It fits the cap, or is for one chunk.
+- If there's no cap and you only ever make one read at a time, such a request doesn't stop at a small
+  gap. But a held chunk just before it may turn out bad later, and then gets another request.
+- The only other kind of request is for one needed chunk, at one of its first `max_attempts` later
+  places. It's only made once the chunk has had its attempts, and has failed at every earlier place.
+- Until the server has sent a byte, a request only starts when no other read is under way. A server
+  that sends nothing gets no more than twice `max_attempts` requests in all.
 
-The proofs speak of checksums, so they rely on two different chunks never having the same SHA-256.
-They take the rolling hash, its table and its threshold as the code has them. Those that compare two
-manifests assume that `Manifest.of` returns. They stop at the pieces that `push` returns, and don't
-cover writing those to a file.
+*Giving up*
+- `next` only fails with `Unavailable`, which gives a chunk's first offset, after all of these:
+  - Every held copy of the chunk has failed. A copy fails if it comes spoiled, or if you end its read
+    before it has come, so a good copy can fail.
+  - The server has failed `max_attempts` times at the chunk's first place. It fails when a request
+    brings the chunk spoiled, or begins with the chunk and stops before its end.
+  - The server has failed at each of the chunk's first `max_attempts` later places.
+- So if you answer each read in full, from files that don't change, it only fails if some chunk is
+  damaged or absent in all of those copies and places.
+- After `Unavailable`, `next` keeps failing for that chunk until you go on.
+
+*Going on*
+- `go_on` says yes just when `next` has failed and you haven't gone on since, with one exception. If
+  the server has sent nothing, the chunk's fresh tries must also fit the limit on requests above.
+- A no changes nothing. After a yes, what was handed over stays so, and an ended read stays ended.
+- After a yes, the server's earlier failures don't count toward `Unavailable`, or toward trying a
+  later place.
+
+*Ending*
+- `start_read` only says to wait while a read is under way. It only says that it's complete, or
+  fails, when none is.
+- There's at most one read for each chunk of the held files, plus `max_attempts` for each chunk of
+  the target. That count starts again when you go on.
+- None of these calls runs for ever. So the download ends, if you end each read that you start and
+  don't go on for ever.
+
+**Bad input.** No manifest or response can put an index out of range, or overflow an offset or a
+size, in this package's own code. The proof doesn't cover Stet's libraries, one of which parses a
+manifest's bytes for `decode`.
+
+**What all the proofs leave out**
+- They speak of checksums, so they rely on two different chunks never having the same SHA-256.
+- They take the rolling hash, its table and its threshold as the code has them.
+- They say nothing of a call that panics. The next section lists the checks that can.
+- They stop at the pieces that `push` returns, and don't cover writing those to a file.
 
 ## What's checked at run time
 - A decoded manifest's chunks are adjacent and within its limits, or `decode` returns none.
 - Limits that aren't constants are checked as they're made, and bad ones panic. So does feeding a
   Chunker more than 2^56 bytes.
+- Planning a request checks that its first chunk is missing. Only a bug could make that panic.
 
 ## What's only tested
 - On random data, with limits that don't need `may_drift`, the boundaries fall back into step within
   a few chunks of an insertion or a deletion. Chunks are near the average size.
 - The boundaries and the hash's table match a separate implementation's, a manifest from the first
   version still reads and matches its data, and the defaults are as they're given above.
-- With no cap, no other way of fetching the first occurrence of each missing chunk costs less than the plan's.
-  That's compared with trying every way, on small files.
+- With no cap, no other way of fetching the first occurrence of each missing chunk costs less than
+  the plan's. That's compared with trying every way, on small files.
 - A `repeat` step's source ends before the step begins, so it can be copied in one go.
 - An assembly makes the plan's requests, reads held files first and in the order given, and starts
   no request at a chunk's first place once that has had its attempts. No later place gets two
