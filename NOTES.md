@@ -1,10 +1,6 @@
 # Notes
 
 ## Open questions about the spec
-- **May going on lift rule 8, for a server that has never sent a byte?** It doesn't: `go_on` says no
-  if the fresh tries wouldn't all fit within that rule. So with such a server I can go on once at
-  most, and not at all if the target repeats the chunk. Counting rule 8 afresh each time that I go
-  on would let it always say yes.
 - **Who does the reading and writing?** The spec names a server but no protocol. The package does
   no input or output: it says which range to read next, and the caller passes in the bytes.
 - **How does the client learn the new version's chunk list?** The package can encode one as bytes,
@@ -24,7 +20,8 @@
    is complete, it is. I'm only told that a chunk is unavailable once every held copy, its first
    place on the server, and its later places up to `max_attempts` of them have all failed. Once I've
    gone on, only its fresh tries at the server count.
-8. A server that sends nothing gets no more than twice `max_attempts` requests in all.
+8. A server that sends nothing gets no more than twice `max_attempts` requests in all. Going on never
+   lifts this.
 9. No byte of the server's file is in two requests that are under way at once.
 10. If I end every read that I start, the download ends, and so it does each time that I go on.
 11. No request is larger than `max_request_size`, unless it's for a single chunk.
