@@ -1,5 +1,6 @@
+import file_details
 import random
-import server/scenarios { CommandResult, read_file_bytes, run_command, write_file }
+import server/scenarios { CommandResult, main_host, read_file_bytes, run_command, write_file }
 
 fn noise(seed: Int, size: Size) -> List<u8> {
   var rng = random.new(seed)
@@ -80,5 +81,34 @@ test "two fetches of one file at the same time both succeed" with scenarios {
     write_file("published", "version 2")
     expect run_command("publish published") == CommandResult {}
     scenarios.check_concurrent("fetch published app app", "fetch published app app")
+  })
+}
+
+test "a published file that has the draft's name is refused, and left as it was" with scenarios {
+  (published, rest) =
+    each(("x.partial", "x"), ("x.partial", "x x.partial"), ("./x.partial", "x"), ("link", "x"))
+  scenarios.run(main, autostart: false, () => {
+    wanted = noise(1, 1_000_000)
+    write_file("x.partial", wanted)
+    main_host().run_function(() => file_details.make_symlink("x.partial", "link"))
+    expect run_command("publish {published}") == CommandResult {}
+
+    refusal = run_command("fetch {published} {rest}")
+    expect read_file_bytes("x.partial") == wanted and read_file_bytes("x") is none
+    expect refusal == CommandResult {
+      exit_code: 1,
+      stderr: "error: can't fetch from \"{published}\", since it's the draft \"x.partial\"\n",
+    }
+
+    expect run_command("fetch {published} y").exit_code == 0 and read_file_bytes("y") == wanted
+  })
+}
+
+test "the published file can be the output" with scenarios {
+  scenarios.run(main, autostart: false, () => {
+    write_file("app", "version 1")
+    expect run_command("publish app") == CommandResult {}
+    expect run_command("fetch app app").exit_code == 0
+    expect read_file_bytes("app") == concat(["version 1"])
   })
 }
