@@ -1,5 +1,7 @@
 import file_details
+import io
 import random
+import system
 import server/scenarios { CommandResult, main_host, read_file_bytes, run_command, write_file }
 
 fn noise(seed: Int, size: Size) -> List<u8> {
@@ -110,5 +112,64 @@ test "the published file can be the output" with scenarios {
     expect run_command("publish app") == CommandResult {}
     expect run_command("fetch app app").exit_code == 0
     expect read_file_bytes("app") == concat(["version 1"])
+  })
+}
+
+fn names_beside_app() -> List<Text> {
+  main_host().run_function(() => io.list_names(".")).filter(name => name.starts_with("app."))
+}
+
+// Fails a fetch and a resume, and returns each name that they've used. "stale" can't be fetched.
+fn leave_drafts() -> List<Text> {
+  write_file("stale", noise(1, 100_000))
+  expect run_command("publish stale") == CommandResult {}
+  write_file("stale", noise(1, 50_000))
+  expect run_command("fetch stale app").exit_code == 1
+  expect run_command("fetch stale app app.partial").exit_code == 1
+  names_beside_app()
+}
+
+type Link = symbolic | hard
+
+fn Link.make(self, name: Str, at: Str) {
+  (from, to) = (system.any_path(name), system.any_path(at))
+  main_host().run_function(() => match self {
+    :symbolic => file_details.make_symlink(from, to)
+    :hard => file_details.make_hard_link(from, to)
+  })
+}
+
+// Returns one of the paths that can lead to the file.
+fn any_path_to(name: Str) -> Text {
+  link =
+    each(none, some(Link.symbolic), some(Link.hard)) else return each("{name}", "../here/{name}")
+  link.make(name, "link")
+  "link"
+}
+
+test "no fetch changes the published file, whichever of its own names that has" with scenarios {
+  scenarios.run(main, autostart: false, () => {
+    name = each(leave_drafts())
+    wanted = noise(2, 30_000)
+    write_file(name, wanted)
+    published = any_path_to(name)
+    expect run_command("publish {published}") == CommandResult {}
+
+    outcome = run_command("fetch {published} app {each("", "app.partial")}")
+    expect read_file_bytes(name) == wanted
+    expect read_file_bytes("app") == if outcome.exit_code == 0 { some(wanted) } else { none }
+  })
+}
+
+test "nor does it change the published list of chunks" with scenarios {
+  scenarios.run(main, autostart: false, () => {
+    name = each(leave_drafts())
+    wanted = noise(2, 30_000)
+    write_file("published", wanted)
+    write_file(name, Manifest.of(wanted).encode())
+    each(Link.all).make(name, "published.chunks")
+
+    _ = run_command("fetch published app {each("", "app.partial")}")
+    expect read_file_bytes(name) == Manifest.of(wanted).encode()
   })
 }
