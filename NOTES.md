@@ -1,6 +1,8 @@
 # Notes
 
 ## Open questions about the spec
+- **May the demo fetch a published file onto itself?** It may, as in `fetch x x`. I read "remove or
+  write on its way" as the drafts. The output is only replaced at the end, by a checked copy.
 - **Who does the reading and writing?** The spec names a server but no protocol. The package does
   no input or output: it says which range to read next, and the caller passes in the bytes.
 - **How does the client learn the new version's chunk list?** The package can encode one as bytes,

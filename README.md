@@ -215,7 +215,8 @@ new.bin and old.bin:
 
 It writes to out.bin.partial first, and replaces any file of that name. To resume a fetch that
 failed, list out.bin.partial among the old files. Fetches of one file take turns, by a lock on
-out.bin.lock, an empty file that's left behind.
+out.bin.lock, an empty file that's left behind. A fetch is refused if the published file or its list
+of chunks is a draft of that fetch, by any path or link.
 
 On one core of a server, it cut a 5 GiB file in 9 s. After 320 small insertions, it made the new
 version in 21 s and 160 MB of memory, cutting the old file included, and fetched 8 MB.

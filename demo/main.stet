@@ -2,6 +2,7 @@
 // where a real client would send a range request.
 
 import cli
+import error
 import io
 
 import ../chunksync { Assembly, Chunker, Manifest, Origin, Sizes }
@@ -44,7 +45,15 @@ fn fetch(published: Path, out: Path, old_paths: [Path]) {
   // Two fetches of one file would remove each other's drafts, so the second waits.
   _lock = io.lock("{out}.lock")
 
-  target = Manifest.decode(io.read("{published}.chunks")) else fail InvalidManifest {}
+  chunks_path: Path = "{published}.chunks"
+  target = Manifest.decode(io.read(chunks_path)) else fail InvalidManifest {}
+
+  draft_path: Path = "{out}.partial"
+  for source in [published, chunks_path] {
+    if io.is_same_file(source, draft_path) {
+      fail error.other("can't fetch from {source}, since it's the draft {draft_path}")
+    }
+  }
 
   // These stay open, since one may be an earlier run's draft, which is about to lose its name.
   old_files = old_paths.map(path => io.open(path))
@@ -53,7 +62,6 @@ fn fetch(published: Path, out: Path, old_paths: [Path]) {
   held = old_files.map(file => manifest_of(file, target.sizes))
 
   // Pieces come in any order, so the file only gets its name once it's complete.
-  draft_path: Path = "{out}.partial"
   io.remove(draft_path)
   draft = io.create_new(draft_path, replacing: out)
 

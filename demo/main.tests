@@ -99,7 +99,7 @@ test "a published file that has the draft's name is refused, and left as it was"
     expect read_file_bytes("x.partial") == wanted and read_file_bytes("x") is none
     expect refusal == CommandResult {
       exit_code: 1,
-      stderr: "error: can't fetch from \"{published}\", since it's the draft \"x.partial\"\n",
+      stderr: "error: can't fetch from {published}, since it's the draft x.partial\n",
     }
 
     expect run_command("fetch {published} y").exit_code == 0 and read_file_bytes("y") == wanted
