@@ -173,3 +173,36 @@ test "nor does it change the published list of chunks" with scenarios {
     expect read_file_bytes(name) == Manifest.of(wanted).encode()
   })
 }
+
+// Returns how many bytes a fetch that succeeds says that it fetched.
+fn cost_of(command: Str) -> Int {
+  outcome = run_command(command)
+  expect outcome.exit_code == 0
+  figure = outcome.stdout.lines().last()?.words().get(1) else panic("there's no summary")
+  figure.replace(",", "").to_int() else panic("that isn't a number")
+}
+
+const resume = "fetch published app app.partial"
+
+// Publishes the file, and fails to fetch it from a server that has this much of it.
+fn fetch_part(wanted: [u8], size: Size) {
+  write_file("published", wanted)
+  expect run_command("publish published") == CommandResult {}
+  write_file("published", wanted[..size])
+  expect run_command("fetch published app").exit_code == 1
+}
+
+test "a resume whose write fails doesn't lose the earlier download" with scenarios {
+  scenarios.run(main, autostart: false, () => {
+    wanted = noise(1, 1_100_000)
+    fetch_part(wanted, 1_050_000)
+
+    write_file("published", wanted)
+    main_host().edit_disk(disk => disk.max_file_size = 100_000)
+    expect run_command(resume).exit_code == 1
+
+    main_host().edit_disk(disk => disk.max_file_size = 1 << 30)
+    expect cost_of(resume) < 100_000
+    expect read_file_bytes("app") == wanted and names_beside_app() == ["app.lock"]
+  })
+}
