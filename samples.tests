@@ -1,5 +1,7 @@
 // Data for the other tests.
 
+import codec
+import hashes
 import random
 
 import ./cutting { Sizes }
@@ -71,4 +73,11 @@ pub fn join_blocks(blocks: [Block]) -> List<u8> {
     data = noise(Int(block), small.max)
     copy data[..Manifest.of(data, small).chunks[0].size]
   })
+}
+
+// A log whose lines all differ, but have one length and share a boundary under the default limits.
+// Two cuttings of it that are out of step stay so.
+pub fn log_lines(count: Size) -> List<Text> {
+  text = " INFO backup-agent/17.23 finished the nightly check of this object and found no errors\n"
+  List.filled_by(count, n => "{codec.hex(hashes.sha512("{n}"))} {n.zero_pad(5)}{text}")
 }

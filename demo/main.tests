@@ -1,13 +1,8 @@
 import file_details
 import io
-import random
 import system
 import server/scenarios { CommandResult, main_host, read_file_bytes, run_command, write_file }
-
-fn noise(seed: Int, size: Size) -> List<u8> {
-  var rng = random.new(seed)
-  rng.bytes(size)
-}
+import ../samples { log_lines, noise }
 
 test "it updates a file in place from two old ones, with one request" with scenarios {
   scenarios.run(main, autostart: false, () => {
@@ -204,5 +199,75 @@ test "a resume whose write fails doesn't lose the earlier download" with scenari
     main_host().edit_disk(disk => disk.max_file_size = 1 << 30)
     expect cost_of(resume) < 100_000
     expect read_file_bytes("app") == wanted and names_beside_app() == ["app.lock"]
+  })
+}
+
+// Spoils the server's file for 1,000 bytes at each of these offsets.
+fn serve(wanted: [u8], holes: [Size]) {
+  var served = copy wanted
+  for at in holes { served[at..at + 1000].fill(0) }
+  write_file("published", served)
+}
+
+test "however a resume ends, the same command finds all that was downloaded" with scenarios {
+  wanted = if each(true, false) { noise(1, 400_000) } else { log_lines(1800).join("").into_bytes() }
+  (first_hole, last_hole) = (100_000, 300_000)
+  never_sent = Manifest.of(wanted).chunks
+    .filter(chunk => chunk.at < last_hole + 1000 and last_hole < chunk.end())
+
+  scenarios.run(main, autostart: false, () => {
+    write_file("published", wanted)
+    expect run_command("publish published") == CommandResult {}
+    serve(wanted, [first_hole, last_hole])
+    expect run_command("fetch published app").exit_code == 1
+
+    // This resume fills the first hole, which no later one may need again.
+    serve(wanted, [last_hole])
+    expect run_command(resume).exit_code == 1
+    main_host().run_function(() => io.sync_tree("."))
+
+    if each(true, false) {
+      serve(wanted, [first_hole])
+    } else {
+      serve(wanted, [first_hole, last_hole])
+    }
+
+    simulate(() => {
+      for _ in 0..2 { _ = run_command(resume) }
+    })
+
+    serve(wanted, [first_hole])
+    expect cost_of(resume) <= never_sent.sum(chunk => chunk.size)
+    expect read_file_bytes("app") == wanted and names_beside_app() == ["app.lock"]
+  })
+}
+
+test "a fetch that fails leaves an old file as it was, whichever of its own names that has"
+    with scenarios {
+  scenarios.run(main, autostart: false, () => {
+    name = each(leave_drafts())
+    write_file(name, "my only copy")
+    old_file = any_path_to(name)
+
+    for _ in 0..2 {
+      expect run_command("fetch stale app {old_file} {each("", "app.partial")}").exit_code == 1
+      expect read_file_bytes(name) == concat(["my only copy"])
+    }
+  })
+}
+
+test "whatever the disk does, a fetch that reports a failure has changed no old file"
+    with scenarios {
+  scenarios.run(main, autostart: false, () => {
+    write_file("published", "version 3")
+    expect run_command("publish published") == CommandResult {}
+    write_file("app", "version 1")
+    write_file("app.partial", "version 2")
+
+    outcome = simulate(() => run_command("fetch published app app app.partial"))
+    if outcome.exit_code == 1 {
+      expect read_file_bytes("app") == concat(["version 1"])
+      expect read_file_bytes("app.partial") == concat(["version 2"])
+    }
   })
 }
