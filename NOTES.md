@@ -27,6 +27,9 @@
 9. No byte of the server's file is in two requests that are under way at once.
 10. If I end every read that I start, the download ends, and so it does each time that I go on.
 11. No request is larger than `max_request_size`, unless it's for a single chunk.
+12. A fetch by the demo that fails never costs me a file that I gave it to read.
+13. However a resume by the demo fails or is killed, the same command again finds all that had been
+    downloaded, give or take a chunk or so at each hole.
 
 ## Other rules
 - The boundaries for given data and limits never change between versions, since published manifests
@@ -70,3 +73,8 @@
   requests aren't retries, and needn't stay within earlier ones. A bridged chunk that was bad in its
   file no longer waits for the others.
 - A byte that the server sent before I went on still counts, so several requests can start at once.
+- Once the demo has renamed its draft, the fetch has succeeded. If the folder can't then be synced,
+  or another draft can't be removed, it says so and exits with 0.
+- A resume also takes pieces from an output of the target's size, which stands in for a missing
+  OUT.partial. So the same command still works after a resume has finished.
+- A resume that fails before its first request removes its own draft.

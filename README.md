@@ -143,7 +143,9 @@ fn main() {
   assembly, which can write to the same file.
 - **If you no longer have the assembly,** start another, write to another new file, and list the
   partial output first among the held files. Give the target's manifest as its manifest, and only
-  its holes are sought elsewhere. Cutting it again works too, but loses a chunk or so at each hole.
+  its holes are sought elsewhere. Cutting it again loses a chunk or so at each hole, or all that
+  follows one if the boundaries don't fall back into step. Keep the partial output until the
+  download has succeeded, along with the new file of each try that fails, as the demo does.
 
 ## Several reads at once
 You decide how many reads to have under way. Here there are up to eight, which take turns to bring
@@ -213,10 +215,16 @@ new.bin and old.bin:
     tmp/demo publish new.bin
     tmp/demo fetch new.bin out.bin old.bin
 
-It writes to out.bin.partial first, and replaces any file of that name. To resume a fetch that
-failed, list out.bin.partial among the old files. Fetches of one file take turns, by a lock on
-out.bin.lock, an empty file that's left behind. A fetch is refused if the published file or its list
-of chunks is a draft of that fetch, by any path or link.
+It writes to a draft, out.bin.partial, which gets the name out.bin once it's complete. Fetches of one
+file take turns, by a lock on out.bin.lock, an empty file that's left behind.
+
+- **To resume a fetch that failed,** list out.bin.partial among the old files. A resume leaves that
+  as it is, and writes to another draft, out.bin.resume1 or the next free number. However it fails or
+  is killed, give the same command again, which finds all the drafts by itself. You need room for
+  three copies of the file, and one more for each resume that's killed before its first request.
+- **Those names are the demo's own.** A fetch that succeeds removes every draft, and one that isn't
+  a resume does so as it starts. A fetch is refused if the published file or its list of chunks is
+  one of its drafts, by any path or link.
 
 On one core of a server, it cut a 5 GiB file in 9 s. After 320 small insertions, it made the new
 version in 21 s and 160 MB of memory, cutting the old file included, and fetched 8 MB.

@@ -2,10 +2,10 @@
 // where a real client would send a range request.
 
 import cli
-import error
 import io
 
-import ../chunksync { Assembly, Chunker, Manifest, Origin, Sizes }
+import ../chunksync { Assembly, Chunker, Manifest, Origin, Read, Sizes }
+import ./drafts { Drafts, is_among }
 
 // Makes a new version of a file from old ones, and reads as little of the published one as it can.
 type Command =
@@ -48,45 +48,91 @@ fn fetch(published: Path, out: Path, old_paths: [Path]) {
   chunks_path: Path = "{published}.chunks"
   target = Manifest.decode(io.read(chunks_path)) else fail InvalidManifest {}
 
-  draft_path: Path = "{out}.partial"
-  for source in [published, chunks_path] {
-    if io.is_same_file(source, draft_path) {
-      fail error.other("can't fetch from {source}, since it's the draft {draft_path}")
-    }
-  }
-
-  // These stay open, since one may be an earlier run's draft, which is about to lose its name.
-  old_files = old_paths.map(path => io.open(path))
-
-  // The old files have to be cut with the target's limits, or few of their chunks would match.
-  held = old_files.map(file => manifest_of(file, target.sizes))
+  var drafts = Drafts.find(out, old_paths)
+  for source in [published, chunks_path] { drafts.check_source(source) }
+  (old_files, held) = open_held(target, drafts, out, old_paths)
 
   // Pieces come in any order, so the file only gets its name once it's complete.
-  io.remove(draft_path)
-  draft = io.create_new(draft_path, replacing: out)
+  draft = drafts.add()
 
-  var assembly = Assembly(target, held), fetched = 0
-  while assembly.next() is some(read) {
-    if read.origin is :server {
-      Console.print("Range: {read.range_header()}")
-      fetched += read.size
-    }
+  var assembly = Assembly(target, held), fetched = 0, has_read_all = true
+  {
+    while assembly.next() is some(read) {
+      if read.origin is :server {
+        Console.print("Range: {read.range_header()}")
+        is_first = fetched == 0
+        fetched += read.size
 
-    for done in 0..read.size by block_size {
-      (at, size) = (read.at + done, min(block_size, read.size - done))
-      bytes = read_block(read.origin, at, size, published, old_files) else break
-      for piece in assembly.push(bytes) {
-        for offset in piece.offsets { draft.write_at(offset, piece.bytes) }
+        // The held files are read before the first request, so the earlier drafts have been copied.
+        if is_first and has_read_all { drafts.merge(draft) }
       }
+
+      if not copy_pieces(edit assembly, read, published, old_files, draft) { has_read_all = false }
     }
+  } catch e {
+    // So far it only has copies, which may have filled the disk.
+    if drafts.are_resumed() and fetched == 0 {
+      drafts.remove_newest() catch _ {}
+    }
+
+    fail e
   }
 
-  draft.sync()
-  io.rename(draft_path, out)
+  drafts.finish(draft)
   Console.print("Fetched {fetched.with_commas()} of {target.size().with_commas()} bytes.")
 }
 
+// Returns the files to take pieces from, and a manifest for each.
+fn open_held(
+  target: Manifest,
+  drafts: Drafts,
+  out: Path,
+  old_paths: [Path],
+) -> (List<io.File>, List<Manifest>) {
+  // A resume that was killed at its very end has made its draft the output, and may have removed
+  // the one that it was given.
+  may_be_done = io.stat(out) is some(stat) and stat.kind is :file and stat.size == target.size()
+  given =
+    old_paths.map(path => if may_be_done and drafts.is_missing_first(path) { out } else { path })
+
+  // A draft has its pieces where the target does, and cutting it could lose all that's after a
+  // hole.
+  earlier = drafts.to_resume()
+  var in_place = copy earlier
+  if may_be_done and drafts.are_resumed() { in_place.push(out) }
+
+  // The drafts are cut as well, since they may be of another version.
+  to_cut = given + earlier.filter(path => not is_among(path, given))
+  files = (in_place + to_cut).map(path => io.open(path))
+
+  // They have to be cut with the target's limits, or few of their chunks would match.
+  cut = files[in_place.size..].map(file => manifest_of(file, target.sizes))
+  (files, List.filled(in_place.size, target) + cut)
+}
+
+// Carries out the read, and writes its pieces. Returns false if some of it couldn't be read.
+fn copy_pieces(
+  edit assembly: Assembly,
+  read: Read,
+  published: Path,
+  old_files: [io.File],
+  draft: io.File,
+) -> Bool {
+  for done in 0..read.size by block_size {
+    (at, size) = (read.at + done, min(block_size, read.size - done))
+    bytes = read_block(read.origin, at, size, published, old_files) else return false
+    for piece in assembly.push(bytes) {
+      for offset in piece.offsets { draft.write_at(offset, piece.bytes) }
+    }
+
+    if bytes.size < size { break }
+  }
+
+  true
+}
+
 // Returns none if the bytes can't be read. The assembly then looks for them elsewhere, or again.
+// It returns fewer where a held file ends.
 fn read_block(
   origin: Origin,
   at: Size,
@@ -95,10 +141,10 @@ fn read_block(
   old_files: [io.File],
 ) -> List<u8>? {
   {
-    match origin {
-      :held(file) => old_files[file].read_exact(at, size)
-      :server => io.open(published).read_exact(at, size)
-    }
+    :held(file) = origin else return io.open(published).read_exact(at, size)
+    var bytes = List.filled(size, u8(0))
+    bytes.truncate(old_files[file].read_at(at, edit bytes))
+    some(bytes)
   } catch e {
     Log.line("{e}")
     none

@@ -46,10 +46,10 @@ test "a download that failed can be resumed from its partial output" with scenar
     write_file("published", concat([wanted[..100_000], "SOMETHING NEW", wanted[100_013..]]))
     expect run_command("fetch published app").exit_code == 1
 
-    // The hole is at 91569-110358. Cutting across it also loses the boundary before the next chunk.
+    // The hole is at 91569-110358.
     write_file("published", wanted)
     expect run_command("fetch published app app.partial")
-      == CommandResult { stdout: "Range: bytes=91569-117996\nFetched 26,428 of 200,013 bytes.\n" }
+      == CommandResult { stdout: "Range: bytes=91569-110358\nFetched 18,790 of 200,013 bytes.\n" }
 
     expect read_file_bytes("app") == wanted and read_file_bytes("app.partial") is none
   })
@@ -210,8 +210,8 @@ fn serve(wanted: [u8], holes: [Size]) {
 }
 
 test "however a resume ends, the same command finds all that was downloaded" with scenarios {
-  wanted = if each(true, false) { noise(1, 400_000) } else { log_lines(1800).join("").into_bytes() }
-  (first_hole, last_hole) = (100_000, 300_000)
+  wanted = if each(true, false) { noise(1, 200_000) } else { log_lines(900).join("").into_bytes() }
+  (first_hole, last_hole) = (20_000, 170_000)
   never_sent = Manifest.of(wanted).chunks
     .filter(chunk => chunk.at < last_hole + 1000 and last_hole < chunk.end())
 
@@ -269,5 +269,73 @@ test "whatever the disk does, a fetch that reports a failure has changed no old 
       expect read_file_bytes("app") == concat(["version 1"])
       expect read_file_bytes("app.partial") == concat(["version 2"])
     }
+  })
+}
+
+test "resumes that keep failing leave one more draft between them" with scenarios {
+  scenarios.run(main, autostart: false, () => {
+    wanted = noise(1, 3_000_000)
+    fetch_part(wanted, 500_000)
+    for size in [1_000_000, 2_000_000, 2_900_000, 0] {
+      write_file("published", wanted[..size])
+      expect run_command(resume).exit_code == 1
+      expect names_beside_app() == ["app.lock", "app.partial", "app.resume1"]
+    }
+
+    main_host().edit_disk(disk => disk.max_file_size = 100_000)
+    expect run_command(resume).exit_code == 1
+    expect names_beside_app() == ["app.lock", "app.partial", "app.resume1"]
+
+    main_host().edit_disk(disk => disk.max_file_size = 1 << 30)
+    write_file("published", wanted)
+    expect cost_of(resume + each("", " app.resume1")) < 400_000
+    expect read_file_bytes("app") == wanted and names_beside_app() == ["app.lock"]
+  })
+}
+
+test "what a resume fetched is still of use if another version is published" with scenarios {
+  scenarios.run(main, autostart: false, () => {
+    first = noise(1, 400_000)
+    fetch_part(first, 0)
+    serve(first, [399_000])
+    expect run_command(resume).exit_code == 1
+
+    second = concat(["something new", first])
+    write_file("published", second)
+    expect run_command("publish published") == CommandResult {}
+    expect cost_of(resume) < 100_000 and read_file_bytes("app") == second
+  })
+}
+
+test "a fetch that isn't a resume starts afresh, and leaves no draft" with scenarios {
+  scenarios.run(main, autostart: false, () => {
+    _ = leave_drafts()
+    write_file("stale", noise(1, 100_000))
+    expect cost_of("fetch stale app") == 100_000 and names_beside_app() == ["app.lock"]
+  })
+}
+
+test "an old file that's missing is an error, unless it's a draft that has become the output"
+    with scenarios {
+  scenarios.run(main, autostart: false, () => {
+    write_file("published", "version 10")
+    expect run_command("publish published") == CommandResult {}
+    write_file("app", "version 9")
+    expect run_command(resume)
+      == CommandResult { exit_code: 1, stderr: "error: \"app.partial\": no such file or folder\n" }
+
+    write_file("app", "version 10")
+    expect run_command("fetch published app other").exit_code == 1
+    expect cost_of("fetch published app ./app.partial") == 0
+  })
+}
+
+test "two resumes at the same time both succeed" with scenarios {
+  scenarios.run(main, autostart: false, () => {
+    _ = leave_drafts()
+    write_file("stale", noise(1, 100_000))
+    commands = [0, 1].map(_ => scenarios.start_command("fetch stale app app.partial"))
+    for command in commands { expect command.wait_for_exit(1m) == 0 }
+    expect read_file_bytes("app") == noise(1, 100_000) and names_beside_app() == ["app.lock"]
   })
 }
