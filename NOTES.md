@@ -12,7 +12,9 @@
 1. I get the same chunks however I feed my data in.
 2. No chunk is too large, and only the last can be too small.
 3. An insertion changes only the chunks near it, unless my data is so repetitive that it has no
-   boundaries of its own, or I've used `may_drift` for a minimum of over half the average.
+   boundaries of its own, or I've used `may_drift` for a minimum of over half the average, or it has
+   records of about one length that share some bytes. Those can shift every later boundary, with any
+   limits.
 4. The plan supplies every byte of the new file exactly once.
 5. I don't download what I already hold in files cut with the target's limits, unless another
    request would cost me more.

@@ -1,9 +1,10 @@
 # chunksync
 A Stet package for downloading a new version of a file when you already hold most of it, from a
 server that only serves byte ranges. It cuts data into chunks where a rolling hash says, so that an
-insertion disturbs only the chunks near it. It compares lists of chunks, plans what to reuse and
-what to fetch, checks each piece by SHA-256, and plans again around bad ones. It does no input or
-output of its own, so it works with any disk and any HTTP client.
+insertion usually disturbs only the chunks near it. But records of about one length that share some
+bytes can shift every later boundary, so [measure your own data](#choosing-limits). It compares lists
+of chunks, plans what to reuse and what to fetch, checks each piece by SHA-256, and plans again
+around bad ones. It does no input or output of its own, so it works with any disk and any HTTP client.
 
 ## Using it
 Add it to your project with `stet add PATH/TO/THIS/FOLDER local/chunksync`.
@@ -67,7 +68,8 @@ fn main() {
   the fixed blocks of a disk image, add `may_drift: true`. That's only a permission, so you can give
   it with any limits, and it changes no manifest. A manifest's `sizes.may_drift` is true just when
   its minimum is over half its average. With any limits, very repetitive data may have no boundaries
-  of its own, and an insertion then shifts the cuts until that data ends.
+  of its own, and an insertion then shifts the cuts until that data ends. So it can in records of
+  about one length that share some bytes: see [Choosing limits](#choosing-limits).
 - **Keeping manifests between runs.** A held manifest is only of much use if it was cut with the
   target's limits, and the publisher may change those. One with other limits is accepted without a
   warning, and you may then download nearly all of a file that you already hold. So compare the two
@@ -95,6 +97,46 @@ fn main() {
   Write to a new file, and rename it when `next` returns none.
 - **Trust.** The checksums are only as good as the target's manifest, so get that over a channel
   that you trust.
+
+## Choosing limits
+If your file has records of about one length that share some bytes, as a log may, one more record
+can shift every later boundary. The shared bytes may offer a boundary in every record, so that each
+chunk is the same number of records, and the old and the new cuts never meet again. That can happen
+with any limits, the defaults included, and nothing warns of it.
+
+So before you publish, measure a typical update under several limits. Here a log gains one line.
+
+```stet
+import codec
+import hashes
+
+import local/chunksync { Manifest, Sizes, plan }
+
+fn main() {
+  // Use two real versions of your own file.
+  text = " INFO backup-agent/17.23 finished the nightly check of this object and found no errors\n"
+  lines = List.filled_by(100_000, n => "{codec.hex(hashes.sha512("{n}"))} {n.zero_pad(5)}{text}")
+  (old_file, new_file) = ((lines[..100] + lines[101..]).join(""), lines.join(""))
+
+  for average in [4096, 8192, 16_384, 32_768, 65_536] {
+    sizes = Sizes.around(average)
+    target = Manifest.of(new_file, sizes)
+    fetched = plan(target, [Manifest.of(old_file, sizes)]).fetched_size()
+    Console.print("average {average}: fetches {fetched}, and a manifest of {target.encode().size}")
+  }
+}
+```
+
+```text
+average 4096: fetches 6477510, and a manifest of 824825
+average 8192: fetches 600236, and a manifest of 413108
+average 16384: fetches 22079020, and a manifest of 217106
+average 32768: fetches 23481, and a manifest of 24486
+average 65536: fetches 38769, and a manifest of 13065
+```
+
+Limits that suit one update may not suit the next, so try a few. **Changing the limits makes clients
+cut their old files again,** since the manifests that they've kept no longer match.
 
 ## Resuming
 After `Unavailable`, call `go_on`, and keep writing to the same file. Here the connection goes down

@@ -1,5 +1,5 @@
 import ./chunksync { Assembly, Manifest, Sizes, plan }
-import ./samples { Blocks, Cap, Cost, Files, join_blocks, manifest_of, noise, small }
+import ./samples { Blocks, Cap, Cost, Files, join_blocks, log_lines, manifest_of, noise, small }
 
 test "it reuses chunks from several files, and fetches the rest" {
   expect plan(manifest_of("abXYcde"), [manifest_of("zab"), manifest_of("decab")], 0).steps == [
@@ -144,4 +144,18 @@ test "a kept manifest with other limits is accepted, but saves little until the 
 
   held = if kept.sizes == target.sizes { kept } else { Manifest.of(old_file, target.sizes) }
   expect plan(target, [held]).fetched_size() == 0
+}
+
+// Rule 3 allows this, and README.md shows a publisher how to find it out.
+test "one more line in a log can cost the rest of it, with some limits and not with others" {
+  lines = log_lines(100_000)
+  (before, after) = ((lines[..100] + lines[101..]).join(""), lines.join(""))
+  (sizes, chunk_count, cost) = each(
+    (Sizes {}, 5264, 22_079_020),
+    (Sizes { min: 8192, average: 32_768, max: 131_072 }, 591, 23_481),
+  )
+
+  target = Manifest.of(after, sizes)
+  expect target.size() == 22_100_000 and target.chunks.size == chunk_count
+  expect plan(target, [Manifest.of(before, sizes)]).fetched_size() == cost
 }

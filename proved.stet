@@ -58,7 +58,7 @@ pub proof fn later_cuts_stay(one: [u8], other: [u8], sizes: Sizes, left: Size, l
   }
 }
 
-// The limits with which an insertion can shift every later boundary can't be chosen by accident.
+// A minimum of over half the average can't be chosen by accident.
 pub proof fn drift_is_declared(sizes: Sizes) {
   claim sizes.may_drift or 2 * sizes.min <= sizes.average
 }
