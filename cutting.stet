@@ -4,6 +4,7 @@
 // manifests depend on these boundaries, so changing the table or the rule would stop clients from
 // recognizing the chunks that they hold.
 
+import bytes { Bytes }
 import splitmix
 
 // Each byte shifts the 64-bit hash left by one, so the hash depends on just the last 64 bytes.
@@ -38,8 +39,14 @@ pub fn Sizes.normalized(self) -> Sizes {
 }
 
 // A manifest holds just the numbers, and one that has been published stays valid if they may drift.
-pub data PublishedSizes { min: Size = 4096, average: Size = 16_384, max: Size = 65_536 }
-  where window <= min <= average <= max
+// Reading these grants that permission, so this isn't a `data` record, which any format could read.
+pub type PublishedSizes {
+  pub readonly min: Size = 4096,
+  pub readonly average: Size = 16_384,
+  pub readonly max: Size = 65_536,
+} where window <= min <= average <= max
+
+pub PublishedSizes is Bytes
 
 pub Sizes is StandIn {
   fn stand_in(self) -> PublishedSizes { PublishedSizes { min: @min, average: @average, max: @max } }

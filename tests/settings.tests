@@ -5,8 +5,11 @@ import bytes { Bytes }
 import codec
 import json { Json }
 import sha256
+import sim
+import tasks
 
 import ../chunksync { Manifest, Sizes }
+import ../samples { Limits }
 
 data Settings is Json { sizes: Sizes }
 
@@ -38,6 +41,36 @@ test "other limits in JSON are accepted, with may_drift as it's given" {
   expect read_limits(`{"may_drift": true}`) == Sizes { may_drift: true }
   expect read_limits(`{"average": 4096, "may_drift": true}`) == drifting
   expect json.decode_strict<Settings>(json.encode(Settings { sizes: drifting })).sizes == drifting
+}
+
+// Each number is near the least that's allowed, or near half of another.
+data Stated is Json { min: Size, average: Size, max: Size, may_drift: Bool? }
+
+test "limits in JSON are accepted just when they would be in code" {
+  sim.allow_panics(1)
+  stated = Stated {
+    min: each(63, 64, 65),
+    average: each(64, 65, 127, 128, 129, 130),
+    max: each(64, 129, 130),
+    may_drift: each(none, some(false), some(true)),
+  }
+
+  Stated { min, average, max, may_drift } = stated
+  in_code = some(tasks.isolated(() => Sizes {
+    min,
+    average,
+    max,
+    may_drift: may_drift else false,
+  })) catch _ {
+    none
+  }
+
+  expect read_limits(json.encode(stated)) == in_code
+}
+
+test "any limits that are written as JSON read back" (limits: Limits) {
+  settings = Settings { sizes: limits.sizes() }
+  expect json.decode_strict<Settings>(json.encode(settings)) == settings
 }
 
 data Saved is Bytes { name: Text, sizes: Sizes }
