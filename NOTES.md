@@ -3,6 +3,9 @@
 ## Open questions about the spec
 - **May the demo fetch a published file onto itself?** It may, as in `fetch x x`. I read "remove or
   write on its way" as the drafts. The output is only replaced at the end, by a checked copy.
+- **Are limits needed in a format other than JSON or bytes?** A record with Sizes in TOML, YAML, CBOR
+  or an SQL row doesn't compile, since reading it would break rule 14. Each such format needs a line
+  like the one for JSON in cutting.stet.
 - **Who does the reading and writing?** The spec names a server but no protocol. The package does
   no input or output: it says which range to read next, and the caller passes in the bytes.
 - **How does the client learn the new version's chunk list?** The package can encode one as bytes,
@@ -32,15 +35,17 @@
 12. A fetch by the demo that fails never costs me a file that I gave it to read.
 13. However a resume by the demo fails or is killed, the same command again finds all that had been
     downloaded, give or take a chunk or so at each hole.
+14. Limits that may drift are only accepted if I said so, or a manifest or saved bytes have them.
+15. Every manifest that's been published still reads, and the same data and limits give the same one.
 
 ## Other rules
 - The boundaries for given data and limits never change between versions, since published manifests
   depend on them. Nor do the default limits, or those that `Sizes.around` gives.
 - The minimum size of a chunk is at least 64 bytes, which is the rolling hash's window.
 - Limits that are out of order, or whose minimum is over half the average without `may_drift`, don't
-  compile if they're constants, and otherwise panic.
-- `may_drift` is part of `==` on Sizes, but only the three numbers are ever saved. So Sizes that
-  said it needlessly read back without it.
+  compile if they're constants, are an error in JSON, and otherwise panic.
+- `may_drift` is part of `==` on Sizes, but only the three numbers are saved as bytes. So Sizes that
+  said it needlessly read back from bytes without it. JSON always writes it.
 - Data with no boundaries of its own, such as a pattern over and over, is cut at the maximum size.
   An insertion there shifts the cuts until the pattern ends.
 - Empty data has no chunks, and its assembly is complete at once.

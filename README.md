@@ -70,6 +70,10 @@ fn main() {
   its minimum is over half its average. With any limits, very repetitive data may have no boundaries
   of its own, and an insertion then shifts the cuts until that data ends. So it can in records of
   about one length that share some bytes: see [Choosing limits](#choosing-limits).
+- **Limits in a file.** In JSON, limits obey the same rule, and `may_drift` is a member like the
+  others, which is false if it's left out. So reading `{"average": 4096}` fails with an error, even
+  if an earlier version wrote it: add `"may_drift": true`. As bytes, only the three numbers are
+  saved, and they read back with `may_drift` just when they need it. No other format can hold Sizes.
 - **Keeping manifests between runs.** A held manifest is only of much use if it was cut with the
   target's limits, and the publisher may change those. One with other limits is accepted without a
   warning, and you may then download nearly all of a file that you already hold. So compare the two
@@ -357,6 +361,7 @@ manifest's bytes for `decode`.
 - A decoded manifest's chunks are adjacent and within its limits, or `decode` returns none.
 - Limits that aren't constants are checked as they're made, and bad ones panic. So does feeding a
   Chunker more than 2^56 bytes.
+- Limits in JSON are checked as they're read, and bad ones make the reading fail.
 - Planning a request checks that its first chunk is missing. Only a bug could make that panic.
 
 ## What's only tested
@@ -364,6 +369,8 @@ manifest's bytes for `decode`.
   a few chunks of an insertion or a deletion. Chunks are near the average size.
 - The boundaries and the hash's table match a separate implementation's, a manifest from the first
   version still reads and matches its data, and the defaults are as they're given above.
+- JSON accepts just the limits that code does, and those that it writes read back equal. Manifests
+  and limits that an earlier version saved as bytes still read, and are written the same.
 - With no cap, no other way of fetching the first occurrence of each missing chunk costs less than
   the plan's. That's compared with trying every way, on small files.
 - A `repeat` step's source ends before the step begins, so it can be copied in one go.

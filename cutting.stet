@@ -5,6 +5,8 @@
 // recognizing the chunks that they hold.
 
 import bytes { Bytes }
+import format
+import json { Json }
 import splitmix
 
 // Each byte shifts the 64-bit hash left by one, so the hash depends on just the last 64 bytes.
@@ -54,6 +56,29 @@ pub Sizes is StandIn {
   fn from_stand_in(take published: PublishedSizes) -> Sizes? {
     PublishedSizes { min, average, max } = published
     Sizes { min, average, max, may_drift: 2 * min > average }
+  }
+}
+
+// In JSON, the permission is a member like the others. Sizes can't just be written by its fields,
+// since a format would use the stand-in above.
+data StatedSizes is Json {
+  min: Size = 4096,
+  average: Size = 16_384,
+  max: Size = 65_536,
+  may_drift: Bool = false,
+}
+  where window <= min <= average <= max,
+    may_drift or 2 * min <= average, "needs may_drift, since min is over half of average"
+
+pub Sizes is Json {
+  fn put_to(self, edit out: json.Out, depth: format.Levels) {
+    Sizes { min, average, max, may_drift } = self
+    StatedSizes { min, average, max, may_drift }.put_to(edit out, depth)
+  }
+
+  fn get_from<I: format.Reader of json.In>(edit input: I, depth: format.Levels) -> Sizes? {
+    StatedSizes { min, average, max, may_drift } = try StatedSizes.get_from(edit input, depth)
+    Sizes { min, average, max, may_drift }
   }
 }
 
