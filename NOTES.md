@@ -37,6 +37,8 @@
     downloaded, give or take a chunk or so at each hole.
 14. Limits that may drift are only accepted if I said so, or a manifest or saved bytes have them.
 15. Every manifest that's been published still reads, and the same data and limits give the same one.
+16. If I fill an unreadable stretch of a held file and read on, it costs only the held chunks that it
+    touches. As with any missing chunks, rule 5 may then bridge a small gap beside them.
 
 ## Other rules
 - The boundaries for given data and limits never change between versions, since published manifests

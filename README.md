@@ -90,13 +90,18 @@ fn main() {
   chunk, and takes in the next one for as long as the gap is small and the whole still fits. So no
   chunk is split, and one that's larger than the cap is requested alone. This simple rule isn't
   always the cheapest: other cuts might cost a little less. Reads of held files have no cap.
-- **Bad pieces.** If a read fails or ends early, just call `next`. A bad piece of a held file comes
+- **Bad pieces.** If a request fails or ends early, just call `next`. A bad piece of a held file comes
   from another copy, or else from the server. One from the server is requested again, for
   `max_attempts` tries in all (3 by default). A request that's dropped after its first chunk isn't
   counted as a try. If the target repeats the chunk, it's then requested at its later places, in
   order and once each, but at no more than `max_attempts` of them. If none is good, `next` fails
   with `Unavailable` for the chunk's first offset. Any pause between tries is up to you. `push`
   fails with `TooManyBytes` if it's given more than the read asked for.
+- **A held file that can't be read.** If you end its read early, the file counts as having ended
+  there, and you lose the rest of that read, which can be the rest of the file. So if only a stretch
+  is unreadable, push zeros in its place, and read on. That costs only the held chunks that the
+  stretch touches, which are then missing like any others. For 4 KiB near the start of 10 MB, it's a
+  chunk or two, where ending the read costs 9.9 MB.
 - **Writing.** Pieces come in any order, and a repeated chunk comes once, with all of its offsets.
   Write to a new file, and rename it when `next` returns none.
 - **Trust.** The checksums are only as good as the target's manifest, so get that over a channel
@@ -229,7 +234,7 @@ fn main() {
       for at in piece.offsets { output[at..at + piece.bytes.size].copy_from(piece.bytes) }
     }
 
-    // End a read that fails or times out in just the same way.
+    // End a request that fails or times out in just the same way.
     if received + bytes.size == read.size {
       assembly.end_read(id)
     } else {
@@ -320,6 +325,12 @@ under way, and however often you go on. What's said of `next` and `push` goes fo
   places. It's only made once the chunk has had its attempts, and has failed at every earlier place.
 - Until the server has sent a byte, a request only starts when no other read is under way. A server
   that sends nothing gets no more than twice `max_attempts` requests in all.
+
+*An unreadable stretch*
+- If you push any bytes in place of one stretch of a held file, and the right ones for all else
+  that's held, the stretch costs only the held chunks that it touches. That is, each chunk that's
+  requested has no held copy clear of the stretch, or is in a small gap between two that have none.
+  This one is proved just for a loop of `next` and `push` that doesn't go on.
 
 *Giving up*
 - `next` only fails with `Unavailable`, which gives a chunk's first offset, after all of these:

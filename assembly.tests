@@ -159,6 +159,20 @@ test "a file that has gone is asked for once" {
   expect world.has_each_byte_once() and world.reads.size == 2 and world.requests() == [(0, 400)]
 }
 
+test "an unreadable stretch that's filled with zeros costs the chunks that it touches" {
+  var (world, assembly) = from_letters("abcde", ["abcde"], free_requests)
+  world.held[0][195..205].fill(0)
+  world.run(edit assembly)
+  expect world.requests() == [(100, 200)] and world.has_each_byte_once()
+}
+
+test "a read of a held file that's ended there costs all the rest" {
+  var (world, assembly) = from_letters("abcde", ["abcde"], free_requests)
+  world.held[0].truncate(195)
+  world.run(edit assembly)
+  expect world.requests() == [(100, 400)] and world.has_each_byte_once()
+}
+
 test "a bridged piece that the server spoils comes from the file that holds it" {
   var (world, assembly) = from_letters("XaY", ["a"], Options { request_cost: 101 })
   world.server_faults = [:flip(150)]

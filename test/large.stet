@@ -12,6 +12,7 @@ fn main() {
   every_other_chunk_damaged(edit rng)
   insertions_with_other_limits(edit rng)
   every_copy_damaged()
+  unreadable_block(edit rng)
 }
 
 fn edited_file(edit rng: random.Rng) {
@@ -67,6 +68,17 @@ fn every_copy_damaged() {
   ones = List.filled(zeros.size, u8(1))
   requests = assemble("500,000 bad copies", manifest, zeros, manifest, ones, Options {})
   check(requests == [64], "a repeated chunk was fetched more than once")
+}
+
+fn unreadable_block(edit rng: random.Rng) {
+  data = rng.bytes(10_000_000)
+  manifest = Manifest.of(data)
+  var filled = copy data
+  filled[100_000..104_096].fill(0)
+
+  requests = assemble("an unreadable block", manifest, data, manifest, filled, Options {})
+  touched = manifest.chunks.filter(chunk => chunk.at < 104_096 and 100_000 < chunk.end())
+  check(requests == [touched.sum(chunk => chunk.size)], "the block cost more than its chunks")
 }
 
 // Checks that the target comes out right, and returns the size of each request.
