@@ -170,8 +170,9 @@ test "nor does it change the published list of chunks" with scenarios {
 }
 
 // Returns how many bytes a fetch that succeeds says that it fetched.
-fn cost_of(command: Str) -> Int {
-  outcome = run_command(command)
+fn cost_of(command: Str) -> Int { cost_in(run_command(command)) }
+
+fn cost_in(outcome: CommandResult) -> Int {
   expect outcome.exit_code == 0
   figure = outcome.stdout.lines().last()?.words().get(1) else panic("there's no summary")
   figure.replace(",", "").to_int() else panic("that isn't a number")
@@ -337,5 +338,20 @@ test "two resumes at the same time both succeed" with scenarios {
     commands = [0, 1].map(_ => scenarios.start_command("fetch stale app app.partial"))
     for command in commands { expect command.wait_for_exit(1m) == 0 }
     expect read_file_bytes("app") == noise(1, 100_000) and names_beside_app() == ["app.lock"]
+  })
+}
+
+test "a read of an old file that fails costs no more than its block" with scenarios {
+  scenarios.run(main, autostart: false, () => {
+    wanted = noise(1, 3 * block_size)
+    write_file("published", wanted)
+    write_file("old", wanted)
+    expect run_command("publish published") == CommandResult {}
+
+    // Each run fails another one of the disk's calls, until it's well into the copying.
+    passing = each(0..60)
+    main_host().edit_disk(disk => disk.failing_calls = [passing])
+    outcome = run_command("fetch published app old")
+    if outcome.exit_code == 0 { expect cost_in(outcome) <= block_size + 2 * Sizes {}.max }
   })
 }
