@@ -87,3 +87,5 @@
 - A resume also takes pieces from an output of the target's size, which stands in for a missing
   OUT.partial. So the same command still works after a resume has finished.
 - A resume that fails before its first request removes its own draft.
+- The demo fills a block of 256 KiB that it can't read as it copies. But an old file that can't be
+  read as it's cut, which comes first, fails the fetch.

@@ -118,9 +118,17 @@ fn copy_pieces(
   old_files: [io.File],
   draft: io.File,
 ) -> Bool {
+  var has_read_all = true
   for done in 0..read.size by block_size {
     (at, size) = (read.at + done, min(block_size, read.size - done))
-    bytes = read_block(read.origin, at, size, published, old_files) else return false
+    bytes = read_block(read.origin, at, size, published, old_files) else {
+      if read.origin is :server { return false }
+
+      // Ending the read here would lose the rest of the file, and zeros only lose this block.
+      has_read_all = false
+      List.filled(size, u8(0))
+    }
+
     for piece in assembly.push(bytes) {
       for offset in piece.offsets { draft.write_at(offset, piece.bytes) }
     }
@@ -128,11 +136,10 @@ fn copy_pieces(
     if bytes.size < size { break }
   }
 
-  true
+  has_read_all
 }
 
-// Returns none if the bytes can't be read. The assembly then looks for them elsewhere, or again.
-// It returns fewer where a held file ends.
+// Returns none if the bytes can't be read, and fewer of them where a held file ends.
 fn read_block(
   origin: Origin,
   at: Size,
