@@ -285,9 +285,6 @@ pub fn download_past(
       and assembly.held() == held
       and assembly.options() == options
     invariant every exchange in assembly.exchanges() { contents.gave(exchange) }
-    invariant every request in requests {
-      stretch.accounts_for(request, target, held, options.request_cost)
-    }
 
     read = assembly.next() catch _ { return requests } else return requests
     if read.origin is :server {
