@@ -121,7 +121,10 @@ fn copy_pieces(
   var has_read_all = true
   for done in 0..read.size by block_size {
     (at, size) = (read.at + done, min(block_size, read.size - done))
-    bytes = read_block(read.origin, at, size, published, old_files) else {
+    bytes = read_block(read.origin, at, size, published, old_files) catch e {
+      if has_read_all { Log.line("{e}") }
+      none
+    } else {
       if read.origin is :server { return false }
 
       // Ending the read here would lose the rest of the file, and zeros only lose this block.
@@ -139,7 +142,7 @@ fn copy_pieces(
   has_read_all
 }
 
-// Returns none if the bytes can't be read, and fewer of them where a held file ends.
+// Returns fewer bytes where a held file ends, and none where the published one does.
 fn read_block(
   origin: Origin,
   at: Size,
@@ -147,13 +150,8 @@ fn read_block(
   published: Path,
   old_files: [io.File],
 ) -> List<u8>? {
-  {
-    :held(file) = origin else return io.open(published).read_exact(at, size)
-    var bytes = List.filled(size, u8(0))
-    bytes.truncate(old_files[file].read_at(at, edit bytes))
-    some(bytes)
-  } catch e {
-    Log.line("{e}")
-    none
-  }
+  :held(file) = origin else return io.open(published).read_exact(at, size)
+  var bytes = List.filled(size, u8(0))
+  bytes.truncate(old_files[file].read_at(at, edit bytes))
+  bytes
 }
