@@ -117,14 +117,15 @@ So before you publish, measure a typical update under several limits. Here a log
 
 ```stet
 import codec
-import hashes
+import random
 
 import local/chunksync { Manifest, Sizes, plan }
 
 fn main() {
   // Use two real versions of your own file.
+  var rng = random.new(1)
   text = " INFO backup-agent/17.23 finished the nightly check of this object and found no errors\n"
-  lines = List.filled_by(100_000, n => "{codec.hex(hashes.sha512("{n}"))} {n.zero_pad(5)}{text}")
+  lines = List.filled_by(100_000, n => "{codec.hex(rng.bytes(64))} {n.zero_pad(5)}{text}")
   (old_file, new_file) = ((lines[..100] + lines[101..]).join(""), lines.join(""))
 
   for average in [4096, 8192, 16_384, 32_768, 65_536] {
@@ -137,11 +138,11 @@ fn main() {
 ```
 
 ```text
-average 4096: fetches 6477510, and a manifest of 824825
-average 8192: fetches 600236, and a manifest of 413108
+average 4096: fetches 22077915, and a manifest of 824826
+average 8192: fetches 4717024, and a manifest of 413108
 average 16384: fetches 22079020, and a manifest of 217106
-average 32768: fetches 23481, and a manifest of 24486
-average 65536: fetches 38769, and a manifest of 13065
+average 32768: fetches 25418, and a manifest of 23788
+average 65536: fetches 25418, and a manifest of 12125
 ```
 
 Limits that suit one update may not suit the next, so try a few. **Changing the limits makes clients
