@@ -268,7 +268,8 @@ new.bin and old.bin:
     tmp/demo fetch new.bin out.bin old.bin
 
 It writes to a draft, out.bin.partial, which gets the name out.bin once it's complete. Fetches of one
-file take turns, by a lock on out.bin.lock, an empty file that's left behind.
+file take turns, by a lock on out.bin.lock, an empty file that's left behind. The output may be one
+of the old files, or even the published one, since it's only replaced at the end, by a checked copy.
 
 - **To resume a fetch that failed,** list out.bin.partial among the old files. A resume leaves that
   as it is, and writes to another draft, out.bin.resume1 or the next free number. However it fails or
