@@ -775,3 +775,22 @@ test "one byte from the server lets it go on any number of times" {
   world.run(edit assembly)
   expect world.has_each_byte_once()
 }
+
+test "a stale manifest costs max_attempts times the first request, which a cap bounds" {
+  (options, size) = each((Options {}, 1000), (Options { max_request_size: 200 }, 200))
+  var (world, assembly) = from_letters("ABCDEFGHIJ", [], options)
+  world.served = file_of("KLMNOPQRST")
+  expect world.run(edit assembly) fails Unavailable { at: 0, size: 100 }
+  expect world.requests() == List.filled(3, (Size(0), Size(size)))
+    and world.times_written.is_empty()
+}
+
+test "a connection that never carries a whole chunk makes no headway" {
+  var (world, assembly) = from_letters("XY", [], Options {})
+  world.server_faults = List.filled(30, Fault.cut_short(99))
+  for _ in 0..10 {
+    expect world.run(edit assembly) fails Unavailable { at: 0, size: 100 }
+    expect world.requests() == [(0, 200), (0, 200), (0, 200)] and world.times_written.is_empty()
+    world.go_on(edit assembly)
+  }
+}

@@ -35,6 +35,11 @@ fn finish(edit assembly: Assembly, id: ReadId, letters: Str) {
   assembly.end_read(id)
 }
 
+fn refusal(edit assembly: Assembly, id: ReadId, bytes: [u8]) -> Text {
+  _ = assembly.push_to(id, bytes) catch e { return "{e}" }
+  panic("the bytes were accepted")
+}
+
 test "held reads run together, then one request, and then all of them" {
   var assembly = assembly_of("WaXbYcZ")
   held = List.filled_by(3, index => read_held(edit assembly, 100 * index, 100))
@@ -98,6 +103,15 @@ test "bytes for an ended read are refused, even if its retry has the same range"
   expect send(edit assembly, second, "X") == [[0]]
   assembly.end_read(second)
   expect assembly.start_read() == :complete
+}
+
+test "a push that's refused says why, even if it's empty" {
+  var assembly = assembly_of("X")
+  id = request(edit assembly, 0, 100)
+  expect refusal(edit assembly, id, noise(1, 101))
+    == "101 bytes came, but the read had only 100 left"
+  assembly.end_read(id)
+  expect refusal(edit assembly, id, []) == "bytes came for a read that had already ended"
 }
 
 test "a server that sends nothing never has two requests at once" {

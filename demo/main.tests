@@ -355,3 +355,77 @@ test "a read of an old file that fails costs no more than its block" with scenar
     if outcome.exit_code == 0 { expect cost_in(outcome) <= block_size + 2 * Sizes {}.max }
   })
 }
+
+// Doesn't follow a symbolic link.
+fn kind_and_mode(name: Str) -> (system.FileKind, Int) {
+  path = system.any_path(name)
+  found = main_host().run_function(() => file_details.metadata(path, follow: false))
+    else panic("{name} is missing")
+  (found.kind, found.mode)
+}
+
+test "the output keeps its mode" with scenarios {
+  scenarios.run(main, autostart: false, () => {
+    wanted = noise(1, 300_000)
+    write_file("published", wanted)
+    expect run_command("publish published") == CommandResult {}
+    write_file("app", wanted[..200_000])
+    main_host().run_function(() => file_details.chmod("app", 0o755))
+
+    expect run_command("fetch published app app").exit_code == 0
+    expect read_file_bytes("app") == wanted and kind_and_mode("app") == (:file, 0o755)
+  })
+}
+
+test "an output that's a symbolic link is replaced, and its file is left as it was" with scenarios {
+  scenarios.run(main, autostart: false, () => {
+    wanted = noise(1, 300_000)
+    write_file("published", wanted)
+    expect run_command("publish published") == CommandResult {}
+    write_file("real", wanted[..200_000])
+    Link.symbolic.make("real", "app")
+
+    expect run_command("fetch published app app").exit_code == 0
+    expect read_file_bytes("app") == wanted and kind_and_mode("app").0 is :file
+    expect read_file_bytes("real") == copy wanted[..200_000]
+  })
+}
+
+test "a list of chunks that's cut short is refused, before any draft is removed" with scenarios {
+  scenarios.run(main, autostart: false, () => {
+    wanted = noise(1, 300_000)
+    fetch_part(wanted, 200_000)
+    write_file("published", wanted)
+    draft = read_file_bytes("app.partial") else panic("there's no draft")
+    listed = Manifest.of(wanted).encode()
+    write_file("published.chunks", listed[..listed.size - 1])
+
+    expect run_command("fetch published app")
+      == CommandResult { exit_code: 1, stderr: "error: the published list of chunks is invalid\n" }
+
+    expect read_file_bytes("app.partial") == draft and read_file_bytes("app") is none
+  })
+}
+
+test "the published file needn't be there if all of it is held" with scenarios {
+  scenarios.run(main, autostart: false, () => {
+    wanted = noise(1, 300_000)
+    write_file("published", wanted)
+    expect run_command("publish published") == CommandResult {}
+    main_host().run_function(() => io.rename("published", "old"))
+
+    expect run_command("fetch published app old")
+      == CommandResult { stdout: "Fetched 0 of 300,000 bytes.\n" }
+
+    expect read_file_bytes("app") == wanted
+  })
+}
+
+test "an empty file needs no request" with scenarios {
+  scenarios.run(main, autostart: false, () => {
+    write_file("published", "")
+    expect run_command("publish published") == CommandResult {}
+    expect run_command("fetch published app") == CommandResult { stdout: "Fetched 0 of 0 bytes.\n" }
+    expect read_file_bytes("app") == List<u8>()
+  })
+}

@@ -43,6 +43,24 @@ test "other limits in JSON are accepted, with may_drift as it's given" {
   expect json.decode_strict<Settings>(json.encode(Settings { sizes: drifting })).sizes == drifting
 }
 
+expect json.encode(Sizes {}) == `{"min":4096,"average":16384,"max":65536,"may_drift":false}`
+expect read_limits(`{"may_drift": null}`) is none
+
+test "limits in JSON that are refused say why" {
+  (limits, reason) = each(
+    (`{"average": 4096}`, "needs may_drift, since min is over half of average"),
+    (`{"min": 63}`, `breaks a rule on "min", "average" and "max"`),
+    (`{"min": 20000}`, `breaks a rule on "min", "average" and "max"`),
+  )
+
+  _ = json.decode<Settings>(`{"sizes": ` + limits + "}") catch e {
+    expect "{e}" == `"sizes": ` + reason
+    return
+  }
+
+  panic("they were accepted")
+}
+
 // Each number is near the least that's allowed, or near half of another.
 data Stated is Json { min: Size, average: Size, max: Size, may_drift: Bool? }
 
@@ -75,6 +93,11 @@ test "any limits that are written as JSON read back" (limits: Limits) {
 
 data Saved is Bytes { name: Text, sizes: Sizes }
 data SavedList is Bytes { all: List<Sizes>, maybe: Sizes? }
+
+test "as bytes, limits lose a may_drift that they don't need" {
+  saved = bytes.encode(Saved { name: "mine", sizes: Sizes { may_drift: true } })
+  expect bytes.try_decode<Saved>(saved)?.sizes == Sizes { may_drift: false }
+}
 
 // An earlier version wrote these bytes.
 const saved_manifest = [
