@@ -65,23 +65,31 @@ ReadEnded is Shown {
   fn text(self) -> Text { "bytes came for a read that had already ended" }
 }
 
+// Whether an assembly has given up on a chunk, which is named by its position in the target.
+type Status =
+  | trying
+  | given_up(index: Size)  // No read starts unless one that's under way brings the chunk.
+  | reported(index: Size)  // The caller has been told, and no read starts until it goes on.
+
 // Call `next` for a read, `push` its bytes, and write the pieces that come back. For several reads
 // at once, call `start_read`, `push_to` and `end_read` instead.
 pub type Assembly {
   reads: Reads,
   options: Options,
   scheduled: Schedule,
-  settled: Size = 0,  // No read of a held file can still change the requests before this chunk.
+  settled: Size = 0,   // No read of a held file can still change the requests before this chunk.
   supplied: Size = 0,  // Every chunk before this has been handed over, so going on can skip them.
-  given_up: Size? = none,  // No read starts until this chunk has come, or the caller goes on.
-  reported: Size? = none,  // The caller has been told that this chunk is unavailable.
+  status: Status = :trying,
   latest: ReadId? = none,  // This is the read that `next` last returned.
   has_overlapped: ProofOnly<Bool> = proof_only(false),
 }
   claim @reads.has_options(@options) and @scheduled.is_within(@reads.inventory.target.chunks.size)
-  claim if @given_up is some(index) { index < @reads.inventory.target.chunks.size }
-  claim if @reported is some(index) {
-    @given_up == index and @reads.have_exhausted(index) and @reads.under_way.is_empty()
+  claim if @status is :given_up(index) | :reported(index) {
+    index < @reads.inventory.target.chunks.size
+  }
+
+  claim if @status is :reported(index) {
+    @reads.have_exhausted(index) and @reads.under_way.is_empty()
   }
 
   // Until the server sends something, every request is for one chunk, and uses up one of its tries.
@@ -209,7 +217,9 @@ pub fn Assembly.start_read(edit self) -> Turn fails Unavailable {
   proof @reads.are_sound()
   proof @follows_rules()
   if @reads.await_first_byte() { return :wait }
-  if @given_up is some(index) and @reads.have_exhausted(index) { return @give_up(index) }
+  if @status is :given_up(index) | :reported(index) and @reads.have_exhausted(index) {
+    return @give_up(index)
+  }
 
   (planned, span) = @front() else {
     if not @reads.under_way.is_empty() { return :wait }
@@ -217,11 +227,7 @@ pub fn Assembly.start_read(edit self) -> Turn fails Unavailable {
     @front() else return :complete
   }
 
-  (run, read) = @reads.read_for(planned) else {
-    @given_up = planned.first
-    return @give_up(planned.first)
-  }
-
+  (run, read) = @reads.read_for(planned) else return @give_up(planned.first)
   if @reads.hold_up(run, read) { return :wait }
   :read(@launch(planned, span, run, read), read)
 }
@@ -247,8 +253,8 @@ fn Assembly.front(edit self) -> (Run, Span)? {
 fn Assembly.launch(edit self, planned: Run, span: Span, run: Run, read: Read) -> ReadId {
   proved require @is_at_front(planned, span) and @reads.is_part_to_try(run, planned)
   proved require @reads.is_next_try(run, read) and @reads.have_room_for(run, read)
-  proved require not @reads.are_stalled() and @reported is none
-  claim @reported is none
+  proved require not @reads.are_stalled() and @status is not :reported(_)
+  claim @status is not :reported(_)
   claim @hands_over(old self, []) and result.number == (old self).exchanges().size
   claim @exchanges()
     == (old self).exchanges() + [Exchange { id: result, read, bytes: [], has_ended: false }]
@@ -274,19 +280,23 @@ fn Assembly.launch(edit self, planned: Run, span: Span, run: Run, read: Read) ->
 // A request that's under way may yet pass over a good copy of the chunk.
 fn Assembly.give_up(edit self, index: Size) -> Turn fails Unavailable {
   require index < @reads.inventory.target.chunks.size
-  proved require @reads.have_exhausted(index) and @given_up == index
-  claim identical(self, Assembly { ..old self, reported: @reported })
+  proved require @reads.have_exhausted(index)
+  claim identical(self, Assembly { ..old self, status: @status })
   claim if fails Unavailable(lost) {
-    @reads.under_way.is_empty() and @gives_up_on(lost) and @reported == index
+    @reads.under_way.is_empty() and @gives_up_on(lost) and @status == :reported(index)
   } else {
-    succeeds and result is :wait and not @reads.under_way.is_empty() and @reported is none
+    succeeds and result is :wait and not @reads.under_way.is_empty() and @status == :given_up(index)
   }
 
-  if not @reads.under_way.is_empty() { return :wait }
+  if not @reads.under_way.is_empty() {
+    @status = :given_up(index)
+    return :wait
+  }
+
   proof @reads.are_sound()
   proof @reads.have_failed_so_far(index)
   proof @reads.inventory.reads_first_place(index)
-  @reported = index
+  @status = :reported(index)
   chunk = @reads.inventory.target.chunks[index]
   fail Unavailable { at: chunk.at, size: chunk.size }
 }
@@ -316,11 +326,10 @@ pub fn Assembly.go_on(edit self) -> Bool {
   claim every index: Size { @must_fetch(index) == (old self).must_fetch(index) }
 
   proof @reads.are_sound()
-  lost = @reported else return false
+  :reported(lost) = @status else return false
   if not @reads.can_afford_fresh_tries(lost) { return false }
   @reads.renew_tries()
-  @given_up = none
-  @reported = none
+  @status = :trying
 
   while @supplied < lost and @reads.inventory.is_assembled(@supplied) {
     decreases lost - @supplied
@@ -436,7 +445,9 @@ pub spec fn Assembly.went_on_at(self) -> Int { @reads.renewed_at }
 pub spec fn Assembly.fresh_exchanges(self) -> [Exchange] { @exchanges()[@went_on_at()..] }
 
 // The chunk that the caller has been told is unavailable, until it goes on.
-pub spec fn Assembly.unavailable(self) -> Chunk? { @target().chunks.get(try @reported) }
+pub spec fn Assembly.unavailable(self) -> Chunk? {
+  if @status is :reported(index) { @target().chunks.get(index) } else { none }
+}
 
 // The read that `next` returned, while it's under way.
 pub spec fn Assembly.current(self) -> Exchange? {
