@@ -77,8 +77,8 @@ pub type Assembly {
   reads: Reads,
   options: Options,
   scheduled: Schedule,
-  settled: Size = 0,   // No read of a held file can still change the requests before this chunk.
-  supplied: Size = 0,  // Every chunk before this has been handed over, so going on can skip them.
+  settled: Size = 0,  // No read of a held file can still change the requests before this chunk.
+  handed_over_until: Size = 0,  // Going on can skip the chunks before this.
   status: Status = :trying,
   latest: ReadId? = none,  // This is the read that `next` last returned.
   has_overlapped: ProofOnly<Bool> = proof_only(false),
@@ -102,7 +102,7 @@ pub type Assembly {
 
 pub fn Assembly.new(target: Manifest, held: [Manifest], options: Options = Options {}) -> Assembly {
   claim result.target() == target and result.held() == held and result.options() == options
-  claim every index in 0..target.chunks.size { not result.has_supplied(index) }
+  claim every index in 0..target.chunks.size { not result.has_handed_over(index) }
   claim result.exchanges().size == 0 and result.current() is none
   claim result.has_read_one_at_a_time()
     and result.went_on_at() == 0
@@ -114,7 +114,7 @@ pub fn Assembly.new(target: Manifest, held: [Manifest], options: Options = Optio
   Assembly { reads: Reads(target, held, options), options, scheduled }
 }
 
-// The plan as it stands, given what has been assembled.
+// The plan as it stands, given what has been handed over.
 pub fn Assembly.plan(self) -> Plan {
   claim result.covers(@target().size())
 
@@ -126,8 +126,8 @@ pub fn Assembly.plan(self) -> Plan {
 // wait, so it also ends any reads that came from `start_read`.
 pub fn Assembly.next(edit self) -> Read? fails Unavailable {
   claim terminates
-  claim @hands_over(old self, []) and @keeps_its_rules()
-  claim if succeeds and result is none { @has_supplied_all() }
+  claim @hands_over_without_going_on(old self, []) and @keeps_its_rules()
+  claim if succeeds and result is none { @has_handed_over_all() }
   claim if fails Unavailable(lost) { @gives_up_on(lost) } else { @unavailable() is none }
   claim if (old self).unavailable() is not none {
     fails and @unavailable() == (old self).unavailable()
@@ -191,7 +191,7 @@ pub fn Assembly.start_read(edit self) -> Turn fails Unavailable {
   spec earlier = (old self).exchanges()
 
   claim terminates
-  claim @hands_over(old self, []) and @keeps_its_rules()
+  claim @hands_over_without_going_on(old self, []) and @keeps_its_rules()
   claim if succeeds and result is :read(id, read) {
     @exchanges() == earlier + [Exchange { id, read, bytes: [], has_ended: false }]
       and id.number == earlier.size
@@ -203,7 +203,7 @@ pub fn Assembly.start_read(edit self) -> Turn fails Unavailable {
       and @has_read_one_at_a_time() == (old self).has_read_one_at_a_time()
   }
 
-  claim if succeeds and result is :complete { @has_supplied_all() }
+  claim if succeeds and result is :complete { @has_handed_over_all() }
   claim if fails Unavailable(lost) { @gives_up_on(lost) } else { @unavailable() is none }
   claim if (old self).unavailable() is not none {
     fails and @unavailable() == (old self).unavailable()
@@ -255,7 +255,7 @@ fn Assembly.launch(edit self, planned: Run, span: Span, run: Run, read: Read) ->
   proved require @reads.is_next_try(run, read) and @reads.have_room_for(run, read)
   proved require not @reads.are_stalled() and @status is not :reported(_)
   claim @status is not :reported(_)
-  claim @hands_over(old self, []) and result.number == (old self).exchanges().size
+  claim @hands_over_without_going_on(old self, []) and result.number == (old self).exchanges().size
   claim @exchanges()
     == (old self).exchanges() + [Exchange { id: result, read, bytes: [], has_ended: false }]
   claim @has_overlapped == (old @has_overlapped or not old @reads.under_way.is_empty())
@@ -320,7 +320,7 @@ pub fn Assembly.go_on(edit self) -> Bool {
     identical(self, old self)
   }
 
-  claim @supplies(old self, []) and @exchanges() == earlier
+  claim @hands_over(old self, []) and @exchanges() == earlier
   claim @keeps_its_rules() by { @follows_rules() }
   claim @has_read_one_at_a_time() == (old self).has_read_one_at_a_time()
   claim every index: Size { @must_fetch(index) == (old self).must_fetch(index) }
@@ -331,14 +331,14 @@ pub fn Assembly.go_on(edit self) -> Bool {
   @reads.renew_tries()
   @status = :trying
 
-  while @supplied < lost and @reads.inventory.is_assembled(@supplied) {
-    decreases lost - @supplied
+  while @handed_over_until < lost and @reads.inventory.is_handed_over(@handed_over_until) {
+    decreases lost - @handed_over_until
 
-    @supplied += 1
+    @handed_over_until += 1
   }
 
   // A server that has sent nothing is only asked for the chunk whose tries were just counted.
-  first = if @reads.has_server_sent { @supplied } else { lost }
+  first = if @reads.has_server_sent { @handed_over_until } else { lost }
 
   // The old spans won't do, since a chunk that went on to its later places was cut off from the
   // rest of its request, and one that a held file has lost may be in none of them.
@@ -379,7 +379,7 @@ fn Assembly.feed(edit self, id: ReadId, bytes: [u8]) -> List<Piece> fails TooMan
 pub fn Assembly.end_read(edit self, id: ReadId) {
   claim terminates
   claim if is_under_way((old self).exchanges(), id) {
-    @hands_over(old self, [])
+    @hands_over_without_going_on(old self, [])
       and has_advanced(@exchanges(), (old self).exchanges(), id, [], true)
       and @count_under_way() == (old self).count_under_way() - 1
       and @unavailable() is none
@@ -478,7 +478,7 @@ pub spec fn Assembly.keeps_its_rules(self) -> Bool {
     // The server is only needed once the held files have failed.
     and every index, chunk in @target().chunks {
       if @must_fetch(index) {
-        not @has_supplied(index) and every_copy_has_failed(@exchanges(), @held(), chunk)
+        not @has_handed_over(index) and every_copy_has_failed(@exchanges(), @held(), chunk)
       }
     }
 }
@@ -498,7 +498,7 @@ pub spec fn Assembly.has_tried_everywhere(self, lost: Unavailable) -> Bool {
     chunk.at == lost.at
       and chunk.size == lost.size
       and @target().places_of(chunk).first() == chunk
-      and not @has_supplied(index)
+      and not @has_handed_over(index)
       and every_copy_has_failed(@exchanges(), @held(), chunk)
       and failed_attempts(@fresh_exchanges(), chunk) >= @options.max_attempts
       and places_have_failed(@fresh_exchanges(), @target(), chunk, 1 + @options.max_attempts)
@@ -537,15 +537,16 @@ pub spec fn Assembly.is_last_resort(self, read: Read) -> Bool {
 }
 
 // Whether `push` has returned a piece for the chunk at this position in the target's manifest.
-pub spec fn Assembly.has_supplied(self, index: Size) -> Bool {
-  index < @reads.inventory.target.chunks.size and @reads.inventory.is_assembled(index)
+pub spec fn Assembly.has_handed_over(self, index: Size) -> Bool {
+  index < @reads.inventory.target.chunks.size and @reads.inventory.is_handed_over(index)
 }
 
-pub spec fn Assembly.has_supplied_all(self) -> Bool {
-  every index in 0..@target().chunks.size { @has_supplied(index) }
+pub spec fn Assembly.has_handed_over_all(self) -> Bool {
+  every index in 0..@target().chunks.size { @has_handed_over(index) }
 }
 
-// Whether getting here from `before` gave these bytes to the read, and gave out just these pieces.
+// Whether getting here from `before` gave these bytes to the read, and handed over just these
+// pieces.
 pub spec fn Assembly.has_taken(
   self,
   before: Assembly,
@@ -553,7 +554,7 @@ pub spec fn Assembly.has_taken(
   bytes: [u8],
   pieces: [Piece],
 ) -> Bool {
-  @hands_over(before, pieces)
+  @hands_over_without_going_on(before, pieces)
     and has_advanced(@exchanges(), before.exchanges(), id, bytes, false)
     and @count_under_way() == before.count_under_way()
     and @has_overlapped == before.has_overlapped
@@ -561,12 +562,11 @@ pub spec fn Assembly.has_taken(
     and @unavailable() is none
 }
 
-// Whether getting here from `before` gave out just these pieces, each of them right and new.
-pub spec fn Assembly.supplies(self, before: Assembly, pieces: [Piece]) -> Bool {
+// Whether getting here from `before` handed over just these pieces, each of them right and new.
+pub spec fn Assembly.hands_over(self, before: Assembly, pieces: [Piece]) -> Bool {
   @options == before.options and @reads.inventory.hands_over(before.reads.inventory, pieces)
 }
 
-// The same, and without going on.
-pub spec fn Assembly.hands_over(self, before: Assembly, pieces: [Piece]) -> Bool {
-  @supplies(before, pieces) and @went_on_at() == before.went_on_at()
+pub spec fn Assembly.hands_over_without_going_on(self, before: Assembly, pieces: [Piece]) -> Bool {
+  @hands_over(before, pieces) and @went_on_at() == before.went_on_at()
 }

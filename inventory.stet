@@ -1,4 +1,4 @@
-// Knows where each chunk of the target can come from, and which have been assembled.
+// Knows where each chunk of the target can come from, and which have been handed over.
 
 import sha256 { sha256_of }
 
@@ -9,7 +9,7 @@ pub type Source =
   | held(file: Size, at: Size)  // `file` is a position in the list of held manifests.
   | server  // They're at the same offset there as in the target.
   | repeat(at: Size)  // The target has the same bytes at this earlier offset.
-  | assembled  // They've already been handed over. Only the plan of an Assembly has this.
+  | assembled  // This is the public name for handed over. Only the plan of an Assembly has it.
 
 // A chunk that has passed its checksum. Write its bytes at each of the offsets in the new file.
 pub type Piece { pub readonly bytes: List<u8>, pub readonly offsets: List<Size> }
@@ -22,7 +22,7 @@ type Content {
   copies: List<Place> = [],  // The last is tried first.
   failed_fetches: Size = 0,
   later_tries: Size = 0,  // This many of the chunks after the first have had their own request.
-  is_assembled: Bool = false,
+  is_handed_over: Bool = false,
 }
 
 pub type Inventory {
@@ -51,7 +51,7 @@ pub fn Inventory.new(take target: Manifest, held: [Manifest]) -> Inventory {
   for index, chunk in target.chunks {
     invariant content_of.size == index and are_grouped(target.chunks, contents, content_of)
     invariant every content in contents {
-      not content.is_assembled
+      not content.is_handed_over
         and content.copies.size == 0
         and content.failed_fetches == 0
         and content.later_tries == 0
@@ -104,19 +104,19 @@ fn key_of(chunk: Chunk) -> (Size, Digest) { (chunk.size, chunk.digest) }
 // The cheapest source for one chunk, taken by itself.
 pub fn Inventory.source(self, index: Size) -> Source {
   require index < @target.chunks.size
-  claim result.has_chunk(@target.chunks[index], 0, @target, @held) or @is_assembled(index)
+  claim result.has_chunk(@target.chunks[index], 0, @target, @held) or @is_handed_over(index)
 
   content = @contents[@content_of[index]]
-  if content.is_assembled { return :assembled }
+  if content.is_handed_over { return :assembled }
   first = content.chunks[0]
   if first != index { return :repeat(@target.chunks[first].at) }
   if content.copies.last() is some(place) { :held(place.file, place.at) } else { :server }
 }
 
-pub fn Inventory.is_assembled(self, index: Size) -> Bool {
+pub fn Inventory.is_handed_over(self, index: Size) -> Bool {
   require index < @target.chunks.size
 
-  @contents[@content_of[index]].is_assembled
+  @contents[@content_of[index]].is_handed_over
 }
 
 // The position of the first chunk that's like this one, which is the only one that can be missing.
@@ -136,19 +136,19 @@ pub fn Inventory.accept(edit self, index: Size, take bytes: List<u8>) -> Piece? 
     @hands_over(old self, [])
   }
 
-  claim @has_only_assembled(old self, @first_like(index))
+  claim @has_only_handed_over(old self, @first_like(index))
   claim if result is none { identical(self, old self) }
 
   // A good piece is never turned away.
-  claim if @target.chunks[index].is_checksum_of(old bytes) { @is_assembled(index) }
+  claim if @target.chunks[index].is_checksum_of(old bytes) { @is_handed_over(index) }
 
   chunk = @target.chunks[index]
-  if @is_assembled(index) or bytes.size != chunk.size or sha256.sha256(bytes) != chunk.digest {
+  if @is_handed_over(index) or bytes.size != chunk.size or sha256.sha256(bytes) != chunk.digest {
     return none
   }
 
   id = @content_of[index]
-  @contents[id].is_assembled = true
+  @contents[id].is_handed_over = true
   offsets = @contents[id].chunks.map(alike => @target.chunks[alike].at)
   prove every other, each_chunk in @target.chunks {
     offsets.count_of(each_chunk.at) == Int(@content_of[other] == id)
@@ -178,7 +178,7 @@ pub fn Inventory.reject(edit self, index: Size, source: Source, distance: Int) {
   edit content = @contents[@content_of[index]]
 
   // A request may pass over a chunk's repeats too, but it only counts as one attempt.
-  if content.is_assembled or content.chunks[0] != index { return }
+  if content.is_handed_over or content.chunks[0] != index { return }
   if source is :held(file, at) {
     if content.copies.last() is some(place) and place.file == file and place.at - at == distance {
       _ = content.copies.pop()
@@ -247,7 +247,7 @@ pub fn Inventory.renew_tries(edit self) {
       before = (old @contents)[other]
       content.chunks == before.chunks
         and content.copies == before.copies
-        and content.is_assembled == before.is_assembled
+        and content.is_handed_over == before.is_handed_over
         and (content.is_untried() or _rest.has(other))
     }
 
@@ -324,7 +324,7 @@ pub spec fn Inventory.has_rejected(
 }
 
 // Whether all that may have changed is that this chunk no longer needs a read.
-pub spec fn Inventory.has_only_assembled(self, before: Inventory, index: Size) -> Bool {
+pub spec fn Inventory.has_only_handed_over(self, before: Inventory, index: Size) -> Bool {
   @has_same_contents(before) and every other in 0..@target.chunks.size {
     @is_unchanged(before, other)
       and if @source(other).needs_read() {
@@ -405,7 +405,7 @@ pub proof fn Inventory.counts_tries(self, max_attempts: Size) {
 }
 
 spec fn Content.tries_left(self, max_attempts: Size) -> Int {
-  if @is_assembled { return 0 }
+  if @is_handed_over { return 0 }
   @copies.size
     + max(max_attempts - @failed_fetches, 0)
     + max(min(max_attempts, @chunks.size - 1) - @later_tries, 0)
@@ -442,7 +442,7 @@ proof fn bound_tries(contents: [Content], max_attempts: Size) {
 // Whether nothing has been read yet.
 pub spec fn Inventory.is_fresh(self) -> Bool {
   every index, chunk in @target.chunks {
-    not @is_assembled(index)
+    not @is_handed_over(index)
       and @failed_fetches(index) == 0
       and @later_tries(index) == 0
       and every file, manifest in @held {
@@ -476,7 +476,7 @@ pub proof fn Inventory.fetches_what_is_missing(self, index: Size) {
 }
 
 pub spec fn Inventory.is_complete(self) -> Bool {
-  every index in 0..@target.chunks.size { @is_assembled(index) }
+  every index in 0..@target.chunks.size { @is_handed_over(index) }
 }
 
 // A repeat needs no read of its own, but its first occurrence does.
@@ -531,15 +531,15 @@ proof fn offsets_count_alike(target: Manifest, indexes: [Size], offsets: [Size],
   }
 }
 
-// Whether getting here from `before` gave out just these pieces: each is right wherever it's to be
-// written, and they supply each newly assembled chunk once, and no other.
+// Whether getting here from `before` handed over just these pieces. Each is right wherever it's to
+// be written, and they cover each chunk that's newly marked as handed over once, and no other.
 pub spec fn Inventory.hands_over(self, before: Inventory, pieces: [Piece]) -> Bool {
   @target == before.target
     and @held == before.held
     and (every piece in pieces { piece.belongs_in(@target) })
     and every index, chunk in @target.chunks {
-      Int(before.is_assembled(index)) + times_supplied(pieces, chunk.at)
-        == Int(@is_assembled(index))
+      Int(before.is_handed_over(index)) + times_handed_over(pieces, chunk.at)
+        == Int(@is_handed_over(index))
     }
 }
 
@@ -550,7 +550,7 @@ pub spec fn Piece.belongs_in(self, target: Manifest) -> Bool {
   }
 }
 
-pub spec fn times_supplied(pieces: [Piece], at: Size) -> Int {
+pub spec fn times_handed_over(pieces: [Piece], at: Size) -> Int {
   pieces.sum(piece => piece.offsets.count_of(at))
 }
 

@@ -4,7 +4,7 @@ import ./assembly { Assembly, Options, Origin, Read, ReadEnded, TooManyBytes, Un
 import ./chunksync { plan }
 import ./cutting { Sizes, scan_keeps_earlier, scan_starts_afresh }
 import ./history { Exchange, every_copy_has_failed, is_under_way, places_have_failed }
-import ./inventory { Piece, most_tries, times_supplied }
+import ./inventory { Piece, most_tries, times_handed_over }
 import ./manifest { Chunk, Chunker, Manifest }
 import ./planning { suppliers }
 import ./reads { ReadId }
@@ -116,8 +116,8 @@ pub type Call =
   | go_on
 
 // Whatever bytes are pushed, in whatever order of calls, every piece passes the checksum of each
-// place where it's to be written, and none is supplied twice. If `start_read` or the last `next`
-// says that the target is complete, then every chunk has been supplied.
+// place where it's to be written, and none is handed over twice. If `start_read` or the last `next`
+// says that the target is complete, then every chunk has been handed over.
 pub fn assemble(
   target: Manifest,
   held: [Manifest],
@@ -125,15 +125,15 @@ pub fn assemble(
   calls: [Call],
 ) -> (List<Piece>, Bool) {
   claim every piece in result.0 { piece.belongs_in(target) }
-  claim every chunk in target.chunks { times_supplied(result.0, chunk.at) <= 1 }
+  claim every chunk in target.chunks { times_handed_over(result.0, chunk.at) <= 1 }
   claim if result.1 {
-    every chunk in target.chunks { times_supplied(result.0, chunk.at) == 1 }
+    every chunk in target.chunks { times_handed_over(result.0, chunk.at) == 1 }
   }
 
   var assembly = Assembly(target, held, options), pieces = List<Piece>()
   spec start = assembly
   for call in calls {
-    invariant assembly.supplies(start, pieces)
+    invariant assembly.hands_over(start, pieces)
 
     match call {
       :next => _ = assembly.next() catch _ { continue }

@@ -201,7 +201,8 @@ pub fn Reads.push(edit self, id: ReadId, bytes: [u8]) -> List<Piece> fails TooMa
   claim terminates
   claim fails == old @history[id.number].is_overfilled_by(bytes)
   claim if succeeds {
-    @hand_over(old self, result) and has_advanced(@history, old @history, id, bytes, false)
+    @hands_over_without_going_on(old self, result)
+      and has_advanced(@history, old @history, id, bytes, false)
   } else {
     identical(self, old self)
   }
@@ -230,7 +231,8 @@ pub fn Reads.push(edit self, id: ReadId, bytes: [u8]) -> List<Piece> fails TooMa
 // Returns the run that the read was for, or none if it had already ended.
 pub fn Reads.end(edit self, id: ReadId) -> Run? {
   claim terminates
-  claim @hand_over(old self, []) and (result is not none) == is_under_way(old @history, id)
+  claim @hands_over_without_going_on(old self, [])
+    and (result is not none) == is_under_way(old @history, id)
   claim if result is some(run) {
     has_advanced(@history, old @history, id, [], true)
       and (old self).run_from(id.first) == run
@@ -374,8 +376,8 @@ pub spec fn Reads.has_options(self, options: Options) -> Bool {
     and @planner.max_request_size == options.max_request_size
 }
 
-// Whether getting here from `before` gave out just these pieces, each of them right and new.
-pub spec fn Reads.hand_over(self, before: Reads, pieces: [Piece]) -> Bool {
+// Whether getting here from `before` handed over just these pieces, each of them right and new.
+pub spec fn Reads.hands_over_without_going_on(self, before: Reads, pieces: [Piece]) -> Bool {
   @max_attempts == before.max_attempts
     and @renewed_at == before.renewed_at
     and @planner.has_same_options(before.planner)
@@ -449,7 +451,7 @@ pub spec fn Reads.allowance(self, index: Size) -> Int {
 
 // Whether all that has changed is that a read of the run is under way, and has used up a try.
 pub spec fn Reads.have_started(self, before: Reads, run: Run, exchange: Exchange) -> Bool {
-  @hand_over(before, [])
+  @hands_over_without_going_on(before, [])
     and @history == before.history + [exchange]
     and exchange.id.number == before.history.size
     and exchange.id.first == run.first
