@@ -3,7 +3,7 @@
 
 part proofs/assembly
 
-import ./history {
+import ./exchanges {
   Exchange, are_requests_disjoint, count_requests, keeps_reads, every_copy_has_failed,
   failed_attempts, has_advanced, have_all_ended, is_under_way, places_have_failed,
   server_sent_nothing,
@@ -216,7 +216,7 @@ pub fn Assembly.start_read(edit self) -> Turn fails Unavailable {
 
   proof @reads.are_sound()
   proof @follows_rules()
-  if @reads.await_first_byte() { return :wait }
+  if @reads.are_awaiting_first_byte() { return :wait }
   if @status is :given_up(index) | :reported(index) and @reads.have_exhausted(index) {
     return @give_up(index)
   }
@@ -228,7 +228,7 @@ pub fn Assembly.start_read(edit self) -> Turn fails Unavailable {
   }
 
   (run, read) = @reads.read_for(planned) else return @give_up(planned.first)
-  if @reads.hold_up(run, read) { return :wait }
+  if @reads.are_blocking(run, read) { return :wait }
   :read(@launch(planned, span, run, read), read)
 }
 
@@ -328,7 +328,7 @@ pub fn Assembly.go_on(edit self) -> Bool {
   proof @reads.are_sound()
   :reported(lost) = @status else return false
   if not @reads.can_afford_fresh_tries(lost) { return false }
-  @reads.renew_tries()
+  @reads.go_on()
   @status = :trying
 
   while @handed_over_until < lost and @reads.inventory.is_handed_over(@handed_over_until) {
@@ -340,7 +340,7 @@ pub fn Assembly.go_on(edit self) -> Bool {
   // A server that has sent nothing is only asked for the chunk whose tries were just counted.
   first = if @reads.has_server_sent { @handed_over_until } else { lost }
 
-  // The old spans won't do, since a chunk that went on to its later places was cut off from the
+  // The old spans won't do, since a chunk that moved to its later places was cut off from the
   // rest of its request, and one that a held file has lost may be in none of them.
   @scheduled = Schedule()
   @scheduled.put(Span { first, end: @reads.inventory.target.chunks.size, may_request: true })
@@ -433,13 +433,10 @@ pub spec fn Assembly.held(self) -> [Manifest] { @reads.inventory.held }
 pub spec fn Assembly.options(self) -> Options { @options }
 
 // All the reads, in the order that they were started.
-pub spec fn Assembly.exchanges(self) -> [Exchange] { @reads.history }
-
-// Those that have ended.
-pub spec fn Assembly.history(self) -> [Exchange] { @exchanges().filter(read => read.has_ended) }
+pub spec fn Assembly.exchanges(self) -> [Exchange] { @reads.exchanges }
 
 // How many reads had been started when it last went on, or 0 if it never has.
-pub spec fn Assembly.went_on_at(self) -> Int { @reads.renewed_at }
+pub spec fn Assembly.went_on_at(self) -> Int { @reads.went_on_at }
 
 // The reads since then.
 pub spec fn Assembly.fresh_exchanges(self) -> [Exchange] { @exchanges()[@went_on_at()..] }
@@ -507,7 +504,7 @@ pub spec fn Assembly.has_tried_everywhere(self, lost: Unavailable) -> Bool {
 
 // Whether the request is for chunks that have to be fetched and the small gaps between them, and
 // fits the cap unless it's for one chunk. With no cap and one read at a time, it also stops only
-// where a new request would cost no more than going on.
+// where a new request would cost no more than a longer one.
 pub spec fn Assembly.is_best_request(self, read: Read) -> Bool {
   (chunks, cap) = (@target().chunks, @options.max_request_size)
   @exchanges().last() is some(newest)

@@ -204,7 +204,7 @@ test "a bridged piece that the server spoils has had an attempt" {
   expect world.requests() == [(0, 300)]
 }
 
-test "a download that keeps being dropped goes on from its last whole piece" {
+test "a download that keeps being dropped continues from its last whole piece" {
   var (world, assembly) = from_letters("ABCDEF", [], Options { max_attempts: 2 })
   world.server_faults = List.filled(6, Fault.cut_short(150))
   world.run(edit assembly)
@@ -212,14 +212,14 @@ test "a download that keeps being dropped goes on from its last whole piece" {
   expect world.requests() == [(0, 600), (100, 500), (200, 400), (300, 300), (400, 200), (500, 100)]
 }
 
-test "a download that keeps being dropped at one place goes on while it makes progress" {
+test "a download that keeps being dropped at one place continues while it makes progress" {
   var (world, assembly) = from_letters("ABC", [], Options { max_attempts: 2 })
   world.server_faults = [:flip_and_cut(0, 250), :cut_short(250)]
   world.run(edit assembly)
   expect world.has_each_byte_once() and world.requests() == [(0, 300), (0, 300), (200, 100)]
 }
 
-test "however requests are dropped, it goes on while each gets a chunk through" (
+test "however requests are dropped, it continues while each gets a chunk through" (
   wanted: Blocks,
   files: Files,
   file_faults: [Fault; 3],

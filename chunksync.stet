@@ -8,7 +8,7 @@ must only panic explicitly
 
 import ./assembly
 import ./cutting
-import ./history
+import ./exchanges
 import ./inventory
 import ./manifest
 import ./planning
@@ -37,7 +37,7 @@ pub type Turn = assembly.Turn
 pub type Unavailable = assembly.Unavailable
 
 // Only claims use this.
-pub type Exchange = history.Exchange
+pub type Exchange = exchanges.Exchange
 
 pub const default_request_cost: Size = planning.default_request_cost
 

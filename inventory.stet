@@ -238,9 +238,9 @@ pub fn Inventory.server_tries(self, index: Size, max_attempts: Size) -> Int {
 }
 
 // Gives every chunk its tries at the server afresh. A held copy that failed stays dropped.
-pub fn Inventory.renew_tries(edit self) {
+pub fn Inventory.go_on(edit self) {
   claim terminates
-  claim @hands_over(old self, []) and @has_renewed(old self)
+  claim @hands_over(old self, []) and @has_gone_on(old self)
 
   for id in @tried {
     invariant @contents.size == old @contents.size and every other, content in @contents {
@@ -357,7 +357,7 @@ pub spec fn Inventory.takes_later_place(self, before: Inventory, index: Size) ->
 }
 
 // Whether all that has changed is that nothing is held against the server.
-pub spec fn Inventory.has_renewed(self, before: Inventory) -> Bool {
+pub spec fn Inventory.has_gone_on(self, before: Inventory) -> Bool {
   @has_same_contents(before) and every index in 0..@target.chunks.size {
     @source(index) == before.source(index)
       and @copies(index) == before.copies(index)

@@ -87,7 +87,7 @@ pub fn Planner.new(
   Planner { request_cost, max_request_size, missing, lasts }
 }
 
-// A request goes on to the next missing chunk whenever the gap costs less than a new request.
+// A request takes in the next missing chunk whenever the gap costs less than a new request.
 // Without a cap, no gap affects another, so that's the best choice.
 fn is_bridged(before: Chunk, after: Chunk, request_cost: Size) -> Bool {
   after.at - before.end() < max(request_cost, 1)
@@ -103,13 +103,14 @@ pub fn Planner.update(edit self, inventory: Inventory, index: Size) {
   if is_missing_now == @missing.has(index) { return }
   proof inventory.target.all_offsets_rise()
   @missing.set(index, is_missing_now)
-  @lasts.set(index, is_missing_now and not @goes_on(inventory.target, index))
+  @lasts.set(index, is_missing_now and not @bridges_to_next(inventory.target, index))
   if @missing.last_before(index) is some(previous) {
-    @lasts.set(previous, not @goes_on(inventory.target, previous))
+    @lasts.set(previous, not @bridges_to_next(inventory.target, previous))
   }
 }
 
-fn Planner.goes_on(self, target: Manifest, index: Size) -> Bool {
+// Whether the next missing chunk is only a small gap away.
+fn Planner.bridges_to_next(self, target: Manifest, index: Size) -> Bool {
   require index < target.chunks.size
   proved require every other: Size { other < target.chunks.size or not @missing.has(other) }
   claim if @missing.has(index) {

@@ -3,7 +3,7 @@
 import ./assembly { Assembly, Options, Origin, Read, ReadEnded, TooManyBytes, Unavailable }
 import ./chunksync { plan }
 import ./cutting { Sizes, scan_keeps_earlier, scan_starts_afresh }
-import ./history { Exchange, every_copy_has_failed, is_under_way, places_have_failed }
+import ./exchanges { Exchange, every_copy_has_failed, is_under_way, places_have_failed }
 import ./inventory { Piece, most_tries, times_handed_over }
 import ./manifest { Chunk, Chunker, Manifest }
 import ./planning { suppliers }
@@ -401,35 +401,35 @@ spec fn Contents.gave(self, exchange: Exchange) -> Bool {
 }
 
 proof fn Contents.loss_is_real(self, assembly: Assembly, lost: Unavailable) {
-  spec (history, target, held) = (assembly.exchanges(), assembly.target(), assembly.held())
+  spec (exchanges, target, held) = (assembly.exchanges(), assembly.target(), assembly.held())
   spec (fresh, max_attempts) = (assembly.fresh_exchanges(), assembly.options().max_attempts)
 
-  require assembly.has_tried_everywhere(lost) and every exchange in history { @gave(exchange) }
+  require assembly.has_tried_everywhere(lost) and every exchange in exchanges { @gave(exchange) }
 
   claim any chunk in target.chunks { @have_lost(chunk, target, held, max_attempts) }
 
   prove every chunk in target.chunks {
     if places_have_failed(fresh, target, chunk, 1 + max_attempts)
-        and every_copy_has_failed(history, held, chunk) {
+        and every_copy_has_failed(exchanges, held, chunk) {
       @have_lost(chunk, target, held, max_attempts)
     }
   } by {
-    @failures_are_real(history, fresh, chunk, target, held, max_attempts)
+    @failures_are_real(exchanges, fresh, chunk, target, held, max_attempts)
   }
 }
 
 proof fn Contents.failures_are_real(
   self,
-  history: [Exchange],
+  exchanges: [Exchange],
   fresh: [Exchange],
   chunk: Chunk,
   target: Manifest,
   held: [Manifest],
   max_attempts: Size,
 ) {
-  require every exchange in history { @gave(exchange) }
+  require every exchange in exchanges { @gave(exchange) }
   require every exchange in fresh { @gave(exchange) }
   require places_have_failed(fresh, target, chunk, 1 + max_attempts)
-  require every_copy_has_failed(history, held, chunk)
+  require every_copy_has_failed(exchanges, held, chunk)
   claim @have_lost(chunk, target, held, max_attempts)
 }

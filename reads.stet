@@ -5,7 +5,7 @@ part proofs/reads
 
 import ./assembly { Options, Read, TooManyBytes }
 import ./extents { Extents }
-import ./history {
+import ./exchanges {
   Exchange, are_requests_disjoint, count_requests, every_copy_has_failed, failed_attempts,
   has_advanced, has_failed, have_all_ended, is_under_way, places_have_failed, server_sent_nothing,
 }
@@ -40,33 +40,33 @@ pub type Reads {
   started: Size = 0,
   requests_started: Size = 0,
   pub readonly has_server_sent: Bool = false,
-  pub readonly history: ProofOnly<List<Exchange>> = proof_only([]),
+  pub readonly exchanges: ProofOnly<List<Exchange>> = proof_only([]),
   budget: ProofOnly<Budget>,
 
   // The server's failures in this many of the first reads no longer count.
-  pub readonly renewed_at: ProofOnly<Size> = proof_only(0),
+  pub readonly went_on_at: ProofOnly<Size> = proof_only(0),
 }
   claim @planner.matches(@inventory) and @max_attempts > 0
-  claim @started == @history.size and is_recorded(@under_way, @history, @inventory.target)
-  claim @has_server_sent == not server_sent_nothing(@history)
-  claim @requests_started == count_requests(@history)
-  claim @renewed_at <= @started
-    and every _, reading in @under_way { reading.id.number >= @renewed_at }
+  claim @started == @exchanges.size and is_recorded(@under_way, @exchanges, @inventory.target)
+  claim @has_server_sent == not server_sent_nothing(@exchanges)
+  claim @requests_started == count_requests(@exchanges)
+  claim @went_on_at <= @started
+    and every _, reading in @under_way { reading.id.number >= @went_on_at }
 
   // No byte of the server's file is in two requests that are under way.
-  claim are_requests_disjoint(@history) and are_listed(@requests, @under_way)
+  claim are_requests_disjoint(@exchanges) and are_listed(@requests, @under_way)
 
   // No copy is given up, and no attempt is counted, without a read that shows why. A later place is
   // only tried once those before it have failed.
-  claim is_fair(@inventory, @history, @renewed_at, @under_way, @max_attempts)
+  claim is_fair(@inventory, @exchanges, @went_on_at, @under_way, @max_attempts)
 
   // Each read uses up a try, at its first chunk.
-  claim @budget.pays_for(@started - @renewed_at, @inventory, @under_way, @max_attempts)
+  claim @budget.pays_for(@started - @went_on_at, @inventory, @under_way, @max_attempts)
 
 pub fn Reads.new(target: Manifest, held: [Manifest], options: Options) -> Reads {
   claim result.inventory.target == target and result.inventory.held == held
-  claim result.inventory.is_fresh() and result.history.size == 0 and result.under_way.is_empty()
-  claim result.has_options(options) and result.renewed_at == 0
+  claim result.inventory.is_fresh() and result.exchanges.size == 0 and result.under_way.is_empty()
+  claim result.has_options(options) and result.went_on_at == 0
 
   inventory = Inventory(target, held)
   proof inventory.counts_tries(options.max_attempts)
@@ -106,7 +106,7 @@ pub fn Reads.read_for(self, run: Run) -> (Run, Read)? {
 }
 
 // A server that may be down gets one request at a time.
-pub fn Reads.await_first_byte(self) -> Bool {
+pub fn Reads.are_awaiting_first_byte(self) -> Bool {
   claim result == @are_stalled()
 
   not @has_server_sent and not @requests.is_empty()
@@ -121,27 +121,28 @@ pub fn Reads.can_afford_fresh_tries(self, index: Size) -> Bool {
     or @inventory.server_tries(index, @max_attempts) <= 2 * @max_attempts - @requests_started
 }
 
-pub fn Reads.renew_tries(edit self) {
+// Gives every chunk its tries at the server afresh.
+pub fn Reads.go_on(edit self) {
   proved require @under_way.is_empty()
   claim terminates
   claim identical(self, Reads {
     ..old self,
     inventory: @inventory,
-    renewed_at: @renewed_at,
+    went_on_at: @went_on_at,
     budget: @budget,
   })
 
-  claim @inventory.hands_over(old @inventory, []) and @inventory.has_renewed(old @inventory)
-  claim @renewed_at == @history.size
+  claim @inventory.hands_over(old @inventory, []) and @inventory.has_gone_on(old @inventory)
+  claim @went_on_at == @exchanges.size
 
-  @inventory.renew_tries()
+  @inventory.go_on()
   proof @inventory.counts_tries(@max_attempts)
-  @renewed_at = proof_only(@started)
+  @went_on_at = proof_only(@started)
   @budget = proof_only(Budget { tries: @inventory.tries_by_content(@max_attempts) })
 }
 
 // Whether the read can't start until some that's under way has ended.
-pub fn Reads.hold_up(self, run: Run, read: Read) -> Bool {
+pub fn Reads.are_blocking(self, run: Run, read: Read) -> Bool {
   proved require @is_next_try(run, read)
   claim if result { not @under_way.is_empty() } else { @have_room_for(run, read) }
 
@@ -177,32 +178,32 @@ pub fn Reads.start(edit self, run: Run, read: Read) -> ReadId {
     is_later_place: proof_only(is_later_place),
   }
 
-  @history = proof_only(@history + [Exchange { id, read, bytes: [], has_ended: false }])
+  @exchanges = proof_only(@exchanges + [Exchange { id, read, bytes: [], has_ended: false }])
   @budget = proof_only(@budget.spend(@inventory.content_id(run.first)))
   proof starts_soundly(before, @inventory, @under_way, @under_way[run.first])
   id
 }
 
 pub fn Reads.has(self, id: ReadId) -> Bool {
-  claim result == is_under_way(@history, id)
+  claim result == is_under_way(@exchanges, id)
 
   @under_way.get(id.first)?.id == id
 }
 
 pub fn Reads.any_under_way(self) -> ReadId? {
-  claim if result is some(id) { is_under_way(@history, id) } else { @under_way.is_empty() }
+  claim if result is some(id) { is_under_way(@exchanges, id) } else { @under_way.is_empty() }
 
   if @under_way.is_empty() { none } else { @under_way.value_at(0).id }
 }
 
 pub fn Reads.push(edit self, id: ReadId, bytes: [u8]) -> List<Piece> fails TooManyBytes {
-  proved require is_under_way(@history, id)
+  proved require is_under_way(@exchanges, id)
 
   claim terminates
-  claim fails == old @history[id.number].is_overfilled_by(bytes)
+  claim fails == old @exchanges[id.number].is_overfilled_by(bytes)
   claim if succeeds {
     @hands_over_without_going_on(old self, result)
-      and has_advanced(@history, old @history, id, bytes, false)
+      and has_advanced(@exchanges, old @exchanges, id, bytes, false)
   } else {
     identical(self, old self)
   }
@@ -223,7 +224,7 @@ pub fn Reads.push(edit self, id: ReadId, bytes: [u8]) -> List<Piece> fails TooMa
   pieces = reading.push(bytes, edit @inventory, edit @planner)
   proof reading.shows_why(earlier, @inventory)
   spec (later, reached) = (reading.exchange(false), reading.index)
-  @history = proof_only(@history.with_item_at(id.number, later))
+  @exchanges = proof_only(@exchanges.with_item_at(id.number, later))
   proof advances_soundly(before, @inventory, @under_way, later, reached)
   pieces
 }
@@ -232,9 +233,9 @@ pub fn Reads.push(edit self, id: ReadId, bytes: [u8]) -> List<Piece> fails TooMa
 pub fn Reads.end(edit self, id: ReadId) -> Run? {
   claim terminates
   claim @hands_over_without_going_on(old self, [])
-    and (result is not none) == is_under_way(old @history, id)
+    and (result is not none) == is_under_way(old @exchanges, id)
   claim if result is some(run) {
-    has_advanced(@history, old @history, id, [], true)
+    has_advanced(@exchanges, old @exchanges, id, [], true)
       and (old self).run_from(id.first) == run
       and @have_lost_at_most(old self, run, 0)
       and @under_way.size == old @under_way.size - 1
@@ -253,7 +254,7 @@ pub fn Reads.end(edit self, id: ReadId) -> Run? {
 
   blamed = reading.blame_rest(edit @inventory, edit @planner)
   proof reading.shows_rest_lost(@inventory, blamed)
-  @history = proof_only(@history.with_item_at(id.number, reading.exchange(true)))
+  @exchanges = proof_only(@exchanges.with_item_at(id.number, reading.exchange(true)))
   proof advances_soundly(before, @inventory, @under_way, reading.exchange(true), blamed)
   reading.run
 }
@@ -379,13 +380,13 @@ pub spec fn Reads.has_options(self, options: Options) -> Bool {
 // Whether getting here from `before` handed over just these pieces, each of them right and new.
 pub spec fn Reads.hands_over_without_going_on(self, before: Reads, pieces: [Piece]) -> Bool {
   @max_attempts == before.max_attempts
-    and @renewed_at == before.renewed_at
+    and @went_on_at == before.went_on_at
     and @planner.has_same_options(before.planner)
     and @inventory.hands_over(before.inventory, pieces)
 }
 
-// The reads since the tries were last renewed.
-pub spec fn Reads.fresh_history(self) -> [Exchange] { @history[@renewed_at..] }
+// The reads since the caller last went on.
+pub spec fn Reads.fresh_exchanges(self) -> [Exchange] { @exchanges[@went_on_at..] }
 
 // The run of the read under way that begins with this chunk.
 pub spec fn Reads.run_from(self, first: Size) -> Run? { @under_way.get(first)?.run }
@@ -404,7 +405,7 @@ pub spec fn Reads.is_part_to_try(self, part: Run, run: Run) -> Bool {
 
 // Whether a request is under way, and the server has yet to send anything.
 pub spec fn Reads.are_stalled(self) -> Bool {
-  server_sent_nothing(@history) and any exchange in @history { exchange.is_open_request() }
+  server_sent_nothing(@exchanges) and any exchange in @exchanges { exchange.is_open_request() }
 }
 
 // Whether the read is for the run, from the source that its first chunk should try next.
@@ -440,7 +441,7 @@ pub spec fn Reads.have_room_for(self, run: Run, read: Read) -> Bool {
   not @under_way.has(run.first)
     and if read.origin is :server {
       @requests.has_room(read.at, read.size)
-        and (@under_way.is_empty() or not server_sent_nothing(@history))
+        and (@under_way.is_empty() or not server_sent_nothing(@exchanges))
     }
 }
 
@@ -452,8 +453,8 @@ pub spec fn Reads.allowance(self, index: Size) -> Int {
 // Whether all that has changed is that a read of the run is under way, and has used up a try.
 pub spec fn Reads.have_started(self, before: Reads, run: Run, exchange: Exchange) -> Bool {
   @hands_over_without_going_on(before, [])
-    and @history == before.history + [exchange]
-    and exchange.id.number == before.history.size
+    and @exchanges == before.exchanges + [exchange]
+    and exchange.id.number == before.exchanges.size
     and exchange.id.first == run.first
     and exchange.bytes.size == 0
     and not exchange.has_ended
@@ -489,11 +490,11 @@ pub spec fn Reads.have_lost_at_most(self, before: Reads, run: Run, bytes: Int) -
 pub proof fn Reads.are_sound(self) {
   spec (target, held) = (@inventory.target, @inventory.held)
 
-  claim @under_way.is_empty() == have_all_ended(@history) and are_requests_disjoint(@history)
-  claim @fresh_history().size <= most_tries(target, held, @max_attempts)
+  claim @under_way.is_empty() == have_all_ended(@exchanges) and are_requests_disjoint(@exchanges)
+  claim @fresh_exchanges().size <= most_tries(target, held, @max_attempts)
   claim every index, chunk in target.chunks {
     if @inventory.source(index) is :server {
-      every_copy_has_failed(@history, held, chunk) and 0 <= @allowance(index) <= 2 * @max_attempts
+      every_copy_has_failed(@exchanges, held, chunk) and 0 <= @allowance(index) <= 2 * @max_attempts
     }
   }
 
@@ -503,9 +504,9 @@ pub proof fn Reads.are_sound(self) {
 }
 
 pub proof fn Reads.record(self, id: ReadId) {
-  require is_under_way(@history, id)
+  require is_under_way(@exchanges, id)
   claim @run_from(id.first) is some(run)
-    and (run.source is :server) == (@history[id.number].read.origin is :server)
+    and (run.source is :server) == (@exchanges[id.number].read.origin is :server)
 }
 
 // A chunk whose attempts are used up has failed at every place that it has tried.
@@ -515,9 +516,9 @@ pub proof fn Reads.have_failed_so_far(self, index: Size) {
 
   spec chunk = @inventory.target.chunks[index]
 
-  claim failed_attempts(@fresh_history(), chunk) >= @max_attempts
+  claim failed_attempts(@fresh_exchanges(), chunk) >= @max_attempts
   claim places_have_failed(
-    @fresh_history(),
+    @fresh_exchanges(),
     @inventory.target,
     chunk,
     1 + @inventory.later_tries(index),

@@ -234,7 +234,7 @@ test "reads start again once a request has brought the chunk that was given up" 
   _ = request(edit assembly, 800, 100)
 }
 
-test "a chunk's later places are tried one at a time, while the rest of its request goes on" {
+test "a chunk's later places are tried one at a time, while the rest of its request is under way" {
   var assembly = assembly_of("XYZXX", Options { request_cost: 0, max_attempts: 2 })
   for _ in 0..2 {
     id = request(edit assembly, 0, 300)
@@ -260,7 +260,7 @@ test "next ends every read that's under way, and push only feeds the one that it
   expect assembly.push(file_of("Xb")).size == 2 and assembly.next() is none
 }
 
-test "going on renews the tries of every chunk, and not just the one that was reported" {
+test "going on gives fresh tries to every chunk, and not just the one that was reported" {
   var assembly = assembly_of("XYZ", Options { ..one_attempt, max_attempts: 2 })
   first = request(edit assembly, 0, 100)
   expect send(edit assembly, first, ".").is_empty()

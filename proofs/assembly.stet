@@ -1,4 +1,4 @@
-// What stays true of an assembly's schedule as it goes on, and the lemmas that show it.
+// What stays true of an assembly's schedule from call to call, and the lemmas that show it.
 
 part of assembly
 
@@ -14,12 +14,15 @@ spec fn Assembly.is_at_front(self, run: Run, span: Span) -> Bool {
 spec fn is_stalled_at(reads: Reads, index: Size) -> Bool {
   index < reads.inventory.target.chunks.size
     and reads.inventory.source(index) is :server
-    and count_requests(reads.history) + reads.allowance(index) <= 2 * reads.max_attempts
+    and count_requests(reads.exchanges) + reads.allowance(index) <= 2 * reads.max_attempts
 }
 
 // Whether, if there have been requests and no bytes, that chunk is the one being read or is next.
 spec fn stays_at_one_chunk(reads: Reads, scheduled: Schedule) -> Bool {
-  if count_requests(reads.history) == 0 or not server_sent_nothing(reads.history) { return true }
+  if count_requests(reads.exchanges) == 0 or not server_sent_nothing(reads.exchanges) {
+    return true
+  }
+
   if reads.under_way.is_empty() {
     scheduled.first() is some(span) and span.may_request and is_stalled_at(reads, span.first)
   } else {
@@ -103,7 +106,7 @@ proof fn Assembly.shows_last_resort(self, before: Reads, run: Run, read: Read) {
     spec chunk = @target().chunks[run.first]
     spec position = before.inventory.later_tries(run.first) + 1
     before.have_failed_so_far(run.first)
-    prove @fresh_exchanges() == before.fresh_history() + [@exchanges()[before.history.size]]
+    prove @fresh_exchanges() == before.fresh_exchanges() + [@exchanges()[before.exchanges.size]]
     prove @must_fetch(run.first)
       and failed_attempts(@fresh_exchanges(), chunk) >= @options.max_attempts
     prove places_have_failed(@fresh_exchanges(), @target(), chunk, position)
@@ -120,7 +123,7 @@ proof fn Assembly.follows_rules(self) {
 
 proof fn Assembly.feeds_soundly(self, reads: Reads, id: ReadId, bytes: [u8]) {
   require is_under_way(@exchanges(), id)
-    and has_advanced(reads.history, @exchanges(), id, bytes, false)
+    and has_advanced(reads.exchanges, @exchanges(), id, bytes, false)
   require @reads.run_from(id.first) is some(run)
     and reads.have_lost_at_most(@reads, run, bytes.size)
   require reads.has_options(@options) and reads.under_way.size == @reads.under_way.size
@@ -129,11 +132,12 @@ proof fn Assembly.feeds_soundly(self, reads: Reads, id: ReadId, bytes: [u8]) {
   claim if @is_in_order() { goes_in_order(reads, @scheduled) }
 
   @reads.record(id)
-  counts_same_requests(reads.history, @exchanges(), id, bytes, false)
+  counts_same_requests(reads.exchanges, @exchanges(), id, bytes, false)
 }
 
 proof fn Assembly.ends_soundly(self, reads: Reads, scheduled: Schedule, id: ReadId, run: Run) {
-  require is_under_way(@exchanges(), id) and has_advanced(reads.history, @exchanges(), id, [], true)
+  require is_under_way(@exchanges(), id)
+    and has_advanced(reads.exchanges, @exchanges(), id, [], true)
   require @reads.run_from(id.first) == run and reads.have_lost_at_most(@reads, run, 0)
   require reads.has_options(@options) and reads.under_way.size == @reads.under_way.size - 1
   require has_put(scheduled, @scheduled, Span {
@@ -146,8 +150,8 @@ proof fn Assembly.ends_soundly(self, reads: Reads, scheduled: Schedule, id: Read
   claim if @is_in_order() { goes_in_order(reads, scheduled) }
 
   @reads.are_sound()
-  counts_same_requests(reads.history, @exchanges(), id, [], true)
-  if count_requests(reads.history) > 0 and server_sent_nothing(reads.history) {
+  counts_same_requests(reads.exchanges, @exchanges(), id, [], true)
+  if count_requests(reads.exchanges) > 0 and server_sent_nothing(reads.exchanges) {
     prove run.first == id.first and not @reads.under_way.is_empty()
     prove run.source is :server and is_stalled_at(@reads, id.first) and @scheduled.is_from(run.end)
     prove is_stalled_at(reads, id.first)
@@ -157,15 +161,15 @@ proof fn Assembly.ends_soundly(self, reads: Reads, scheduled: Schedule, id: Read
 }
 
 proof fn counts_same_requests(
-  history: [Exchange],
+  exchanges: [Exchange],
   before: [Exchange],
   id: ReadId,
   bytes: [u8],
   has_ended: Bool,
 ) {
-  require id.number < before.size and has_advanced(history, before, id, bytes, has_ended)
-  claim count_requests(history) == count_requests(before)
-  claim server_sent_nothing(history)
+  require id.number < before.size and has_advanced(exchanges, before, id, bytes, has_ended)
+  claim count_requests(exchanges) == count_requests(before)
+  claim server_sent_nothing(exchanges)
     == (server_sent_nothing(before)
       and (bytes.size == 0 or before[id.number].read.origin is not :server))
 }

@@ -1,4 +1,4 @@
-// What stays true of the reads as they go on, and the lemmas that show it.
+// What stays true of the reads from call to call, and the lemmas that show it.
 
 part of reads
 
@@ -34,17 +34,21 @@ spec fn Reading.continues(self, earlier: Reading) -> Bool {
     and @index >= earlier.index
 }
 
-// Whether the reads under way are just those that the history has as not ended.
-spec fn is_recorded(under_way: Map<Size, Reading>, history: [Exchange], target: Manifest) -> Bool {
+// Whether the reads under way are just the exchanges that haven't ended.
+spec fn is_recorded(
+  under_way: Map<Size, Reading>,
+  exchanges: [Exchange],
+  target: Manifest,
+) -> Bool {
   (every first, reading in under_way {
     reading.id.first == first
       and reading.run.first == first
       and reading.fits(target)
       and reading.has_taken(reading.bytes.size)
-      and reading.id.number < history.size
-      and history[reading.id.number] == reading.exchange(false)
+      and reading.id.number < exchanges.size
+      and exchanges[reading.id.number] == reading.exchange(false)
   })
-    and every number, exchange in history {
+    and every number, exchange in exchanges {
       exchange.id.number == number
         and (exchange.has_ended or under_way.get(exchange.id.first)?.id == exchange.id)
     }
@@ -100,17 +104,17 @@ spec fn Reading.shows_spoiled(self, inventory: Inventory, first: Size) -> Bool {
 
 spec fn is_fair(
   inventory: Inventory,
-  history: [Exchange],
-  renewed_at: Size,
+  exchanges: [Exchange],
+  went_on_at: Size,
   under_way: Map<Size, Reading>,
   max_attempts: Size,
 ) -> Bool {
-  renewed_at <= history.size and every index in 0..inventory.target.chunks.size {
+  went_on_at <= exchanges.size and every index in 0..inventory.target.chunks.size {
     if inventory.source(index).needs_read() {
-      keeps_untried_copies(inventory, history, index)
+      keeps_untried_copies(inventory, exchanges, index)
         and has_gone_in_order(
           inventory,
-          history[renewed_at..],
+          exchanges[went_on_at..],
           index,
           awaited_place(under_way, index),
           max_attempts,
@@ -119,12 +123,12 @@ spec fn is_fair(
   }
 }
 
-spec fn keeps_untried_copies(inventory: Inventory, history: [Exchange], index: Size) -> Bool {
+spec fn keeps_untried_copies(inventory: Inventory, exchanges: [Exchange], index: Size) -> Bool {
   index < inventory.target.chunks.size and every file, manifest in inventory.held {
     every listed in manifest.chunks {
       if listed.is_like(inventory.target.chunks[index]) {
         inventory.counts_on(index, file, listed.at)
-          or has_failed(history, file, listed.at, inventory.target.chunks[index])
+          or has_failed(exchanges, file, listed.at, inventory.target.chunks[index])
       }
     }
   }
@@ -139,12 +143,12 @@ spec fn awaited_place(under_way: Map<Size, Reading>, index: Size) -> Size? {
   }
 }
 
-// Whether the chunk's attempts have really failed. If it has gone on to its later places, then it
+// Whether the chunk's attempts have really failed. If it has moved to its later places, then it
 // had used those up, and has failed at every place that it has tried, apart from one that's
 // `awaited`.
 spec fn has_gone_in_order(
   inventory: Inventory,
-  history: [Exchange],
+  exchanges: [Exchange],
   index: Size,
   awaited: Size?,
   max_attempts: Size,
@@ -153,13 +157,13 @@ spec fn has_gone_in_order(
   (chunk, tried) = (inventory.target.chunks[index], inventory.later_tries(index))
   places = inventory.target.places_of(chunk)
   if tried == 0 {
-    return awaited is none and inventory.failed_fetches(index) <= failed_attempts(history, chunk)
+    return awaited is none and inventory.failed_fetches(index) <= failed_attempts(exchanges, chunk)
   }
 
-  failed_attempts(history, chunk) >= max_attempts
+  failed_attempts(exchanges, chunk) >= max_attempts
     and tried < places.size
     and (awaited is none or awaited == places[tried].at)
-    and places_have_failed(history, inventory.target, chunk, tried + Int(awaited is none))
+    and places_have_failed(exchanges, inventory.target, chunk, tried + Int(awaited is none))
 }
 
 // How many more reads may begin with each set of chunks that are alike.
@@ -217,7 +221,7 @@ spec fn has_same_others(
 
 proof fn Reads.finds_no_overlap(self, read: Read) {
   require read.origin is not :server or @requests.has_room(read.at, read.size)
-  claim every exchange in @history {
+  claim every exchange in @exchanges {
     if exchange.is_open_request() and read.origin is :server {
       exchange.read.at + exchange.read.size <= read.at or read.at + read.size <= exchange.read.at
     }
@@ -235,7 +239,7 @@ proof fn Reads.keeps_requests_apart(self, id: ReadId) {
     }
   } by {
     spec number = @under_way[id.first].id.number
-    prove @history[number].is_open_request() and @history[other.id.number].is_open_request()
+    prove @exchanges[number].is_open_request() and @exchanges[other.id.number].is_open_request()
   }
 }
 
@@ -246,7 +250,7 @@ proof fn starts_soundly(
   reading: Reading,
 ) {
   spec (first, max_attempts) = (reading.run.first, before.max_attempts)
-  spec history = before.history + [reading.exchange(false)]
+  spec exchanges = before.exchanges + [reading.exchange(false)]
 
   require before.is_next_try(reading.run, reading.read) and not before.under_way.has(first)
   require reading.index == first
@@ -259,12 +263,12 @@ proof fn starts_soundly(
     identical(inventory, before.inventory)
   }
 
-  claim is_fair(inventory, history, before.renewed_at, under_way, max_attempts)
+  claim is_fair(inventory, exchanges, before.went_on_at, under_way, max_attempts)
   claim 0 <= allowance(inventory, under_way, first, max_attempts) < before.allowance(first)
   claim before.budget.spend(inventory.content_id(first))
-    .pays_for(before.started + 1 - before.renewed_at, inventory, under_way, max_attempts)
+    .pays_for(before.started + 1 - before.went_on_at, inventory, under_way, max_attempts)
 
-  prove history[before.renewed_at..] == before.fresh_history() + [reading.exchange(false)]
+  prove exchanges[before.went_on_at..] == before.fresh_exchanges() + [reading.exchange(false)]
   if reading.is_later_place { before.have_failed_so_far(first) }
 }
 
@@ -303,18 +307,18 @@ proof fn Reading.shows_rest_lost(self, inventory: Inventory, blamed: Size) {
   inventory.target.all_offsets_rise()
 }
 
-// A failure stays one, however the read goes on.
-proof fn keeps_failures(history: [Exchange], number: Size, later: Exchange, chunk: Chunk) {
-  require number < history.size
+// A failure stays one, whatever the read does next.
+proof fn keeps_failures(exchanges: [Exchange], number: Size, later: Exchange, chunk: Chunk) {
+  require number < exchanges.size
 
-  spec (earlier, after) = (history[number], history.with_item_at(number, later))
+  spec (earlier, after) = (exchanges[number], exchanges.with_item_at(number, later))
 
   require not earlier.has_ended
     and earlier.read == later.read
     and earlier.bytes.is_prefix_of(later.bytes)
 
   claim failed_attempts(after, chunk)
-    >= failed_attempts(history, chunk)
+    >= failed_attempts(exchanges, chunk)
       + Int(later.is_failed_attempt(chunk) and not earlier.is_failed_attempt(chunk))
   claim if later.is_failed_attempt(chunk) { failed_attempts(after, chunk) > 0 }
   claim every at: Size {
@@ -333,7 +337,7 @@ proof fn advances_soundly(
 
   spec (first, max_attempts) = (later.id.first, before.max_attempts)
   spec reading = before.under_way[first]
-  spec history = before.history.with_item_at(reading.id.number, later)
+  spec exchanges = before.exchanges.with_item_at(reading.id.number, later)
 
   require has_blamed(inventory, before.inventory, reading.run, reading.index, reached)
   require reading.leads_to(later, inventory, reached)
@@ -344,7 +348,7 @@ proof fn advances_soundly(
     reached > first
   }
 
-  claim is_fair(inventory, history, before.renewed_at, under_way, max_attempts)
+  claim is_fair(inventory, exchanges, before.went_on_at, under_way, max_attempts)
   claim every index in 0..inventory.target.chunks.size {
     if inventory.source(index).needs_read() {
       allowance(inventory, under_way, index, max_attempts) <= before.allowance(index)
@@ -352,14 +356,14 @@ proof fn advances_soundly(
   }
 
   prove every index in 0..inventory.target.chunks.size {
-    if inventory.source(index).needs_read() { keeps_untried_copies(inventory, history, index) }
+    if inventory.source(index).needs_read() { keeps_untried_copies(inventory, exchanges, index) }
   } by {
-    reading.keeps_copies(before.inventory, inventory, before.history, later, reached, index)
+    reading.keeps_copies(before.inventory, inventory, before.exchanges, later, reached, index)
   }
 
-  spec position = reading.id.number - before.renewed_at
-  spec fresh = before.fresh_history().with_item_at(position, later)
-  prove history[before.renewed_at..] == fresh
+  spec position = reading.id.number - before.went_on_at
+  spec fresh = before.fresh_exchanges().with_item_at(position, later)
+  prove exchanges[before.went_on_at..] == fresh
   prove every index in 0..inventory.target.chunks.size {
     if inventory.source(index).needs_read() {
       has_gone_in_order(inventory, fresh, index, awaited_place(under_way, index), max_attempts)
@@ -368,7 +372,7 @@ proof fn advances_soundly(
     reading.keeps_order(
       before.inventory,
       inventory,
-      before.fresh_history(),
+      before.fresh_exchanges(),
       position,
       later,
       reached,
@@ -383,13 +387,13 @@ spec fn Reading.advances(
   self,
   before: Inventory,
   after: Inventory,
-  history: [Exchange],
+  exchanges: [Exchange],
   position: Size,
   later: Exchange,
   reached: Size,
 ) -> Bool {
-  position < history.size
-    and history[position] == @exchange(false)
+  position < exchanges.size
+    and exchanges[position] == @exchange(false)
     and @fits(before.target)
     and @has_taken(@bytes.size)
     and has_blamed(after, before, @run, @index, reached)
@@ -400,24 +404,24 @@ proof fn Reading.keeps_copies(
   self,
   before: Inventory,
   after: Inventory,
-  history: [Exchange],
+  exchanges: [Exchange],
   later: Exchange,
   reached: Size,
   index: Size,
 ) {
-  require @advances(before, after, history, @id.number, later, reached)
+  require @advances(before, after, exchanges, @id.number, later, reached)
   require index < after.target.chunks.size and after.source(index).needs_read()
-  require keeps_untried_copies(before, history, index)
-  claim keeps_untried_copies(after, history.with_item_at(@id.number, later), index)
+  require keeps_untried_copies(before, exchanges, index)
+  claim keeps_untried_copies(after, exchanges.with_item_at(@id.number, later), index)
 
-  keeps_failures(history, @id.number, later, after.target.chunks[index])
+  keeps_failures(exchanges, @id.number, later, after.target.chunks[index])
 }
 
 proof fn Reading.keeps_order(
   self,
   before: Inventory,
   after: Inventory,
-  history: [Exchange],
+  exchanges: [Exchange],
   position: Size,
   later: Exchange,
   reached: Size,
@@ -425,30 +429,30 @@ proof fn Reading.keeps_order(
   awaited: Size?,
   max_attempts: Size,
 ) {
-  require @advances(before, after, history, position, later, reached)
+  require @advances(before, after, exchanges, position, later, reached)
   require index < after.target.chunks.size and after.source(index).needs_read()
-  require has_gone_in_order(before, history, index, awaited, max_attempts)
+  require has_gone_in_order(before, exchanges, index, awaited, max_attempts)
   require if index == @run.first {
     awaited == if @is_later_place and @index == index { some(@read.at) } else { none }
   }
 
   spec still_awaited = if index == @run.first and reached > index { none } else { awaited }
-  spec now = history.with_item_at(position, later)
+  spec now = exchanges.with_item_at(position, later)
 
   claim has_gone_in_order(after, now, index, still_awaited, max_attempts)
 
   spec chunk = after.target.chunks[index]
   spec places = after.target.places_of(chunk)
   after.target.all_offsets_rise()
-  keeps_failures(history, position, later, chunk)
+  keeps_failures(exchanges, position, later, chunk)
   prove every place in places {
-    failed_attempts(now, place) >= failed_attempts(history, place)
+    failed_attempts(now, place) >= failed_attempts(exchanges, place)
   }
 
   if awaited is not none and still_awaited is none {
     spec place = places[after.later_tries(index)]
     prove place.is_like(chunk)
     prove later.is_failed_attempt(place)
-    keeps_failures(history, position, later, place)
+    keeps_failures(exchanges, position, later, place)
   }
 }

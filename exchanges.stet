@@ -36,21 +36,21 @@ pub spec fn Exchange.is_failed_attempt(self, chunk: Chunk) -> Bool {
     and (chunk.end() <= @read.at + @bytes.size or chunk.at == @read.at)
 }
 
-pub spec fn failed_attempts(history: [Exchange], chunk: Chunk) -> Int {
-  history.count(exchange => exchange.is_failed_attempt(chunk))
+pub spec fn failed_attempts(exchanges: [Exchange], chunk: Chunk) -> Int {
+  exchanges.count(exchange => exchange.is_failed_attempt(chunk))
 }
 
 // Whether this copy of the chunk has been asked for, and didn't come intact.
-pub spec fn has_failed(history: [Exchange], file: Int, at: Int, chunk: Chunk) -> Bool {
-  any exchange in history {
+pub spec fn has_failed(exchanges: [Exchange], file: Int, at: Int, chunk: Chunk) -> Bool {
+  any exchange in exchanges {
     exchange.read.origin is :held(asked) and asked == file and exchange.misses(at, chunk)
   }
 }
 
-pub spec fn every_copy_has_failed(history: [Exchange], held: [Manifest], chunk: Chunk) -> Bool {
+pub spec fn every_copy_has_failed(exchanges: [Exchange], held: [Manifest], chunk: Chunk) -> Bool {
   every file, manifest in held {
     every listed in manifest.chunks {
-      if listed.is_like(chunk) { has_failed(history, file, listed.at, chunk) }
+      if listed.is_like(chunk) { has_failed(exchanges, file, listed.at, chunk) }
     }
   }
 }
@@ -58,39 +58,39 @@ pub spec fn every_copy_has_failed(history: [Exchange], held: [Manifest], chunk: 
 // Whether the server has failed to deliver the chunk at each of its first `count` places, or at all
 // of them if it has fewer.
 pub spec fn places_have_failed(
-  history: [Exchange],
+  exchanges: [Exchange],
   target: Manifest,
   chunk: Chunk,
   count: Int,
 ) -> Bool {
   every position, place in target.places_of(chunk) {
-    if position < count { failed_attempts(history, place) > 0 }
+    if position < count { failed_attempts(exchanges, place) > 0 }
   }
 }
 
-pub spec fn count_requests(history: [Exchange]) -> Int {
-  history.count(exchange => exchange.read.origin is :server)
+pub spec fn count_requests(exchanges: [Exchange]) -> Int {
+  exchanges.count(exchange => exchange.read.origin is :server)
 }
 
-pub spec fn server_sent_nothing(history: [Exchange]) -> Bool {
-  every exchange in history {
+pub spec fn server_sent_nothing(exchanges: [Exchange]) -> Bool {
+  every exchange in exchanges {
     if exchange.read.origin is :server { exchange.bytes.size == 0 }
   }
 }
 
-pub spec fn is_under_way(history: [Exchange], id: ReadId) -> Bool {
-  history.get(id.number) is some(exchange) and exchange.id == id and not exchange.has_ended
+pub spec fn is_under_way(exchanges: [Exchange], id: ReadId) -> Bool {
+  exchanges.get(id.number) is some(exchange) and exchange.id == id and not exchange.has_ended
 }
 
-pub spec fn have_all_ended(history: [Exchange]) -> Bool {
-  every exchange in history { exchange.has_ended }
+pub spec fn have_all_ended(exchanges: [Exchange]) -> Bool {
+  every exchange in exchanges { exchange.has_ended }
 }
 
 // Whether no byte of the server's file is in two requests that are under way.
-pub spec fn are_requests_disjoint(history: [Exchange]) -> Bool {
-  every later, one in history {
+pub spec fn are_requests_disjoint(exchanges: [Exchange]) -> Bool {
+  every later, one in exchanges {
     every earlier in 0..later {
-      other = history[earlier]
+      other = exchanges[earlier]
       if one.is_open_request() and other.is_open_request() {
         one.read.at + one.read.size <= other.read.at
           or other.read.at + other.read.size <= one.read.at
@@ -101,16 +101,16 @@ pub spec fn are_requests_disjoint(history: [Exchange]) -> Bool {
 
 pub spec fn Exchange.is_open_request(self) -> Bool { @read.origin is :server and not @has_ended }
 
-// Whether the histories differ only in that this read has had these bytes, and may have ended.
+// Whether the two lists differ only in that this read has had these bytes, and may have ended.
 pub spec fn has_advanced(
-  history: [Exchange],
+  exchanges: [Exchange],
   before: [Exchange],
   id: ReadId,
   bytes: [u8],
   has_ended: Bool,
 ) -> Bool {
-  history.size == before.size and every number, earlier in before {
-    history[number]
+  exchanges.size == before.size and every number, earlier in before {
+    exchanges[number]
       == if number == id.number {
         Exchange { ..earlier, bytes: earlier.bytes + bytes, has_ended }
       } else {
@@ -119,9 +119,9 @@ pub spec fn has_advanced(
   }
 }
 
-// Whether the history starts with the earlier one's reads, each with the bytes that it had then.
-pub spec fn keeps_reads(history: [Exchange], before: [Exchange]) -> Bool {
-  history.size >= before.size and every number, earlier in before {
-    history[number].read == earlier.read and history[number].bytes == earlier.bytes
+// Whether the exchanges start with the earlier list's reads, each with the bytes that it had then.
+pub spec fn keeps_reads(exchanges: [Exchange], before: [Exchange]) -> Bool {
+  exchanges.size >= before.size and every number, earlier in before {
+    exchanges[number].read == earlier.read and exchanges[number].bytes == earlier.bytes
   }
 }
