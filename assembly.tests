@@ -1,4 +1,5 @@
 import ./chunksync
+import ./interface { Origin }
 import ./manifest { Chunk }
 import ./samples { Blocks, Cap, Cost, Files, file_of, join_blocks, manifest_of, parts_of, small }
 

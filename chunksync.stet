@@ -9,10 +9,10 @@ must only panic explicitly
 import ./assembly
 import ./cutting
 import ./exchanges
+import ./interface
 import ./inventory
 import ./manifest
 import ./planning
-import ./reads
 
 pub type Sizes = cutting.Sizes
 
@@ -26,15 +26,15 @@ pub type Source = inventory.Source
 pub type Step = planning.Step
 
 pub type Assembly = assembly.Assembly
-pub type Options = assembly.Options
-pub type Origin = assembly.Origin
+pub type Options = interface.Options
+pub type Origin = interface.Origin
 pub type Piece = inventory.Piece
-pub type Read = assembly.Read
-pub type ReadEnded = assembly.ReadEnded
-pub type ReadId = reads.ReadId
-pub type TooManyBytes = assembly.TooManyBytes
-pub type Turn = assembly.Turn
-pub type Unavailable = assembly.Unavailable
+pub type Read = interface.Read
+pub type ReadEnded = interface.ReadEnded
+pub type ReadId = interface.ReadId
+pub type TooManyBytes = interface.TooManyBytes
+pub type Turn = interface.Turn
+pub type Unavailable = interface.Unavailable
 
 // Only claims use this.
 pub type Exchange = exchanges.Exchange

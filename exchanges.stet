@@ -1,8 +1,7 @@
 // What an assembly has asked for, and what it was given. This is only for claims, and isn't stored.
 
+import ./interface { Read, ReadId }
 import ./manifest { Chunk, Manifest }
-import ./assembly { Read }
-import ./reads { ReadId }
 
 // A read that was started, and all the bytes that have been pushed for it.
 pub spec data Exchange { id: ReadId, read: Read, bytes: List<u8>, has_ended: Bool }

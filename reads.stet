@@ -3,20 +3,15 @@
 
 part proofs/reads
 
-import ./assembly { Options, Read, TooManyBytes }
-import ./extents { Extents }
 import ./exchanges {
   Exchange, are_requests_disjoint, count_requests, every_copy_has_failed, failed_attempts,
   has_advanced, has_failed, have_all_ended, is_under_way, places_have_failed, server_sent_nothing,
 }
+import ./extents { Extents }
+import ./interface { Options, Read, ReadId, TooManyBytes }
 import ./inventory { Inventory, Piece, most_tries }
 import ./manifest { Chunk, Manifest }
 import ./planning { Planner, Run }
-
-// Stands for one read of one assembly. A retry gets a new one, even if it has the same range.
-pub type ReadId { internal first: Size, internal number: Size }
-
-pub ReadId is Equal
 
 // `partial` has what has come so far of the chunk at `index`. If the read is of a later place, its
 // run is the chunk's first place.

@@ -1,6 +1,7 @@
 // Several reads at once.
 
-import ./assembly { Assembly, Options, Read, ReadEnded, TooManyBytes, Turn, Unavailable }
+import ./assembly { Assembly }
+import ./interface { ReadEnded, Unavailable }
 import ./inventory { Piece }
 import ./samples { file_of, manifest_of, noise }
 
