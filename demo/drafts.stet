@@ -7,18 +7,21 @@
 import error
 import io
 
-// The first `given` of them stay until the fetch has succeeded, since the last of those is an old
-// file.
-pub type Drafts { out: Path, count: Size, given: Size }
+// A resume keeps the drafts up to the last that's among its old files, until it has succeeded.
+pub type Drafts { out: Path, count: Size, kept_count: Size }
 
 pub fn Drafts.find(out: Path, old_paths: [Path]) -> Drafts {
-  var drafts = Drafts { out, count: 1, given: 0 }
+  // OUT.partial counts even if it's missing, so that removing it by hand doesn't hide the others.
+  var drafts = Drafts { out, count: 1, kept_count: 0 }
   while io.exists(drafts.path(drafts.count)) { drafts.count += 1 }
-  given = drafts.paths().find_last_where(draft => is_among(draft, old_paths))
-  Drafts { ..drafts, given: if given is some(number) { number + 1 } else { 0 } }
+  if drafts.paths().find_last_where(draft => is_among(draft, old_paths)) is some(last_listed) {
+    drafts.kept_count = last_listed + 1
+  }
+
+  drafts
 }
 
-pub fn is_among(path: Path, others: [Path]) -> Bool {
+fn is_among(path: Path, others: [Path]) -> Bool {
   others.any(other => io.is_same_file(path, other))
 }
 
@@ -30,16 +33,41 @@ fn Drafts.paths(self) -> List<Path> { List.filled_by(@count, number => @path(num
 
 fn Drafts.newest(self) -> Path { @path(@count - 1) }
 
-pub fn Drafts.are_resumed(self) -> Bool { @given > 0 }
+pub fn Drafts.are_resumed(self) -> Bool { @kept_count > 0 }
 
-// Those that a resume should read, the newest first.
-pub fn Drafts.to_resume(self) -> List<Path> {
-  if @are_resumed() { @paths().reversed().filter(path => io.exists(path)) } else { [] }
+// The files to take pieces from. Those that are `in_place` have their pieces where the target does,
+// so its manifest serves for them, where cutting them could lose all that's after a hole.
+pub data HeldPaths { in_place: List<Path>, to_cut: List<Path> }
+
+// Returns the old files, and for a resume the drafts too, the newest first.
+pub fn Drafts.held_paths(self, old_paths: [Path], target_size: Size) -> HeldPaths {
+  held = if @may_have_finished(target_size) {
+    @with_output_as_draft(old_paths)
+  } else {
+    HeldPaths { in_place: [], to_cut: old_paths }
+  }
+
+  if not @are_resumed() { return held }
+  earlier = @paths().reversed().filter(path => io.exists(path))
+
+  // The drafts are cut as well, since they may be of another version.
+  unlisted = earlier.filter(path => not is_among(path, held.to_cut))
+  HeldPaths { in_place: earlier + held.in_place, to_cut: held.to_cut + unlisted }
 }
 
-// Whether the path ends in the first draft's name, though nothing is there.
-pub fn Drafts.is_missing_first(self, path: Path) -> Bool {
-  path.name() == @path(0).name() and not io.exists(path)
+// A resume that was killed at its very end has made its draft the output.
+fn Drafts.may_have_finished(self, target_size: Size) -> Bool {
+  io.stat(@out) is some(stat) and stat.kind is :file and stat.size == target_size
+}
+
+// Such a resume may also have removed the OUT.partial that the same command lists again.
+fn Drafts.with_output_as_draft(self, old_paths: [Path]) -> HeldPaths {
+  HeldPaths {
+    in_place: if @are_resumed() { [@out] } else { [] },
+    to_cut: old_paths.map(path => {
+      if path.name() == @path(0).name() and not io.exists(path) { @out } else { path }
+    }),
+  }
 }
 
 // Fails if the source is one of the drafts, which the fetch would remove.
@@ -61,7 +89,7 @@ pub fn Drafts.add(edit self) -> io.File {
 // Call this once the newest has all that's of use in the others. It takes the place of those that
 // needn't stay, so that they don't pile up.
 pub fn Drafts.merge(edit self, newest: io.File) {
-  while @count - 1 > @given {
+  while @count - 1 > @kept_count {
     newest.sync()
     io.rename(@newest(), @path(@count - 2))
     @count -= 1

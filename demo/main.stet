@@ -5,7 +5,7 @@ import cli
 import io
 
 import ../chunksync { Assembly, Chunker, Manifest, Origin, Read, Sizes }
-import ./drafts { Drafts, is_among }
+import ./drafts { Drafts, HeldPaths }
 
 // Makes a new version of a file from old ones, and reads as little of the published one as it can.
 type Command =
@@ -50,7 +50,7 @@ fn fetch(published: Path, out: Path, old_paths: [Path]) {
 
   var drafts = Drafts.find(out, old_paths)
   for source in [published, chunks_path] { drafts.check_source(source) }
-  (old_files, held) = open_held(target, drafts, out, old_paths)
+  (old_files, held) = open_held(drafts.held_paths(old_paths, target.size()), target)
 
   // Pieces come in any order, so the file only gets its name once it's complete.
   draft = drafts.add()
@@ -83,31 +83,12 @@ fn fetch(published: Path, out: Path, old_paths: [Path]) {
 }
 
 // Returns the files to take pieces from, and a manifest for each.
-fn open_held(
-  target: Manifest,
-  drafts: Drafts,
-  out: Path,
-  old_paths: [Path],
-) -> (List<io.File>, List<Manifest>) {
-  // A resume that was killed at its very end has made its draft the output, and may have removed
-  // the one that it was given.
-  may_be_done = io.stat(out) is some(stat) and stat.kind is :file and stat.size == target.size()
-  given =
-    old_paths.map(path => if may_be_done and drafts.is_missing_first(path) { out } else { path })
-
-  // A draft has its pieces where the target does, and cutting it could lose all that's after a
-  // hole.
-  earlier = drafts.to_resume()
-  var in_place = copy earlier
-  if may_be_done and drafts.are_resumed() { in_place.push(out) }
-
-  // The drafts are cut as well, since they may be of another version.
-  to_cut = given + earlier.filter(path => not is_among(path, given))
-  files = (in_place + to_cut).map(path => io.open(path))
+fn open_held(paths: HeldPaths, target: Manifest) -> (List<io.File>, List<Manifest>) {
+  files = (paths.in_place + paths.to_cut).map(path => io.open(path))
 
   // They have to be cut with the target's limits, or few of their chunks would match.
-  cut = files[in_place.size..].map(file => manifest_of(file, target.sizes))
-  (files, List.filled(in_place.size, target) + cut)
+  cut = files[paths.in_place.size..].map(file => manifest_of(file, target.sizes))
+  (files, List.filled(paths.in_place.size, target) + cut)
 }
 
 // Carries out the read, and writes its pieces. Returns false if some of it couldn't be read.

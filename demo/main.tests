@@ -316,6 +316,16 @@ test "a fetch that isn't a resume starts afresh, and leaves no draft" with scena
   })
 }
 
+test "a later draft is still found if the first has been removed" with scenarios {
+  scenarios.run(main, autostart: false, () => {
+    _ = leave_drafts()
+    main_host().run_function(() => io.remove("app.partial"))
+    write_file("stale", noise(1, 100_000))
+    expect cost_of("fetch stale app {each("", "app.resume1")}") == 100_000
+    expect names_beside_app() == ["app.lock"]
+  })
+}
+
 test "an old file that's missing is an error, unless it's a draft that has become the output"
     with scenarios {
   scenarios.run(main, autostart: false, () => {
