@@ -7,6 +7,8 @@
 import error
 import io
 
+import ../chunksync { Piece }
+
 // A resume keeps the drafts up to the last that's among its old files, until it has succeeded.
 pub type Drafts { out: Path, count: Size, kept_count: Size }
 
@@ -33,7 +35,7 @@ fn Drafts.paths(self) -> List<Path> { List.filled_by(@count, number => @path(num
 
 fn Drafts.newest(self) -> Path { @path(@count - 1) }
 
-pub fn Drafts.are_resumed(self) -> Bool { @kept_count > 0 }
+fn Drafts.are_resumed(self) -> Bool { @kept_count > 0 }
 
 // The files to take pieces from. Those that are `in_place` have their pieces where the target does,
 // so its manifest serves for them, where cutting them could lose all that's after a hole.
@@ -80,23 +82,14 @@ pub fn Drafts.check_source(self, source: Path) {
 }
 
 // Makes the draft that this fetch writes to. Unless it's a resume, that replaces all the others.
-pub fn Drafts.add(edit self) -> io.File {
+pub fn Drafts.add(take self) -> Draft {
   if not @are_resumed() { @remove_all() }
   @count += 1
-  io.create_new(@newest(), replacing: @out)
+  file = io.create_new(@newest(), replacing: @out)
+  Draft { file, drafts: self, stage: :copying }
 }
 
-// Call this once the newest has all that's of use in the others. It takes the place of those that
-// needn't stay, so that they don't pile up.
-pub fn Drafts.merge(edit self, newest: io.File) {
-  while @count - 1 > @kept_count {
-    newest.sync()
-    io.rename(@newest(), @path(@count - 2))
-    @count -= 1
-  }
-}
-
-pub fn Drafts.remove_newest(edit self) {
+fn Drafts.remove_newest(edit self) {
   io.remove(@newest())
   @count -= 1
 }
@@ -105,16 +98,58 @@ fn Drafts.remove_all(edit self) {
   while @count > 0 { @remove_newest() }
 }
 
-// Makes the newest the output, and removes the others.
-pub fn Drafts.finish(edit self, newest: io.File) {
-  newest.sync()
-  io.rename(@newest(), @out, durable: false)
-  @count -= 1
+// The draft that this fetch writes to, which is the newest of `drafts`.
+pub type Draft { file: io.File, drafts: Drafts, stage: Stage }
+
+type Stage =
+  | copying             // There has been no request yet, and every read of a held file has worked.
+  | copying_with_holes  // One has failed, so an earlier draft may have pieces that this lacks.
+  | downloading
+
+pub fn Draft.write(self, pieces: [Piece]) {
+  for piece in pieces {
+    for offset in piece.offsets { @file.write_at(offset, piece.bytes) }
+  }
+}
+
+pub fn Draft.note_unreadable_block(edit self) {
+  if @stage is :copying { @stage = :copying_with_holes }
+}
+
+// The held files are read before the first request, so the earlier drafts have been copied by then.
+pub fn Draft.prepare_for_request(edit self) {
+  has_copied_all = @stage is :copying
+  @stage = :downloading
+  if has_copied_all { @replace_earlier() }
+}
+
+// Takes the place of the drafts that needn't be kept, so that they don't pile up.
+fn Draft.replace_earlier(edit self) {
+  edit drafts = @drafts
+  while drafts.count - 1 > drafts.kept_count {
+    @file.sync()
+    io.rename(drafts.newest(), drafts.path(drafts.count - 2))
+    drafts.count -= 1
+  }
+}
+
+// Until a resume makes a request, its draft only has copies, which may have filled the disk.
+pub fn Draft.abandon(edit self) {
+  if @drafts.are_resumed() and @stage is not :downloading {
+    @drafts.remove_newest() catch _ {}
+  }
+}
+
+// Makes this the output, and removes the other drafts.
+pub fn Draft.finish(edit self) {
+  @file.sync()
+  io.rename(@drafts.newest(), @drafts.out, durable: false)
+  @drafts.count -= 1
 
   // The output may have been an old file, and that's gone now, so it's too late to fail.
   {
-    io.sync_parent(@out)
-    @remove_all()
+    io.sync_parent(@drafts.out)
+    @drafts.remove_all()
   } catch e {
     Log.line("the output is complete, but couldn't be tidied up: {e}")
   }

@@ -4,8 +4,8 @@
 import cli
 import io
 
-import ../chunksync { Assembly, Chunker, Manifest, Origin, Read, Sizes }
-import ./drafts { Drafts, HeldPaths }
+import ../chunksync { Assembly, Chunker, Manifest, Read, Sizes }
+import ./drafts { Draft, Drafts, HeldPaths }
 
 // Makes a new version of a file from old ones, and reads as little of the published one as it can.
 type Command =
@@ -48,37 +48,18 @@ fn fetch(published: Path, out: Path, old_paths: [Path]) {
   chunks_path: Path = "{published}.chunks"
   target = Manifest.decode(io.read(chunks_path)) else fail InvalidManifest {}
 
-  var drafts = Drafts.find(out, old_paths)
+  drafts = Drafts.find(out, old_paths)
   for source in [published, chunks_path] { drafts.check_source(source) }
-  (old_files, held) = open_held(drafts.held_paths(old_paths, target.size()), target)
+  (held_files, held) = open_held(drafts.held_paths(old_paths, target.size()), target)
 
   // Pieces come in any order, so the file only gets its name once it's complete.
-  draft = drafts.add()
-
-  var assembly = Assembly(target, held), fetched = 0, has_read_all = true
-  {
-    while assembly.next() is some(read) {
-      if read.origin is :server {
-        Console.print("Range: {read.range_header()}")
-        is_first = fetched == 0
-        fetched += read.size
-
-        // The held files are read before the first request, so the earlier drafts have been copied.
-        if is_first and has_read_all { drafts.merge(draft) }
-      }
-
-      if not copy_pieces(edit assembly, read, published, old_files, draft) { has_read_all = false }
-    }
-  } catch e {
-    // So far it only has copies, which may have filled the disk.
-    if drafts.are_resumed() and fetched == 0 {
-      drafts.remove_newest() catch _ {}
-    }
-
+  var draft = drafts.add()
+  fetched = download(Assembly(target, held), published, held_files, edit draft) catch e {
+    draft.abandon()
     fail e
   }
 
-  drafts.finish(draft)
+  draft.finish()
   Console.print("Fetched {fetched.with_commas()} of {target.size().with_commas()} bytes.")
 }
 
@@ -91,48 +72,63 @@ fn open_held(paths: HeldPaths, target: Manifest) -> (List<io.File>, List<Manifes
   (files, List.filled(paths.in_place.size, target) + cut)
 }
 
-// Carries out the read, and writes its pieces. Returns false if some of it couldn't be read.
-fn copy_pieces(
-  edit assembly: Assembly,
-  read: Read,
+// Makes each read that the assembly asks for, and returns how many bytes were requested.
+fn download(
+  take assembly: Assembly,
   published: Path,
-  old_files: [io.File],
-  draft: io.File,
-) -> Bool {
-  var has_read_all = true
-  for done in 0..read.size by block_size {
-    (at, size) = (read.at + done, min(block_size, read.size - done))
-    bytes = read_block(read.origin, at, size, published, old_files) catch e {
-      if has_read_all { Log.line("{e}") }
-      none
-    } else {
-      if read.origin is :server { return false }
+  held_files: [io.File],
+  edit draft: Draft,
+) -> Int {
+  var requested = 0
+  while assembly.next() is some(read) {
+    match read.origin {
+      :held(file) => copy_held(edit assembly, read, held_files[file], edit draft)
+      :server => {
+        Console.print("Range: {read.range_header()}")
+        requested += read.size
+        draft.prepare_for_request()
+        request(edit assembly, read, published, draft)
+      }
+    }
+  }
+
+  requested
+}
+
+// If the published file fails or ends early, this just stops, and the assembly asks again.
+fn request(edit assembly: Assembly, read: Read, published: Path, draft: Draft) {
+  end = read.at + read.size
+  for at in read.at..end by block_size {
+    bytes = io.open(published).read_exact(at, min(block_size, end - at)) catch e {
+      return Log.line("{e}")
+    } else return
+
+    draft.write(assembly.push(bytes))
+  }
+}
+
+fn copy_held(edit assembly: Assembly, read: Read, file: io.File, edit draft: Draft) {
+  end = read.at + read.size
+  var has_logged = false
+  for at in read.at..end by block_size {
+    size = min(block_size, end - at)
+    bytes = read_up_to(file, at, size) catch e {
+      // A file such as a pipe fails at every block.
+      if not has_logged { Log.line("{e}") }
+      has_logged = true
+      draft.note_unreadable_block()
 
       // Ending the read here would lose the rest of the file, and zeros only lose this block.
-      has_read_all = false
       List.filled(size, u8(0))
     }
 
-    for piece in assembly.push(bytes) {
-      for offset in piece.offsets { draft.write_at(offset, piece.bytes) }
-    }
-
+    draft.write(assembly.push(bytes))
     if bytes.size < size { break }
   }
-
-  has_read_all
 }
 
-// Returns fewer bytes where a held file ends, and none where the published one does.
-fn read_block(
-  origin: Origin,
-  at: Size,
-  size: Size,
-  published: Path,
-  old_files: [io.File],
-) -> List<u8>? {
-  :held(file) = origin else return io.open(published).read_exact(at, size)
+fn read_up_to(file: io.File, at: Size, size: Size) -> List<u8> {
   var bytes = List.filled(size, u8(0))
-  bytes.truncate(old_files[file].read_at(at, edit bytes))
+  bytes.truncate(file.read_at(at, edit bytes))
   bytes
 }
