@@ -1,90 +1,10 @@
 import ./chunksync
-import ./interface { Origin }
 import ./manifest { Chunk }
-import ./samples { Blocks, Cap, Cost, Files, file_of, join_blocks, manifest_of, parts_of, small }
-
-type Fault =
-  | intact
-  | flip(at: u16)
-  | flip_two(at: u16, other: u16)
-  | cut_short(size: u16)
-  | flip_and_cut(at: u16, size: u16)
-  | garbage
-
-fn Fault.apply(self, edit bytes: List<u8>) {
-  match self {
-    :intact => {}
-    :flip(at) => if not bytes.is_empty() { bytes[Int(at) % bytes.size] ^= 1 }
-    :flip_two(at, other) => for each_at in [at, other] { Fault.flip(each_at).apply(edit bytes) }
-    :cut_short(size) => bytes.truncate(size)
-    :flip_and_cut(at, size) => for fault in [Fault.flip(at), :cut_short(size)] {
-      fault.apply(edit bytes)
-    }
-    :garbage => bytes.fill(0)
-  }
+import ./samples { Blocks, Cap, Cost, Files, file_of, join_blocks, manifest_of, small }
+import ./world {
+  Attempts, Fault, Spots, World, free_requests, from_blocks, from_letters, from_spots,
+  listed_letters, single_chunks,
 }
-
-// Stands in for the client's disk and the server.
-type World {
-  target: List<u8>,
-  served: List<u8>,
-  held: List<List<u8>>,
-  server_faults: List<Fault> = [],  // Each spoils one request, in order.
-  reads: List<Read> = [],
-  times_written: Map<Size, Int> = Map(),
-}
-
-fn World.new(target: [u8], take held: List<List<u8>>) -> World {
-  World { target, served: target, held }
-}
-
-fn World.answer(edit self, read: Read) -> List<u8> {
-  @reads.push(read)
-  if read.origin is :held(file) {
-    return copy @held[file].first_items(read.at + read.size)[min(read.at, @held[file].size)..]
-  }
-
-  var bytes = copy @served[read.at..read.at + read.size]
-  if not @server_faults.is_empty() { @server_faults.remove(0).apply(edit bytes) }
-  bytes
-}
-
-// Every test that writes through this checks that no wrong byte is ever written.
-fn World.write(edit self, pieces: [Piece]) {
-  for piece in pieces {
-    for at in piece.offsets {
-      expect piece.bytes == @target[at..at + piece.bytes.size]
-      for offset in at..at + piece.bytes.size { @times_written.increment(offset) }
-    }
-  }
-}
-
-fn World.run(edit self, edit assembly: Assembly, part_sizes: [u8] = []) {
-  while assembly.next() is some(read) {
-    for part in parts_of(@answer(read), part_sizes) { @write(assembly.push(part)) }
-  }
-}
-
-fn World.has_each_byte_once(self) -> Bool {
-  @times_written.size == @target.size and @times_written.all((_, times) => times == 1)
-}
-
-fn World.requests(self) -> List<(Size, Size)> {
-  @reads.filter(read => read.origin is :server).map(read => (read.at, read.size))
-}
-
-fn from_letters(target: Str, held: [Str], options: Options) -> (World, Assembly) {
-  world = World(file_of(target), held.map(letters => file_of(letters)))
-  (world, Assembly(manifest_of(target), held.map(letters => manifest_of(letters)), options))
-}
-
-fn from_blocks(wanted: Blocks, files: Files, options: Options) -> (World, Assembly) {
-  world = World(join_blocks(wanted), files.map(blocks => join_blocks(blocks)))
-  held = world.held.map(data => Manifest.of(data, small))
-  (world, Assembly(Manifest.of(world.target, small), held, options))
-}
-
-const free_requests = Options { request_cost: 0 }
 
 test "it reads the held files, and then asks the server for the rest" {
   var (world, assembly) = from_letters("XabYcX", ["zab", "c"], free_requests)
@@ -228,7 +148,7 @@ test "however requests are dropped, it continues while each gets a chunk through
   request_cost: Cost,
 ) {
   var (world, assembly) = from_blocks(wanted, files, Options { request_cost, max_attempts: 1 })
-  for file in 0..files.size { file_faults[file].apply(edit world.held[file]) }
+  world.damage_held(file_faults)
   world.server_faults = spare_bytes.map(spare => Fault.cut_short(u16(small.max + Int(spare))))
   world.run(edit assembly)
   expect world.has_each_byte_once()
@@ -266,7 +186,7 @@ test "it recovers from damaged files and a server that fails for a while" (
 ) {
   options = Options { request_cost, max_attempts: server_faults.size + 1 }
   var (world, assembly) = from_blocks(wanted, files, options)
-  for file in 0..files.size { file_faults[file].apply(edit world.held[file]) }
+  world.damage_held(file_faults)
   world.server_faults = server_faults
   world.run(edit assembly, part_sizes)
   expect world.has_each_byte_once()
@@ -281,9 +201,9 @@ test "after damage, it makes the requests that it would have planned had it know
 ) {
   options = Options { request_cost, max_request_size }
   var (world, assembly) = from_blocks(wanted, files, options)
+  world.damage_held(file_faults)
   var intact = List<Manifest>()
   for file, blocks in files {
-    file_faults[file].apply(edit world.held[file])
     for index, block in blocks {
       at = join_blocks(blocks[..index]).size
       bytes = join_blocks([block])
@@ -331,10 +251,6 @@ fn World.has_untried_copy(self, chunk: Chunk, held: [Manifest]) -> Bool {
   false
 }
 
-fn World.times_asked(self, origin: Origin, chunk: Chunk) -> Int {
-  @reads.count(read => read.origin == origin and read.at <= chunk.at < read.at + read.size)
-}
-
 test "each request, a retry too, takes in the lacking chunks near it and nothing else" (
   wanted: Blocks,
   files: Files,
@@ -346,7 +262,7 @@ test "each request, a retry too, takes in the lacking chunks near it and nothing
   var (world, assembly) = from_blocks(wanted, files, options)
   target = Manifest.of(world.target, small)
   held = world.held.map(data => Manifest.of(data, small))
-  for file in 0..files.size { file_faults[file].apply(edit world.held[file]) }
+  world.damage_held(file_faults)
   world.server_faults = server_faults
 
   while assembly.next() is some(read) {
@@ -375,7 +291,7 @@ test "at any point, the plan as it stands would finish the target" (
 ) {
   options = Options { request_cost, max_attempts: server_faults.size + 1 }
   var (world, assembly) = from_blocks(wanted, files, options)
-  for file in 0..files.size { file_faults[file].apply(edit world.held[file]) }
+  world.damage_held(file_faults)
   world.server_faults = server_faults
 
   while assembly.next() is some(read) {
@@ -416,8 +332,6 @@ test "a chunk that's damaged at its first place on the server comes from a later
   expect world.has_each_byte_once()
   expect world.requests() == [(0, 100), (0, 100), (0, 100), (300, 100)]
 }
-
-fn single_chunks(offsets: [Size]) -> List<(Size, Size)> { offsets.map(at => (at, Size(100))) }
 
 test "a chunk from a later place is handed over once, with all of its offsets" {
   var (_, assembly) = from_letters("XXX", [], Options { max_attempts: 1 })
@@ -508,25 +422,6 @@ test "a later place that a request passed over still gets a request of its own" 
   world.run(edit assembly)
   expect world.has_each_byte_once()
   expect world.requests() == [(0, 300), (0, 100), (100, 100), (300, 100)]
-}
-
-// One chunk of a file as it's listed, and whether it's really there. With so few letters, most
-// chunks are repeated.
-data Spot { letter: Int where 0 <= it <= 3, is_damaged: Bool }
-type Spots = List<Spot> where it.size <= 12
-type Attempts = Int where 1 <= it <= 3
-
-fn listed_letters(spots: [Spot]) -> Text { spots.map(spot => "{spot.letter}").join("") }
-
-fn real_letters(spots: [Spot]) -> Text {
-  spots.map(spot => if spot.is_damaged { "Z" } else { "{spot.letter}" }).join("")
-}
-
-fn from_spots(served: [Spot], held: [Spot], options: Options) -> (World, Assembly) {
-  var (world, assembly) = from_letters(listed_letters(served), [listed_letters(held)], options)
-  world.served = file_of(real_letters(served))
-  world.held[0] = file_of(real_letters(held))
-  (world, assembly)
 }
 
 test "whatever is damaged, it only gives up on a chunk that has no good copy within reach" (
@@ -645,12 +540,6 @@ test "held chunks that a moved cut uncovers are read before the first request" {
   expect world.reads[..4]
     == [100, 300, 200, 400].map(at => Read { origin: :held(0), at: Size(at), size: 100 })
   expect world.requests() == [(0, 300), (300, 200), (600, 300), (1000, 100)]
-}
-
-// Goes on, and forgets the reads so far.
-fn World.go_on(edit self, edit assembly: Assembly) {
-  expect assembly.go_on()
-  @reads.clear()
 }
 
 test "after Unavailable it goes on, and only reads what's left" {
