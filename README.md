@@ -399,3 +399,16 @@ manifest's bytes for `decode`.
   one read at a time. With several, each `go_on` can cost a pass over the target's chunks.
 - `assembly.plan()` is proved to cover the target, but its sources are only tested. So are
   `range_header` and the demo.
+
+## Working on the package
+Run `stet test` as you work. A change has to pass `stet prove --thorough`, and then
+`stet test --thorough --scripts`.
+
+| Where | What's there |
+|-|-|
+| chunksync.stet | All that callers can import. The modules beside it are private. |
+| NAME.tests | Tests of the module NAME.stet, which can see its private names. |
+| tests/ | Tests that use the package as a caller does, with a file for each topic. |
+| samples.tests, world.tests | The sample data, and the faulty disk and server, that those tests share. |
+| test/ | Scripts, which only run with `--scripts`. They try large inputs, timing, the built demo and this page's examples. |
+| NOTES.md | The rules that a change has to keep. |
