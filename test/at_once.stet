@@ -3,15 +3,10 @@
 
 import random
 
-import ../chunksync { Assembly, Manifest, Options, Read, ReadId, RequestSize, Sizes }
+import ../chunksync { Assembly, Manifest, Options, Read, ReadId, RequestSize }
+import ./timing { Stopwatch, chunk_size, most_slowdown, spoil, tiny }
 
-const chunk_size = 64
 const chunk_count = 100_000
-const sizes = Sizes { min: chunk_size, average: chunk_size, max: chunk_size, may_drift: true }
-
-// A pass over the target, or over the reads under way, for each read would make it many hundreds of
-// times slower.
-const most_slowdown = 50
 
 // A lost file moves the cuts between capped requests again and again. With echoes, the requests for
 // the target's second half keep bringing chunks from the unread end of its first half.
@@ -64,14 +59,14 @@ fn time_assembly(data: [u8], trial: Trial, limit: Duration) -> Duration {
   wanted = if trial.shape is :echoes { with_echoes(data) } else { copy data }
   listed = if trial.shape is :half_held | :half_held_but_lost { spoil(data, 2) } else { List<u8>() }
   file = if trial.shape is :half_held { listed[..] } else { listed[..0] }
-  (target, held) = (Manifest.of(wanted, sizes), Manifest.of(listed, sizes))
+  (target, held) = (Manifest.of(wanted, tiny), Manifest.of(listed, tiny))
   var served = if trial.server is :failing { spoil(wanted, 3) } else { copy wanted }
 
-  start = Clock.monotonic()
+  stopwatch = Stopwatch(limit)
   var assembly = Assembly(target, [held], trial.options), rng = random.new(1)
   var under_way = List<(ReadId, Read)>(), written = 0
   loop {
-    if Clock.monotonic() - start > limit { panic("it took over {limit}") }
+    stopwatch.check_limit()
     while under_way.size < trial.connections and assembly.start_read() is :read(id, read) {
       under_way.push((id, read))
     }
@@ -92,7 +87,7 @@ fn time_assembly(data: [u8], trial: Trial, limit: Duration) -> Duration {
   }
 
   if written != chunk_count { panic("{written} chunks were handed over") }
-  Clock.monotonic() - start
+  stopwatch.elapsed()
 }
 
 // Makes every other chunk of the second half repeat one of the first half, from its end backward.
@@ -104,13 +99,4 @@ fn with_echoes(data: [u8]) -> List<u8> {
   }
 
   echoing
-}
-
-// Spoils one chunk in each `period`.
-fn spoil(data: [u8], period: Size) -> List<u8> {
-  require period > 0
-
-  var spoiled = copy data
-  for at in 0..data.size by period * chunk_size { spoiled[at] ^= 1 }
-  spoiled
 }

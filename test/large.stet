@@ -3,8 +3,7 @@
 import random
 
 import ../chunksync { Assembly, Manifest, Options, Sizes }
-
-const tiny = Sizes { min: 64, average: 64, max: 64, may_drift: true }
+import ./timing { chunk_size, spoil, tiny }
 
 fn main() {
   var rng = random.new(1)
@@ -49,10 +48,9 @@ fn insertions_with_other_limits(edit rng: random.Rng) {
 }
 
 fn every_other_chunk_damaged(edit rng: random.Rng) {
-  data = rng.bytes(64 * 500_000)
+  data = rng.bytes(chunk_size * 500_000)
   manifest = Manifest.of(data, tiny)
-  var damaged = copy data
-  for at in 0..data.size by 128 { damaged[at] ^= 1 }
+  damaged = spoil(data, 2)
 
   apart =
     assemble("250,000 bad pieces", manifest, data, manifest, damaged, Options { request_cost: 0 })
@@ -63,11 +61,11 @@ fn every_other_chunk_damaged(edit rng: random.Rng) {
 }
 
 fn every_copy_damaged() {
-  zeros = List.filled(64 * 500_000, u8(0))
+  zeros = List.filled(chunk_size * 500_000, u8(0))
   manifest = Manifest.of(zeros, tiny)
   ones = List.filled(zeros.size, u8(1))
   requests = assemble("500,000 bad copies", manifest, zeros, manifest, ones, Options {})
-  check(requests == [64], "a repeated chunk was fetched more than once")
+  check(requests == [chunk_size], "a repeated chunk was fetched more than once")
 }
 
 fn unreadable_block(edit rng: random.Rng) {

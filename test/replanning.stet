@@ -3,15 +3,10 @@
 
 import random
 
-import ../chunksync { Assembly, Manifest, Options, Sizes }
+import ../chunksync { Assembly, Manifest, Options }
+import ./timing { Stopwatch, chunk_size, most_slowdown, spoil, tiny }
 
-const chunk_size = 64
 const chunk_count = 200_000
-const sizes = Sizes { min: chunk_size, average: chunk_size, max: chunk_size, may_drift: true }
-
-// Trouble makes an assembly a few times slower. A pass over the target for each read would make it
-// many hundreds of times slower.
-const most_slowdown = 50
 
 type Disk = no_file | half_held | half_held_but_lost | half_damaged
 
@@ -60,15 +55,15 @@ fn time_assembly(
     :half_damaged => (copy data, spoil(data, 2))
   }
 
-  (target, held) = (Manifest.of(data, sizes), Manifest.of(listed, sizes))
+  (target, held) = (Manifest.of(data, tiny), Manifest.of(listed, tiny))
   var served = if server.spoils { spoil(data, 3) } else { copy data }
   if server.is_damaged { served[..data.size / 2].fill(0) }
 
-  start = Clock.monotonic()
+  stopwatch = Stopwatch(limit)
   options = Options { request_cost, max_attempts: if server.flickers { 1 } else { 3 } }
   var assembly = Assembly(target, [held], options), requests = 0
   loop {
-    if Clock.monotonic() - start > limit { panic("it took over {limit}") }
+    stopwatch.check_limit()
     read = assembly.next() catch lost {
       if server.flickers and assembly.go_on() { continue }
       fail lost
@@ -85,14 +80,5 @@ fn time_assembly(
     }
   }
 
-  Clock.monotonic() - start
-}
-
-// Spoils one chunk in each `period`.
-fn spoil(data: [u8], period: Size) -> List<u8> {
-  require period > 0
-
-  var spoiled = copy data
-  for at in 0..data.size by period * chunk_size { spoiled[at] ^= 1 }
-  spoiled
+  stopwatch.elapsed()
 }
