@@ -4,15 +4,84 @@ import system
 import server/scenarios { CommandResult, main_host, read_file_bytes, run_command, write_file }
 import ../samples { log_lines, noise }
 
+const resume = "fetch published app app.partial"
+
+// Writes the file, and has the demo write its list of chunks.
+fn publish(contents: [u8], name: Str = "published") {
+  write_file(name, contents)
+  expect run_command("publish {name}") == CommandResult {}
+}
+
+// Spoils the server's file for 1,000 bytes at each of these offsets.
+fn serve(wanted: [u8], holes: [Size]) {
+  var served = copy wanted
+  for at in holes { served[at..at + 1000].fill(0) }
+  write_file("published", served)
+}
+
+// Publishes the file, and fails to fetch it from a server that has this much of it.
+fn fetch_part(wanted: [u8], size: Size) {
+  publish(wanted)
+  write_file("published", wanted[..size])
+  expect run_command("fetch published app").exit_code == 1
+}
+
+// Fails a fetch and a resume, and returns each name that they've used. "stale" can't be fetched.
+fn leave_drafts() -> List<Text> {
+  publish(noise(1, 100_000), "stale")
+  write_file("stale", noise(1, 50_000))
+  expect run_command("fetch stale app").exit_code == 1
+  expect run_command("fetch stale app app.partial").exit_code == 1
+  names_beside_app()
+}
+
+// Returns how many bytes a fetch that succeeds says that it fetched.
+fn cost_of(command: Str) -> Int { cost_in(run_command(command)) }
+
+fn cost_in(outcome: CommandResult) -> Int {
+  expect outcome.exit_code == 0
+  figure = outcome.stdout.lines().last()?.words().get(1) else panic("there's no summary")
+  figure.replace(",", "").to_int() else panic("that isn't a number")
+}
+
+fn names_beside_app() -> List<Text> {
+  main_host().run_function(() => io.list_names(".")).filter(name => name.starts_with("app."))
+}
+
+// Doesn't follow a symbolic link.
+fn kind_and_mode(name: Str) -> (system.FileKind, Int) {
+  path = system.any_path(name)
+  found = main_host().run_function(() => file_details.metadata(path, follow: false))
+    else panic("{name} is missing")
+  (found.kind, found.mode)
+}
+
+type Link = symbolic | hard
+
+fn Link.make(self, name: Str, at: Str) {
+  (from, to) = (system.any_path(name), system.any_path(at))
+  main_host().run_function(() => match self {
+    :symbolic => file_details.make_symlink(from, to)
+    :hard => file_details.make_hard_link(from, to)
+  })
+}
+
+// Returns one of the paths that can lead to the file.
+fn any_path_to(name: Str) -> Text {
+  link =
+    each(none, some(Link.symbolic), some(Link.hard)) else return each("{name}", "../here/{name}")
+  link.make(name, "link")
+  "link"
+}
+
 test "it updates a file in place from two old ones, with one request" with scenarios {
   scenarios.run(main, autostart: false, () => {
     (first, second) = (noise(1, 100_000), noise(2, 100_000))
     wanted = concat([first, "something new", second])
     write_file("app", first)
     write_file("other", second)
-    write_file("published", wanted)
+    publish(wanted)
 
-    expect run_command("publish published") == CommandResult {}
     expect run_command("fetch published app app other")
       == CommandResult { stdout: "Range: bytes=91569-110358\nFetched 18,790 of 200,013 bytes.\n" }
 
@@ -23,8 +92,7 @@ test "it updates a file in place from two old ones, with one request" with scena
 test "if the published file has changed, the old one is left as it was" with scenarios {
   scenarios.run(main, autostart: false, () => {
     write_file("app", "version 1")
-    write_file("published", "version 2")
-    expect run_command("publish published") == CommandResult {}
+    publish("version 2")
     write_file("published", "version 3")
 
     expect run_command("fetch published app app") == CommandResult {
@@ -40,8 +108,7 @@ test "if the published file has changed, the old one is left as it was" with sce
 test "a download that failed can be resumed from its partial output" with scenarios {
   scenarios.run(main, autostart: false, () => {
     wanted = concat([noise(1, 100_000), "something new", noise(2, 100_000)])
-    write_file("published", wanted)
-    expect run_command("publish published") == CommandResult {}
+    publish(wanted)
 
     write_file("published", concat([wanted[..100_000], "SOMETHING NEW", wanted[100_013..]]))
     expect run_command("fetch published app").exit_code == 1
@@ -60,8 +127,7 @@ test "it reuses each old file as it was at the start, whatever its name" with sc
   name = each("other", "app", "./app", "app.partial", "./app.partial")
   scenarios.run(main, autostart: false, () => {
     (first, second) = (noise(1, 100_000), noise(2, 100_000))
-    write_file("published", concat([first, "something new", second]))
-    expect run_command("publish published") == CommandResult {}
+    publish(concat([first, "something new", second]))
 
     write_file(name.trim_prefix("./"), first)
     write_file("second", second)
@@ -75,8 +141,7 @@ test "it reuses each old file as it was at the start, whatever its name" with sc
 test "two fetches of one file at the same time both succeed" with scenarios {
   scenarios.run(main, autostart: false, () => {
     write_file("app", "version 1")
-    write_file("published", "version 2")
-    expect run_command("publish published") == CommandResult {}
+    publish("version 2")
     scenarios.check_concurrent("fetch published app app", "fetch published app app")
   })
 }
@@ -103,43 +168,10 @@ test "a published file that has the draft's name is refused, and left as it was"
 
 test "the published file can be the output" with scenarios {
   scenarios.run(main, autostart: false, () => {
-    write_file("app", "version 1")
-    expect run_command("publish app") == CommandResult {}
+    publish("version 1", "app")
     expect run_command("fetch app app").exit_code == 0
     expect read_file_bytes("app") == concat(["version 1"])
   })
-}
-
-fn names_beside_app() -> List<Text> {
-  main_host().run_function(() => io.list_names(".")).filter(name => name.starts_with("app."))
-}
-
-// Fails a fetch and a resume, and returns each name that they've used. "stale" can't be fetched.
-fn leave_drafts() -> List<Text> {
-  write_file("stale", noise(1, 100_000))
-  expect run_command("publish stale") == CommandResult {}
-  write_file("stale", noise(1, 50_000))
-  expect run_command("fetch stale app").exit_code == 1
-  expect run_command("fetch stale app app.partial").exit_code == 1
-  names_beside_app()
-}
-
-type Link = symbolic | hard
-
-fn Link.make(self, name: Str, at: Str) {
-  (from, to) = (system.any_path(name), system.any_path(at))
-  main_host().run_function(() => match self {
-    :symbolic => file_details.make_symlink(from, to)
-    :hard => file_details.make_hard_link(from, to)
-  })
-}
-
-// Returns one of the paths that can lead to the file.
-fn any_path_to(name: Str) -> Text {
-  link =
-    each(none, some(Link.symbolic), some(Link.hard)) else return each("{name}", "../here/{name}")
-  link.make(name, "link")
-  "link"
 }
 
 test "no fetch changes the published file, whichever of its own names that has" with scenarios {
@@ -169,25 +201,6 @@ test "nor does it change the published list of chunks" with scenarios {
   })
 }
 
-// Returns how many bytes a fetch that succeeds says that it fetched.
-fn cost_of(command: Str) -> Int { cost_in(run_command(command)) }
-
-fn cost_in(outcome: CommandResult) -> Int {
-  expect outcome.exit_code == 0
-  figure = outcome.stdout.lines().last()?.words().get(1) else panic("there's no summary")
-  figure.replace(",", "").to_int() else panic("that isn't a number")
-}
-
-const resume = "fetch published app app.partial"
-
-// Publishes the file, and fails to fetch it from a server that has this much of it.
-fn fetch_part(wanted: [u8], size: Size) {
-  write_file("published", wanted)
-  expect run_command("publish published") == CommandResult {}
-  write_file("published", wanted[..size])
-  expect run_command("fetch published app").exit_code == 1
-}
-
 test "a resume whose write fails doesn't lose the earlier download" with scenarios {
   scenarios.run(main, autostart: false, () => {
     wanted = noise(1, 1_100_000)
@@ -203,13 +216,6 @@ test "a resume whose write fails doesn't lose the earlier download" with scenari
   })
 }
 
-// Spoils the server's file for 1,000 bytes at each of these offsets.
-fn serve(wanted: [u8], holes: [Size]) {
-  var served = copy wanted
-  for at in holes { served[at..at + 1000].fill(0) }
-  write_file("published", served)
-}
-
 test "however a resume ends, the same command finds all that was downloaded" with scenarios {
   wanted = if each(true, false) { noise(1, 200_000) } else { log_lines(900).join("").into_bytes() }
   (first_hole, last_hole) = (20_000, 170_000)
@@ -217,8 +223,7 @@ test "however a resume ends, the same command finds all that was downloaded" wit
     .filter(chunk => chunk.at < last_hole + 1000 and last_hole < chunk.end())
 
   scenarios.run(main, autostart: false, () => {
-    write_file("published", wanted)
-    expect run_command("publish published") == CommandResult {}
+    publish(wanted)
     serve(wanted, [first_hole, last_hole])
     expect run_command("fetch published app").exit_code == 1
 
@@ -260,8 +265,7 @@ test "a fetch that fails leaves an old file as it was, whichever of its own name
 test "whatever the disk does, a fetch that reports a failure has changed no old file"
     with scenarios {
   scenarios.run(main, autostart: false, () => {
-    write_file("published", "version 3")
-    expect run_command("publish published") == CommandResult {}
+    publish("version 3")
     write_file("app", "version 1")
     write_file("app.partial", "version 2")
 
@@ -302,8 +306,7 @@ test "what a resume fetched is still of use if another version is published" wit
     expect run_command(resume).exit_code == 1
 
     second = concat(["something new", first])
-    write_file("published", second)
-    expect run_command("publish published") == CommandResult {}
+    publish(second)
     expect cost_of(resume) < 100_000 and read_file_bytes("app") == second
   })
 }
@@ -329,8 +332,7 @@ test "a later draft is still found if the first has been removed" with scenarios
 test "an old file that's missing is an error, unless it's a draft that has become the output"
     with scenarios {
   scenarios.run(main, autostart: false, () => {
-    write_file("published", "version 10")
-    expect run_command("publish published") == CommandResult {}
+    publish("version 10")
     write_file("app", "version 9")
     expect run_command(resume)
       == CommandResult { exit_code: 1, stderr: "error: \"app.partial\": no such file or folder\n" }
@@ -354,9 +356,8 @@ test "two resumes at the same time both succeed" with scenarios {
 test "a read of an old file that fails costs no more than its block" with scenarios {
   scenarios.run(main, autostart: false, () => {
     wanted = noise(1, 3 * block_size)
-    write_file("published", wanted)
+    publish(wanted)
     write_file("old", wanted)
-    expect run_command("publish published") == CommandResult {}
 
     // Each run fails another one of the disk's calls, until it's well into the copying.
     passing = each(0..60)
@@ -366,19 +367,10 @@ test "a read of an old file that fails costs no more than its block" with scenar
   })
 }
 
-// Doesn't follow a symbolic link.
-fn kind_and_mode(name: Str) -> (system.FileKind, Int) {
-  path = system.any_path(name)
-  found = main_host().run_function(() => file_details.metadata(path, follow: false))
-    else panic("{name} is missing")
-  (found.kind, found.mode)
-}
-
 test "the output keeps its mode" with scenarios {
   scenarios.run(main, autostart: false, () => {
     wanted = noise(1, 300_000)
-    write_file("published", wanted)
-    expect run_command("publish published") == CommandResult {}
+    publish(wanted)
     write_file("app", wanted[..200_000])
     main_host().run_function(() => file_details.chmod("app", 0o755))
 
@@ -390,8 +382,7 @@ test "the output keeps its mode" with scenarios {
 test "an output that's a symbolic link is replaced, and its file is left as it was" with scenarios {
   scenarios.run(main, autostart: false, () => {
     wanted = noise(1, 300_000)
-    write_file("published", wanted)
-    expect run_command("publish published") == CommandResult {}
+    publish(wanted)
     write_file("real", wanted[..200_000])
     Link.symbolic.make("real", "app")
 
@@ -420,8 +411,7 @@ test "a list of chunks that's cut short is refused, before any draft is removed"
 test "the published file needn't be there if all of it is held" with scenarios {
   scenarios.run(main, autostart: false, () => {
     wanted = noise(1, 300_000)
-    write_file("published", wanted)
-    expect run_command("publish published") == CommandResult {}
+    publish(wanted)
     main_host().run_function(() => io.rename("published", "old"))
 
     expect run_command("fetch published app old")
@@ -433,8 +423,7 @@ test "the published file needn't be there if all of it is held" with scenarios {
 
 test "an empty file needs no request" with scenarios {
   scenarios.run(main, autostart: false, () => {
-    write_file("published", "")
-    expect run_command("publish published") == CommandResult {}
+    publish("")
     expect run_command("fetch published app") == CommandResult { stdout: "Fetched 0 of 0 bytes.\n" }
     expect read_file_bytes("app") == List<u8>()
   })
