@@ -1,7 +1,7 @@
 import codec
 import sim
 import tasks
-import ./samples { Limits, Stretches, data_of, noise, parts_of, small }
+import ./samples { Limits, Stretches, data_of, digests_of_numbers, noise, parts_of, small }
 
 test "the manifest is the same however the data is fed in" (
   limits: Limits,
@@ -86,12 +86,6 @@ test "a list of manifests that a caller has saved still reads" {
   expect manifests == [Manifest.of([]), Manifest.of("a", Sizes.around(1024))]
 }
 
-fn digests_of_numbers(count: Size) -> List<u8> {
-  var data = List<u8>()
-  for n in 0..count { data.extend(sha256.sha256("{n}")) }
-  data
-}
-
 test "a manifest reads back as it was written" (limits: Limits, stretches: Stretches) {
   manifest = Manifest.of(data_of(stretches), limits.sizes())
   expect Manifest.decode(manifest.encode()) == manifest
@@ -127,14 +121,14 @@ test "a manifest that breaks the rules is refused" {
   expect not is_accepted([(0, 1 << 56), (1 << 56, 1)], max: 1 << 56)
 }
 
-fn sizes_from_settings(settings: Str, may_drift: Bool) -> Sizes {
-  numbers = settings.words().filter_map(word => word.to_int())
-  Sizes { min: numbers[0], average: numbers[1], max: numbers[2], may_drift }
+// The compiler would check constants, and these are only checked as they're made.
+fn sizes_at_run_time(min: Size, may_drift: Bool) -> Sizes {
+  Sizes { min, average: 16_384, max: 65_536, may_drift }
 }
 
-test "limits from a settings file work with may_drift, whichever side of the line they're on" {
+test "limits that are made at run time work with may_drift, whichever side of the line they're on" {
   min = each(8193, 8192, 4096)
-  manifest = Manifest.of(noise(1, 100_000), sizes_from_settings("{min} 16384 65536", true))
+  manifest = Manifest.of(noise(1, 100_000), sizes_at_run_time(min, may_drift: true))
   expect manifest.sizes.min == min and manifest.size() == 100_000
 }
 
@@ -142,7 +136,7 @@ test "the default limits give the same manifest and bytes with may_drift" {
   data = noise(1, 1_000_000)
   sizes = each(
     Sizes { min: 4096, average: 16_384, max: 65_536, may_drift: true },
-    sizes_from_settings("4096 16384 65536", true),
+    sizes_at_run_time(4096, may_drift: true),
   )
 
   (allowed, plain) = (Manifest.of(data, sizes), Manifest.of(data))
@@ -152,10 +146,10 @@ test "the default limits give the same manifest and bytes with may_drift" {
 
 test "limits that drift are refused without the permission" {
   sim.allow_panics(1)
-  expect tasks.isolated(() => sizes_from_settings("8192 16384 65536", false)) succeeds
-  expect tasks.isolated(
-    () => sizes_from_settings("8193 16384 65536", false)
-  ) fails tasks.StopReport { .. }
+  expect tasks.isolated(() => sizes_at_run_time(8192, may_drift: false)) succeeds
+  expect tasks.isolated(() => sizes_at_run_time(8193, may_drift: false)) fails tasks.StopReport {
+    ..,
+  }
 }
 
 test "a manifest of limits that drift says so, and reads back the same" {

@@ -1,6 +1,7 @@
 // Data for the other tests.
 
 import random
+import sha256
 
 import ./cutting { Sizes }
 import ./manifest { Manifest }
@@ -12,6 +13,13 @@ pub const small = Sizes { min: 80, average: 160, max: 300 }
 pub fn noise(seed: Int, size: Size) -> List<u8> {
   var rng = random.new(seed)
   rng.bytes(size)
+}
+
+// Another language can make the same data, and so check the figures that tests pin.
+pub fn digests_of_numbers(count: Size) -> List<u8> {
+  var data = List<u8>()
+  for n in 0..count { data.extend(sha256.sha256("{n}")) }
+  data
 }
 
 // Draws valid limits that are often equal to each other, or to the least that's allowed. Some say

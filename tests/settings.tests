@@ -4,12 +4,11 @@
 import bytes { Bytes }
 import codec
 import json { Json }
-import sha256
 import sim
 import tasks
 
 import ../chunksync { Manifest, Sizes }
-import ../samples { Limits }
+import ../samples { Limits, digests_of_numbers }
 
 data Settings is Json { sizes: Sizes }
 
@@ -127,8 +126,7 @@ fn check_saved<T: Bytes<bytes.Anywhere> + Equal>(hex: Str, value: T) {
 }
 
 test "limits that were saved as bytes still read with may_drift, and are written the same" {
-  data = List.filled_by(157, n => sha256.sha256("{n}")).flat_map(digest => copy digest[..])
-  manifest = Manifest.of(data[..5000], drifting)
+  manifest = Manifest.of(digests_of_numbers(157)[..5000], drifting)
   expect manifest.sizes.may_drift
 
   check_saved(saved_manifest, manifest)
