@@ -152,7 +152,7 @@ test "one more line in a log can cost the rest of it, with some limits and not w
   (before, after) = ((lines[..100] + lines[101..]).join(""), lines.join(""))
   (sizes, chunk_count, cost) = each(
     (Sizes {}, 5264, 22_079_020),
-    (Sizes { min: 8192, average: 32_768, max: 131_072 }, 591, 23_481),
+    (Sizes { min: 8192, average: 32_768, max: 131_072 }, 574, 25_418),
   )
 
   target = Manifest.of(after, sizes)

@@ -1,11 +1,11 @@
 // Data for the other tests.
 
+import codec
 import random
 import sha256
 
 import ./cutting { Sizes }
 import ./manifest { Manifest }
-import ./sha512 { sha512_hex }
 
 // These are small, so that a few kilobytes make many chunks and often reach the maximum.
 pub const small = Sizes { min: 80, average: 160, max: 300 }
@@ -85,6 +85,7 @@ pub fn join_blocks(blocks: [Block]) -> List<u8> {
 // A log whose lines all differ, but have one length and share a boundary under the default limits.
 // Two cuttings of it that are out of step stay so.
 pub fn log_lines(count: Size) -> List<Text> {
+  var rng = random.new(1)
   text = " INFO backup-agent/17.23 finished the nightly check of this object and found no errors\n"
-  List.filled_by(count, n => "{sha512_hex("{n}")} {n.zero_pad(5)}{text}")
+  List.filled_by(count, n => "{codec.hex(rng.bytes(64))} {n.zero_pad(5)}{text}")
 }
