@@ -7,14 +7,14 @@ pub module
 must only panic explicitly
 
 import ./assembly
-import ./cutting
 import ./exchanges
 import ./interface
 import ./inventory
 import ./manifest
 import ./planning
+import ./sizes
 
-pub type Sizes = cutting.Sizes
+pub type Sizes = sizes.Sizes
 
 pub type Chunk = manifest.Chunk
 pub type Chunker = manifest.Chunker

@@ -58,9 +58,6 @@ test "no number in the table ever changes" {
     == "1fcad79552dcfac7ae74feea349962fe22665d2c0aa4f5238846721fc7bf4459"
 }
 
-expect Sizes {} == Sizes { min: 4096, average: 16_384, max: 65_536 }
-expect Sizes.around(1023) == Sizes { min: 255, average: 1023, max: 4092 }
-
 test "chunks of random data are close to the average size" {
   count = boundaries(Sizes.around(1024), [noise(2, 1_000_000)]).size
   expect 950 <= 1_000_000 / count <= 1100

@@ -3,7 +3,8 @@
 import bytes { Bytes }
 import sha256 { Sha256, sha256_of }
 
-import ./cutting { Cutter, PublishedSizes, Sizes, scan }
+import ./cutting { Cutter, scan }
+import ./sizes { PublishedSizes, Sizes }
 
 // An offset has to fit in a Size.
 pub const max_file_size = 1 << 56

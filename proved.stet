@@ -2,12 +2,13 @@
 
 import ./assembly { Assembly }
 import ./chunksync { plan }
-import ./cutting { Sizes, scan_keeps_earlier, scan_starts_afresh }
+import ./cutting { scan_keeps_earlier, scan_starts_afresh }
 import ./exchanges { Exchange, every_copy_has_failed, is_under_way, places_have_failed }
 import ./interface { Options, Origin, Read, ReadEnded, ReadId, TooManyBytes, Unavailable }
 import ./inventory { Piece, most_tries, times_handed_over }
 import ./manifest { Chunk, Chunker, Manifest }
 import ./planning { suppliers }
+import ./sizes { Sizes }
 
 // The manifest is the same however the data is fed in.
 pub fn feed_in_parts(data: [u8], part_sizes: [Size], sizes: Sizes) -> Manifest {

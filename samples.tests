@@ -4,8 +4,8 @@ import codec
 import random
 import sha256
 
-import ./cutting { Sizes }
 import ./manifest { Manifest }
+import ./sizes { Sizes }
 
 // These are small, so that a few kilobytes make many chunks and often reach the maximum.
 pub const small = Sizes { min: 80, average: 160, max: 300 }
