@@ -4,7 +4,7 @@ import bytes { Bytes }
 import sha256 { Sha256, sha256_of }
 
 import ./cutting { Cutter, scan }
-import ./sizes { PublishedSizes, Sizes }
+import ./sizes { SizesAsBytes, Sizes }
 
 // An offset has to fit in a Size.
 pub const max_file_size = 1 << 56
@@ -28,10 +28,9 @@ pub type Manifest { pub readonly sizes: Sizes, pub readonly chunks: List<Chunk> 
 pub Manifest is Equal
 pub Manifest is Bytes
 
-// This has the same bytes as a Manifest, and the reader tests its claims. The proof of a round trip
-// needs it, since Sizes as a type don't read back the same: they lose a needless `may_drift`. Don't
-// make it Manifest's stand-in, or a list of manifests that a caller has saved would no longer read.
-type PublishedManifest is Bytes { sizes: PublishedSizes, chunks: List<Chunk> }
+// This has the same bytes as a Manifest, and sizes.stet says why it's needed. The reader tests its
+// claims. As Manifest's stand-in, it would stop a caller's saved list of manifests from reading.
+type ManifestAsBytes is Bytes { sizes: SizesAsBytes, chunks: List<Chunk> }
   claim are_adjacent(@chunks)
   claim every chunk in @chunks { 0 < chunk.size <= @sizes.max }
   claim every index in 0..@chunks.size - 1 { @chunks[index].size >= @sizes.min }
@@ -49,13 +48,13 @@ pub fn Manifest.of(data: [u8], sizes: Sizes = Sizes {}) -> Manifest {
 pub fn Manifest.encode(self) -> List<u8> {
   claim Manifest.decode(result) == self
 
-  bytes.encode(PublishedManifest { sizes: @sizes.stand_in(), chunks: @chunks })
+  bytes.encode(ManifestAsBytes { sizes: @sizes.stand_in(), chunks: @chunks })
 }
 
 // Returns none unless the bytes are a whole manifest whose chunks are adjacent and within its
 // limits.
 pub fn Manifest.decode(encoded: [u8]) -> Manifest? {
-  PublishedManifest { sizes, chunks } = try bytes.try_decode<PublishedManifest>(encoded)
+  ManifestAsBytes { sizes, chunks } = try bytes.try_decode<ManifestAsBytes>(encoded)
   Manifest { sizes: try Sizes.from_stand_in(sizes), chunks }
 }
 

@@ -83,6 +83,10 @@ test "limits in JSON are accepted just when they would be in code" {
   }
 
   expect read_limits(json.encode(stated)) == in_code
+
+  // Both use the same rules, so a slip in those would leave them agreeing.
+  expect (in_code is not none)
+    == (64 <= min <= average <= max and (may_drift == true or 2 * min <= average))
 }
 
 test "any limits that are written as JSON read back" (limits: Limits) {
