@@ -407,6 +407,8 @@ Run `stet test` as you work. A change has to pass `stet prove --thorough`, and t
 | Where | What's there |
 |-|-|
 | chunksync.stet | All that callers can import. The modules beside it are private. |
+| proofs/ | A module's lemmas, which its own claims need. |
+| proved.stet, laws/ | Proved laws about several calls, such as a whole download. |
 | NAME.tests | Tests of the module NAME.stet, which can see its private names. |
 | tests/ | Tests that use the package as a caller does, with a file for each topic. |
 | samples.tests, world.tests | The sample data, and the faulty disk and server, that those tests share. |

@@ -10,5 +10,5 @@ import ./exchanges { Exchange, every_copy_has_failed, is_under_way, places_have_
 import ./interface { Options, Origin, Read, ReadEnded, ReadId, TooManyBytes, Unavailable }
 import ./inventory { Piece, most_tries, times_handed_over }
 import ./manifest { Chunk, Chunker, Manifest }
-import ./planning { suppliers }
+import ./planning { RequestSize, suppliers }
 import ./sizes { Sizes }

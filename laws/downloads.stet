@@ -3,7 +3,19 @@
 part of proved
 
 // What's really on the disk and on the server, which may be nothing like the manifests.
-pub type Contents { files: List<List<u8>>, served: List<u8> }
+pub type RealFiles { on_disk: List<List<u8>>, served: List<u8> }
+
+fn RealFiles.of(self, origin: Origin) -> [u8] {
+  match origin {
+    :held(file) => if file < @on_disk.size { @on_disk[file][..] } else { @served[..0] }
+    :server => @served[..]
+  }
+}
+
+fn RealFiles.answer(self, read: Read) -> [u8] {
+  data = @of(read.origin)
+  data[min(read.at, data.size)..min(read.at + read.size, data.size)]
+}
 
 // The usual loop always ends, if there's a limit on how often it goes on. It only fails if some
 // chunk is intact nowhere: not at its first place on the server or its next `max_attempts`, and not
@@ -12,35 +24,31 @@ pub fn download(
   target: Manifest,
   held: [Manifest],
   options: Options,
-  contents: Contents,
+  real: RealFiles,
   most_outages: Size,
 ) fails Unavailable | TooManyBytes {
   claim terminates
   claim if fails {
-    any chunk in target.chunks {
-      contents.have_lost(chunk, target, held, options.max_attempts)
-    }
+    any chunk in target.chunks { real.have_lost(chunk, target, held, options.max_attempts) }
   }
 
   var assembly = Assembly(target, held, options), outages_left = most_outages
   loop {
     // Each read was answered truthfully, so whatever failed really is damaged.
-    invariant every exchange in assembly.exchanges() { contents.gave(exchange) }
+    invariant every exchange in assembly.exchanges() { real.gave(exchange) }
     decreases (
       outages_left,
       most_tries(target, held, options.max_attempts) - assembly.fresh_exchanges().size,
     )
 
     read = assembly.next() catch lost {
-      proof contents.loss_is_real(assembly, lost)
+      proof real.loss_is_real(assembly, lost)
       if outages_left == 0 or not assembly.go_on() { fail lost }
       outages_left -= 1
       continue
     } else return
 
-    data = contents.of(read.origin)
-    bytes = data[min(read.at, data.size)..min(read.at + read.size, data.size)]
-    _ = assembly.push(bytes)
+    _ = assembly.push(real.answer(read))
   }
 }
 
@@ -53,14 +61,12 @@ pub fn download_at_once(
   target: Manifest,
   held: [Manifest],
   options: Options,
-  contents: Contents,
+  real: RealFiles,
   take moves: List<Move>,
 ) fails Unavailable | TooManyBytes | ReadEnded {
   claim terminates
   claim if fails {
-    any chunk in target.chunks {
-      contents.have_lost(chunk, target, held, options.max_attempts)
-    }
+    any chunk in target.chunks { real.have_lost(chunk, target, held, options.max_attempts) }
   }
 
   var assembly = Assembly(target, held, options), open = Map<ReadId, Read>()
@@ -77,7 +83,7 @@ pub fn download_at_once(
 
     invariant every number, exchange in assembly.exchanges() {
       if exchange.has_ended {
-        contents.gave(exchange)
+        real.gave(exchange)
       } else {
         exchange.bytes.size == 0 and exchange.id.number == number and open.has(exchange.id)
       }
@@ -93,7 +99,7 @@ pub fn download_at_once(
       choice = chosen % open.size
     } else {
       turn = assembly.start_read() catch lost {
-        proof contents.loss_is_real(assembly, lost)
+        proof real.loss_is_real(assembly, lost)
         fail lost
       }
 
@@ -106,17 +112,9 @@ pub fn download_at_once(
 
     prove not open.is_empty()
     (id, read) = (copy open.key_at(choice), copy open.value_at(choice))
-    data = contents.of(read.origin)
-    _ = assembly.push_to(id, data[min(read.at, data.size)..min(read.at + read.size, data.size)])
+    _ = assembly.push_to(id, real.answer(read))
     assembly.end_read(id)
     _ = open.swap_remove(id)
-  }
-}
-
-fn Contents.of(self, origin: Origin) -> [u8] {
-  match origin {
-    :held(file) => if file < @files.size { @files[file][..] } else { @served[..0] }
-    :server => @served[..]
   }
 }
 
@@ -124,7 +122,7 @@ spec fn is_intact(chunk: Chunk, data: [u8], at: Int) -> Bool {
   0 <= at and at + chunk.size <= data.size and chunk.is_checksum_of(data[at..at + chunk.size])
 }
 
-pub spec fn Contents.have_lost(
+pub spec fn RealFiles.have_lost(
   self,
   chunk: Chunk,
   target: Manifest,
@@ -136,20 +134,20 @@ pub spec fn Contents.have_lost(
   })
     and every file, manifest in held {
       every listed in manifest.chunks {
-        if listed.is_like(chunk) and file < @files.size {
-          not is_intact(chunk, @files[file], listed.at)
+        if listed.is_like(chunk) and file < @on_disk.size {
+          not is_intact(chunk, @on_disk[file], listed.at)
         }
       }
     }
 }
 
 // Whether the read was answered with all that its origin has of that range.
-spec fn Contents.gave(self, exchange: Exchange) -> Bool {
+spec fn RealFiles.gave(self, exchange: Exchange) -> Bool {
   (read, data) = (exchange.read, @of(exchange.read.origin))
   exchange.bytes == data[min(read.at, data.size)..min(read.at + read.size, data.size)]
 }
 
-proof fn Contents.loss_is_real(self, assembly: Assembly, lost: Unavailable) {
+proof fn RealFiles.loss_is_real(self, assembly: Assembly, lost: Unavailable) {
   spec (exchanges, target, held) = (assembly.exchanges(), assembly.target(), assembly.held())
   spec (fresh, max_attempts) = (assembly.fresh_exchanges(), assembly.options().max_attempts)
 
@@ -167,7 +165,7 @@ proof fn Contents.loss_is_real(self, assembly: Assembly, lost: Unavailable) {
   }
 }
 
-proof fn Contents.failures_are_real(
+proof fn RealFiles.failures_are_real(
   self,
   exchanges: [Exchange],
   fresh: [Exchange],

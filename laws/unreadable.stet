@@ -3,18 +3,18 @@
 part of proved
 
 // The bytes `at..end` of a held file, which can't be read.
-pub data Stretch { file: Size, at: Size, end: Size }
+pub data UnreadableStretch { file: Size, at: Size, end: Size }
 
 // If the caller gives any bytes at all for an unreadable stretch and reads on, that costs only the
 // held chunks that the stretch touches. This returns the requests, whatever the server answers.
 pub fn download_past(
-  stretch: Stretch,
+  stretch: UnreadableStretch,
   target: Manifest,
   held: [Manifest],
   options: Options,
-  contents: Contents,
+  real: RealFiles,
 ) -> List<Read> {
-  proved require contents.are_intact_outside(stretch, held)
+  proved require real.are_intact_outside(stretch, held)
   claim every request in result {
     stretch.accounts_for(request, target, held, options.request_cost)
   }
@@ -24,36 +24,37 @@ pub fn download_past(
     invariant assembly.target() == target
       and assembly.held() == held
       and assembly.options() == options
-    invariant every exchange in assembly.exchanges() { contents.gave(exchange) }
+    invariant every exchange in assembly.exchanges() { real.gave(exchange) }
 
     read = assembly.next() catch _ { return requests } else return requests
     if read.origin is :server {
-      proof contents.fetch_is_forced(stretch, assembly)
+      proof real.fetch_is_forced(stretch, assembly)
       proof stretch.explains(assembly, read)
       requests.push(read)
     }
 
-    data = contents.of(read.origin)
-    _ = assembly.push(data[min(read.at, data.size)..min(read.at + read.size, data.size)]) catch _ {
-      return requests
-    }
+    _ = assembly.push(real.answer(read)) catch _ { return requests }
   }
 }
 
-pub spec fn Stretch.touches(self, file: Int, listed: Chunk) -> Bool {
+pub spec fn UnreadableStretch.touches(self, file: Int, listed: Chunk) -> Bool {
   file == @file and max(listed.at, @at) < min(listed.end(), @end)
 }
 
-pub spec fn Contents.are_intact_outside(self, stretch: Stretch, held: [Manifest]) -> Bool {
-  held.size == @files.size and every file, manifest in held {
+pub spec fn RealFiles.are_intact_outside(
+  self,
+  stretch: UnreadableStretch,
+  held: [Manifest],
+) -> Bool {
+  held.size == @on_disk.size and every file, manifest in held {
     every listed in manifest.chunks {
-      stretch.touches(file, listed) or is_intact(listed, @files[file], listed.at)
+      stretch.touches(file, listed) or is_intact(listed, @on_disk[file], listed.at)
     }
   }
 }
 
 // Whether the stretch touches each held copy of the chunk. That's also so if there's none.
-pub spec fn Stretch.leaves_no_copy(self, chunk: Chunk, held: [Manifest]) -> Bool {
+pub spec fn UnreadableStretch.leaves_no_copy(self, chunk: Chunk, held: [Manifest]) -> Bool {
   every file, manifest in held {
     every listed in manifest.chunks {
       if listed.is_like(chunk) { @touches(file, listed) }
@@ -62,7 +63,7 @@ pub spec fn Stretch.leaves_no_copy(self, chunk: Chunk, held: [Manifest]) -> Bool
 }
 
 // Whether each chunk in the request has no held copy left, or is in a small gap between two such.
-pub spec fn Stretch.accounts_for(
+pub spec fn UnreadableStretch.accounts_for(
   self,
   request: Read,
   target: Manifest,
@@ -82,7 +83,7 @@ pub spec fn Stretch.accounts_for(
   }
 }
 
-proof fn Contents.fetch_is_forced(self, stretch: Stretch, assembly: Assembly) {
+proof fn RealFiles.fetch_is_forced(self, stretch: UnreadableStretch, assembly: Assembly) {
   require @are_intact_outside(stretch, assembly.held()) and assembly.keeps_its_rules()
   require every exchange in assembly.exchanges() {
     exchange.read.origin is :server or @gave(exchange)
@@ -93,7 +94,7 @@ proof fn Contents.fetch_is_forced(self, stretch: Stretch, assembly: Assembly) {
   }
 }
 
-proof fn Stretch.explains(self, assembly: Assembly, request: Read) {
+proof fn UnreadableStretch.explains(self, assembly: Assembly, request: Read) {
   require assembly.is_best_request(request) or assembly.is_last_resort(request)
   require every index, chunk in assembly.target().chunks {
     if assembly.must_fetch(index) { @leaves_no_copy(chunk, assembly.held()) }
