@@ -1,13 +1,20 @@
 # chunksync
-A Stet package for downloading a new version of a file when you already hold most of it, from a
-server that only serves byte ranges. It cuts data into chunks where a rolling hash says, so that an
-insertion usually disturbs only the chunks near it. But records of about one length that share some
-bytes can shift every later boundary, so [measure your own data](#choosing-limits). It compares lists
-of chunks, plans what to reuse and what to fetch, checks each piece by SHA-256, and plans again
-around bad ones. It does no input or output of its own, so it works with any disk and any HTTP client.
+chunksync is a Stet package for downloading a new version of a file when you already hold most of
+it. It takes what it can from your old files, and fetches only the rest. The server only has to
+serve byte ranges.
 
-## Using it
-Add it to your project with `stet add PATH/TO/THIS/FOLDER local/chunksync`.
+The publisher cuts the new file into *chunks*, and publishes their list, which is called a
+*manifest*. The content decides where each chunk ends, so an insertion usually changes only the
+chunks near it. The client cuts its old files in the same way, and an *assembly* then tells it what
+to read from those *held* files and what to request, in order to make the new one, the *target*. The
+assembly checks each piece by SHA-256, and plans again around bad ones.
+
+The package does no input or output of its own, so it works with any disk and any HTTP client.
+
+## Updating a file
+Add the package to your project with `stet add PATH/TO/THIS/FOLDER local/chunksync`. Then put this
+program in src/main.stet, and run it with `stet run src/main.stet`. Two lists of bytes stand in for
+your old file and the server's new one.
 
 ```stet
 import random
@@ -45,6 +52,70 @@ fn main() {
 }
 ```
 
+It makes one small request, and takes the rest of the million bytes from the old file:
+
+```text
+Range: bytes=497924-515380
+identical: true
+```
+
+There are three things to know before you use it on real files.
+- **Write to a new file, and rename it when `next` returns none.** Pieces come in any order, and a
+  repeated chunk comes once, with all of its offsets.
+- **Get the target's manifest over a channel that you trust.** The checksums are only as good as
+  that.
+- **[Measure your own data](#measure-your-own-data) before you publish.** In a file of records that
+  have about one length and share some bytes, one insertion can cost the rest of the file.
+
+## Trying the demo
+demo/main.stet updates real files, with a local file standing in for the server. Run these commands
+from this folder. They make a file, change one of its lines, and fetch the new version.
+
+```sh
+mkdir -p tmp/try
+stet build demo/main.stet -o tmp/try/demo
+cd tmp/try
+seq 1 200000 > old.txt
+sed 's/^100000$/a changed line/' old.txt > new.txt
+./demo publish new.txt
+./demo fetch new.txt out.txt old.txt
+cmp new.txt out.txt && echo identical
+```
+
+After the build's own messages, they print:
+
+```text
+Range: bytes=588022-604071
+Fetched 16,050 of 1,288,903 bytes.
+identical
+```
+
+[The demo's files](#the-demos-files) says what else it writes, and how to resume a fetch.
+
+## What you can rely on
+Stet proves these things, for any data and any answers from the disk and the server:
+- You get the same chunks however you feed the data in. None is too large, and only the last can be
+  too small.
+- The result of `plan` supplies every byte of the target exactly once. It only fetches missing
+  chunks, and small gaps between them.
+- An assembly only hands over pieces that pass their checksums, and never the same chunk twice. It
+  only says that the target is complete once it has handed over every chunk.
+- It only gives up on a chunk after every held copy, and all of its tries at the server, have
+  failed. It can't keep asking for ever, unless you keep telling it to go on.
+
+These things are only tested:
+- In random data, an insertion or a deletion changes only the chunks near it.
+- The boundaries and the saved bytes are the same as in earlier versions, and limits in JSON obey
+  the same rules as in code.
+- With no cap on a request's size, a plan's choice of requests is the cheapest.
+- An assembly makes its reads in the order that this page gives, and stays fast when they fail.
+- The demo works, and keeps your old files when it fails.
+
+The proofs stop at the pieces that you're handed, so they don't cover writing your file. They also
+rely on two different chunks never having the same SHA-256. The exact statements, and all that they
+leave out, begin at [What's proved](#whats-proved).
+
+## The calls
 | Call | What it does |
 |-|-|
 | `Manifest.of(data, sizes)` | Cuts data that's in memory, and lists each chunk's offset, size and digest. |
@@ -62,52 +133,19 @@ fn main() {
 | `assembly.go_on()` | After `Unavailable`, gives what's left fresh tries. Returns whether the download will go on. |
 | `assembly.plan()` | Returns the plan as it stands. |
 
-- **Limits.** Keep `min` at half of `average` or less. Above that, one insertion can shift every
-  later boundary, and cost you the rest of the file. So limits such as `Sizes { average: 4096 }`,
-  whose minimum is still 4096, are refused: use `Sizes.around(4096)`. If you do want them, as for
-  the fixed blocks of a disk image, add `may_drift: true`. That's only a permission, so you can give
-  it with any limits, and it changes no manifest. A manifest's `sizes.may_drift` is true just when
-  its minimum is over half its average. With any limits, very repetitive data may have no boundaries
-  of its own, and an insertion then shifts the cuts until that data ends. So it can in records of
-  about one length that share some bytes: see [Choosing limits](#choosing-limits).
-- **Limits in a file.** In JSON, limits obey the same rule, and `may_drift` is a member like the
-  others, which is false if it's left out. So reading `{"average": 4096}` fails with an error, even
-  if an earlier version wrote it: add `"may_drift": true`. As bytes, only the three numbers are
-  saved, and they read back with `may_drift` just when they need it. No other format can hold Sizes.
-- **Keeping manifests between runs.** A held manifest is only of much use if it was cut with the
-  target's limits, and the publisher may change those. One with other limits is accepted without a
-  warning, and you may then download nearly all of a file that you already hold. So compare the two
-  manifests' `sizes` each time, and cut the file again if they differ:
+## Limits on a chunk's size
+**Keep `min` at half of `average` or less.** Above that, one insertion can shift every later
+boundary, and cost you the rest of the file. So limits such as `Sizes { average: 4096 }`, whose
+minimum is still 4096, are refused. Use `Sizes.around(4096)` instead.
 
-  ```stet
-  held = if kept.sizes == target.sizes { kept } else { Manifest.of(old_file, target.sizes) }
-  ```
+If you do want such limits, as for the fixed blocks of a disk image, add `may_drift: true`. That's
+only a permission, so you can give it with any limits, and it changes no manifest. A manifest's
+`sizes.may_drift` is true just when its minimum is over half its average.
 
-- **Gaps.** `request_cost` is what one more request costs you, in bytes: about your round-trip time
-  times your bandwidth. A smaller gap between missing chunks is downloaded. The default is 64 KiB.
-- **Large requests.** `max_request_size` caps a request, in bytes, so that several connections can
-  share a download. It's at least 1, and by default there's no cap. A request starts at a missing
-  chunk, and takes in the next one for as long as the gap is small and the whole still fits. So no
-  chunk is split, and one that's larger than the cap is requested alone. This simple rule isn't
-  always the cheapest: other cuts might cost a little less. Reads of held files have no cap.
-- **Bad pieces.** If a request fails or ends early, just call `next`. A bad piece of a held file comes
-  from another copy, or else from the server. One from the server is requested again, for
-  `max_attempts` tries in all (3 by default). A request that's dropped after its first chunk isn't
-  counted as a try. If the target repeats the chunk, it's then requested at its later places, in
-  order and once each, but at no more than `max_attempts` of them. If none is good, `next` fails
-  with `Unavailable` for the chunk's first offset. Any pause between tries is up to you. `push`
-  fails with `TooManyBytes` if it's given more than the read asked for.
-- **A held file that can't be read.** If you end its read early, the file counts as having ended
-  there, and you lose the rest of that read, which can be the rest of the file. So if only a stretch
-  is unreadable, push zeros in its place, and read on. That costs only the held chunks that the
-  stretch touches, which are then missing like any others. For 4 KiB near the start of 10 MB, it's a
-  chunk or two, where ending the read costs 9.9 MB.
-- **Writing.** Pieces come in any order, and a repeated chunk comes once, with all of its offsets.
-  Write to a new file, and rename it when `next` returns none.
-- **Trust.** The checksums are only as good as the target's manifest, so get that over a channel
-  that you trust.
+With any limits, very repetitive data may have no boundaries of its own. An insertion then shifts
+the cuts until that data ends.
 
-## Choosing limits
+### Measure your own data
 If your file has records of about one length that share some bytes, as a log may, one more record
 can shift every later boundary. The shared bytes may offer a boundary in every record, so that each
 chunk is the same number of records, and the old and the new cuts never meet again. That can happen
@@ -148,6 +186,71 @@ average 65536: fetches 25418, and a manifest of 12125
 Limits that suit one update may not suit the next, so try a few. **Changing the limits makes clients
 cut their old files again,** since the manifests that they've kept no longer match.
 
+### Keeping manifests between runs
+A held manifest is only of much use if it was cut with the target's limits, and the publisher may
+change those. **One with other limits is accepted without a warning,** and you may then download
+nearly all of a file that you already hold. So compare the two manifests' `sizes` each time, and cut
+the file again if they differ:
+
+```stet
+held = if kept.sizes == target.sizes { kept } else { Manifest.of(old_file, target.sizes) }
+```
+
+### Saving limits
+Limits can be saved as JSON or as bytes, and in no other format.
+
+In JSON, they obey the same rule as in code, and `may_drift` is a member like the others, which is
+false if it's left out. So reading `{"average": 4096}` fails with an error, even if an earlier
+version wrote it. Add `"may_drift": true` to such a file.
+
+As bytes, only the three numbers are saved, and they read back with `may_drift` just when they need
+it.
+
+## Tuning the requests
+`request_cost` is what one more request costs you, in bytes, which is about your round-trip time
+times your bandwidth. A smaller gap between missing chunks is downloaded along with them. The
+default is 64 KiB.
+
+`max_request_size` caps a request, in bytes, so that several connections can share a download. It's
+at least 1, and by default there's no cap. A request starts at a missing chunk, and takes in the
+next one for as long as the gap is small and the whole still fits. So no chunk is split, and one
+that's larger than the cap is requested alone. This simple rule isn't always the cheapest, since
+other cuts might cost a little less. Reads of held files have no cap.
+
+## When a read goes wrong
+If a request fails or ends early, just call `next`. Any pause between tries is up to you. `push`
+fails with `TooManyBytes` if it's given more than the read asked for.
+
+### Bad pieces
+The assembly looks for a good copy of a chunk in this order:
+1. It reads each held copy, starting with the first file in your list. But a chunk in a small gap
+   comes from the server first, since it's downloaded anyway.
+2. It requests the chunk from the server, for `max_attempts` tries in all, which is 3 by default. A
+   request that's dropped after its first chunk isn't counted as a try.
+3. If the target repeats the chunk, it requests the later places, in order and once each, but no
+   more than `max_attempts` of them.
+
+If none is good, `next` fails with `Unavailable` for the chunk's first offset, and you can
+[resume](#resuming).
+
+### A held file that can't be read
+If you end its read early, the file counts as having ended there. **You lose the rest of that
+read,** which can be the rest of the file. So if only a stretch is unreadable, push zeros in its
+place, and read on. That costs only the held chunks that the stretch touches, which are then missing
+like any others. For 4 KiB near the start of 10 MB, it's a chunk or two, where ending the read costs
+9.9 MB.
+
+### A stale manifest
+If the server's file has changed since its manifest was made, every piece of a request may be bad.
+**That can cost `max_attempts` times the first request** before you get `Unavailable`. If you hold
+nothing of a 100 MB file, that's 300 MB. A cap bounds the cost, so with a `max_request_size` of 1 MB
+it's 3 MB.
+
+### A connection that keeps dropping
+Each retry starts its chunk again, so **a connection that never carries a whole chunk makes no
+headway,** however often you go on. With the default limits, a response has to be able to bring 64
+KiB.
+
 ## Resuming
 After `Unavailable`, call `go_on`, and keep writing to the same file. Here the connection goes down
 part of the way through.
@@ -185,14 +288,14 @@ fn main() {
 
 - **What it does.** Every chunk that hasn't been handed over gets its tries at the server afresh:
   `max_attempts` at its first place, and then its later places. What's left is planned again, and
-  read from the earliest on. A held copy that failed isn't read again, and an ended read stays ended.
-  If a chunk uses up its tries again, you get `Unavailable` again, and can go on again.
-- **When it says no.** It only acts once `next` or `start_read` has failed with `Unavailable`. At any
-  other time it returns false, and changes nothing.
+  read from the earliest on. A held copy that failed isn't read again, and an ended read stays
+  ended. If a chunk uses up its tries again, you get `Unavailable` again, and can go on again.
+- **When it says no.** It only acts once `next` or `start_read` has failed with `Unavailable`. At
+  any other time it returns false, and changes nothing.
 - **A server that has never sent a byte** still gets no more than twice `max_attempts` requests in
-  all, so `go_on` also says no if the fresh tries wouldn't fit in that. You can then go on only once,
-  and not at all if the target repeats the chunk. Nothing has been downloaded, so start another
-  assembly, which can write to the same file.
+  all, so `go_on` also says no if the fresh tries wouldn't fit in that. You can then go on only
+  once, and not at all if the target repeats the chunk. Nothing has been downloaded, so start
+  another assembly, which can write to the same file.
 - **If you no longer have the assembly,** start another, write to another new file, and list the
   partial output first among the held files. Give the target's manifest as its manifest, and only
   its holes are sought elsewhere. Cutting it again loses a chunk or so at each hole, or all that
@@ -247,10 +350,10 @@ fn main() {
 }
 ```
 
-- **End every read,** even if all its bytes have come. What it spoiled or didn't bring is only sought
-  again after that, the earliest in the target first. `push_to` fails with `ReadEnded` for a read
-  that has ended, and ending it again does nothing. An id only means something to the assembly that
-  gave it.
+- **End every read,** even if all its bytes have come. What it spoiled or didn't bring is only
+  sought again after that, the earliest in the target first. `push_to` fails with `ReadEnded` for a
+  read that has ended, and ending it again does nothing. An id only means something to the assembly
+  that gave it.
 - **After `:wait`,** ask again once a read has had bytes or has ended. The planned reads of held
   files all end before the first request starts. Until the server has sent a byte, there's only one
   request. A request that would overlap one under way waits for that to end, as do those behind it.
@@ -259,21 +362,16 @@ fn main() {
   brought that chunk.
 - **Don't mix in `next`.** It can't say to wait, so it ends every read that's under way.
 
-## The demo
-demo/main.stet updates real files, with a local file standing in for the server. Given the files
-new.bin and old.bin:
+## The demo's files
+A fetch of out.txt writes to a draft, out.txt.partial, which gets the name out.txt once it's
+complete. Fetches of one file take turns, by a lock on out.txt.lock, an empty file that's left
+behind. The output may be one of the old files, or even the published one, since it's only replaced
+at the end, by a checked copy. It keeps its mode. If it's a symbolic link, it becomes a plain file,
+and **the file that the link led to keeps the old version.**
 
-    stet build demo/main.stet -o tmp/demo
-    tmp/demo publish new.bin
-    tmp/demo fetch new.bin out.bin old.bin
-
-It writes to a draft, out.bin.partial, which gets the name out.bin once it's complete. Fetches of one
-file take turns, by a lock on out.bin.lock, an empty file that's left behind. The output may be one
-of the old files, or even the published one, since it's only replaced at the end, by a checked copy.
-
-- **To resume a fetch that failed,** list out.bin.partial among the old files. A resume leaves that
-  as it is, and writes to another draft, out.bin.resume1 or the next free number. However it fails or
-  is killed, give the same command again, which finds all the drafts by itself. You need room for
+- **To resume a fetch that failed,** list out.txt.partial among the old files. A resume leaves that
+  as it is, and writes to another draft, out.txt.resume1 or the next free number. However it fails
+  or is killed, give the same command again, which finds all the drafts by itself. You need room for
   three copies of the file, and one more for each resume that's killed before its first request.
 - **Those names are the demo's own.** A fetch that succeeds removes every draft, and one that isn't
   a resume does so as it starts. A fetch is refused if the published file or its list of chunks is
@@ -283,6 +381,8 @@ On one core of a server, it cut a 5 GiB file in 9 s. After 320 small insertions,
 version in 21 s and 160 MB of memory, cutting the old file included, and fetched 8 MB.
 
 ## What's proved
+This section and the next two give the details behind [What you can rely on](#what-you-can-rely-on).
+
 **Cutting**
 - The manifest is the same however the data is fed in. Its chunks cover the data, and each has the
   SHA-256 of its bytes.
@@ -321,8 +421,8 @@ under way, and however often you go on. What's said of `next` and `push` goes fo
 - No byte of the server's file is in two requests that are under way at once.
 - An ordinary request, or its retry, only has chunks that are still needed and have no held copy
   left to try, and small gaps between them. It fits the cap, or is for one chunk.
-- If there's no cap and you only ever make one read at a time, such a request doesn't stop at a small
-  gap. But a held chunk just before it may turn out bad later, and then gets another request.
+- If there's no cap and you only ever make one read at a time, such a request doesn't stop at a
+  small gap. But a held chunk just before it may turn out bad later, and then gets another request.
 - The only other kind of request is for one needed chunk, at one of its first `max_attempts` later
   places. It's only made once the chunk has had its attempts, and has failed at every earlier place.
 - Until the server has sent a byte, a request only starts when no other read is under way. A server
@@ -336,8 +436,8 @@ under way, and however often you go on. What's said of `next` and `push` goes fo
 
 *Giving up*
 - `next` only fails with `Unavailable`, which gives a chunk's first offset, after all of these:
-  - Every held copy of the chunk has failed. A copy fails if it comes spoiled, or if you end its read
-    before it has come, so a good copy can fail.
+  - Every held copy of the chunk has failed. A copy fails if it comes spoiled, or if you end its
+    read before it has come, so a good copy can fail.
   - The server has failed `max_attempts` times at the chunk's first place. It fails when a request
     brings the chunk spoiled, or begins with the chunk and stops before its end.
   - The server has failed at each of the chunk's first `max_attempts` later places.
@@ -394,9 +494,10 @@ manifest's bytes for `decode`.
   and says to wait at the same times. That covers where a request stops, the order of retries, and
   that no read starts once a chunk is given up. It also covers the reads after going on: their
   order, and that none is of a held copy that has failed.
-- Damaged files, spoiled pieces, dropped requests, a cap and up to 100,000 reads under way don't make
-  an assembly's time grow noticeably faster than its target. Nor does going on again and again, with
-  one read at a time. With several, each `go_on` can cost a pass over the target's chunks.
+- Damaged files, spoiled pieces, dropped requests, a cap and up to 100,000 reads under way don't
+  make an assembly's time grow noticeably faster than its target. Nor does going on again and again,
+  with one read at a time. With several, each `go_on` can cost a pass over the target's chunks.
+- A stale manifest, and a connection that never carries a whole chunk, cost what's said above.
 - `assembly.plan()` is proved to cover the target, but its sources are only tested. So are
   `range_header` and the demo.
 

@@ -1,9 +1,10 @@
 #!/bin/sh
-# Runs each whole program in README.md. It has to print the text that's shown after it, or else say
-# that its output is identical.
+# Runs each whole program in README.md, and the demo's commands. Each has to print the text that's
+# shown after it, or else say that its output is identical.
 set -e
 mkdir -p tmp/readme
 awk '/^```stet$/ { file = "tmp/readme/example" ++count ".stet"; next }
+     /^```sh$/ { file = "tmp/readme/example" ++count ".sh"; next }
      /^```text$/ { file = "tmp/readme/example" count ".txt"; next }
      /^```$/ { file = "" }
      file { sub("local/chunksync", "../../chunksync"); print > file }' README.md
@@ -15,4 +16,8 @@ for example in $(grep -l '^fn main' tmp/readme/*.stet); do
     stet run "$example" | grep 'identical: true'
   fi
 done
-rm -r tmp/readme
+
+for example in tmp/readme/*.sh; do
+  sh -e "$example" | diff "${example%.sh}.txt" -
+done
+rm -r tmp/readme tmp/try
