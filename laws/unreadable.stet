@@ -103,4 +103,13 @@ proof fn UnreadableStretch.explains(self, assembly: Assembly, request: Read) {
   claim @accounts_for(request, assembly.target(), assembly.held(), assembly.options().request_cost)
 
   assembly.target().all_offsets_rise()
+
+  // A request for a later place is for one chunk, which is like one that has to be fetched.
+  prove every chunk in assembly.target().chunks {
+    if assembly.is_last_resort(request)
+        and chunk.at < request.at + request.size
+        and request.at < chunk.end() {
+      @leaves_no_copy(chunk, assembly.held())
+    }
+  }
 }
