@@ -48,6 +48,7 @@ proof fn run_wastes_nothing(inventory: Inventory, run: Run, step: Step, request_
     inventory.fetches_what_is_missing(index)
   }
 
+  // The step's bytes are just the run's chunks, so what's known of the run holds of the step.
   prove every index, chunk in target.chunks {
     step.contains(chunk) == (run.first <= index < run.end)
   } by {
